@@ -1,0 +1,36 @@
+// A map of canopy heights, in square cells.
+
+// A height in centimeters, or `no_data`. At 16 bits, a 32-byte vector holds 16 of them.
+pub type Height = i16
+
+// This is lower than any real height, so a maximum ignores it.
+pub const no_data: Height = -1
+pub const max_height = 32_767
+
+// A cell's position in `Grid.heights`. Cells are in reading order, from the north-west corner.
+pub type Cell = Int
+
+// A place in the map's own coordinates, in meters east and north.
+pub data Point { x: F64, y: F64 }
+
+// A cell's side in meters. The range turns away a map whose coordinates are in degrees.
+pub type CellSize = F64 where 0.001 <= it <= 1_000_000.0
+
+// Where a grid lies on the ground, and how its cells are numbered. A border one cell wide surrounds
+// the map, so that every cell of the map has eight neighbors, and no loop has to test for an edge.
+pub data Frame { columns: Size, rows: Size, south_west: Point, cell_size: CellSize }
+  where columns >= 1 and rows >= 1
+
+// The distance from a cell to the one south of it.
+pub fn Frame.stride(self) -> Int { @columns + 2 }
+
+// The number of cells, including the border's.
+pub fn Frame.padded_size(self) -> Int { @stride() * (@rows + 2) }
+
+// Row 0 is the northern one. The border is at -1, `columns` and `rows`.
+pub fn Frame.cell(self, column: Int, row: Int) -> Cell { (row + 1) * @stride() + column + 1 }
+
+// The border's cells hold `no_data`.
+pub data Grid { frame: Frame, heights: List<Height> }
+
+pub fn Grid.at(self, column: Int, row: Int) -> Height { @heights[@frame.cell(column, row)] }
