@@ -1,0 +1,55 @@
+// Maps for the other modules' tests.
+import random
+import ./grid { CellSize, Frame, Grid, Height, Point, max_height, no_data }
+
+pub fn map_by(columns: Size, rows: Size, cell_size: CellSize, at: fn(Int, Int) -> Int) -> Grid {
+  frame = Frame { columns, rows, south_west: Point { x: 0.0, y: 0.0 }, cell_size }
+  var heights = List.filled(frame.padded_size(), no_data)
+  for row in 0..rows {
+    for column in 0..columns { heights[frame.cell(column, row)] = i16(at(column, row)) }
+  }
+
+  Grid { frame, heights }
+}
+
+// A map of 1 m cells, with a word for each row. A digit is a height in tens of meters, and a ? is a
+// cell with no data.
+pub fn drawn(picture: Str) -> Grid {
+  rows = picture.words().list()
+  map_by(rows[0].size, rows.size, 1.0, (column, row) => {
+    if rows[row][column].to_digit(10) is some(digit) { 1000 * Int(digit) } else { no_data }
+  })
+}
+
+// Every (column, row) of the map, in reading order.
+pub fn places(frame: Frame) -> List<(Int, Int)> {
+  List.filled_by(frame.columns * frame.rows, n => (n % frame.columns, n / frame.columns))
+}
+
+pub type Terrain = noise | terraces | domes | extremes
+
+// The recipe for a generated map. Its rows may be shorter than a vector, or longer than two.
+pub data Recipe { terrain: Terrain, seed: u32, has_holes: Bool }
+
+pub fn Recipe.map(self) -> Grid {
+  var rng = random.new(@seed)
+  (columns, rows) = (rng.between(1, 40), rng.between(1, 14))
+  cell_size = [0.25, 0.3, 0.5, 1.0, 2.0, 30.0][rng.below(6)]
+  domes = List.filled_by(6, _ => (rng.below(columns), rng.below(rows), rng.below(6000)))
+  map_by(columns, rows, cell_size, (column, row) => {
+    if @has_holes and rng.chance(0.1) { return no_data }
+    match @terrain {
+      :noise => rng.below(6000)
+      :terraces => 500 * rng.below(4)  // These have many ties.
+      :extremes => [0, 1, 499, 500, max_height - 1, max_height][rng.below(6)]
+      :domes => {
+        var highest = 0
+        for (x, y, top) in domes {
+          highest = max(highest, top - 60 * ((x - column).pow(2) + (y - row).pow(2)))
+        }
+
+        highest / 200 * 200
+      }
+    }
+  })
+}
