@@ -1,4 +1,5 @@
 import tasks
+import ./grid { Level }
 
 fn parse(text: [u8]) -> Grid { Parser.new(text).finish() }
 
@@ -63,9 +64,7 @@ test "a huge size in the header takes no memory" {
   expect parse(header.replace(" 2\n", " 1e16\n") + "1 2 3 4") fails :too_few_heights
 }
 
-type Centimeters = Int where 0 <= it <= max_height
-
-test "what's written is read back, however it's cut" (row: List<Centimeters>, cut: u8, piece: u8) {
+test "what's written is read back, however it's cut" (row: List<Level>, cut: u8, piece: u8) {
   if row.is_empty() { return }
   line = row.map(height => "{height / 100}.{(height % 100).zero_pad(2)}").join(" ")
   body = "{line}\r\n {line}".bytes

@@ -7,6 +7,9 @@ pub type Height = i16
 pub const no_data: Height = -1
 pub const max_height = 32_767
 
+// A height in centimeters that can't be `no_data`.
+pub type Level = Int where 0 <= it <= max_height
+
 // A cell's position in `Grid.heights`. Cells are in reading order, from the north-west corner.
 pub type Cell = Int
 
@@ -30,10 +33,18 @@ pub fn Frame.padded_size(self) -> Int { @stride() * (@rows + 2) }
 // Row 0 is the northern one. The border is at -1, `columns` and `rows`.
 pub fn Frame.cell(self, column: Int, row: Int) -> Cell { (row + 1) * @stride() + column + 1 }
 
+pub fn Frame.column_of(self, cell: Cell) -> Int { cell % @stride() - 1 }
+pub fn Frame.row_of(self, cell: Cell) -> Int { cell / @stride() - 1 }
+
 // The border's cells hold `no_data`.
 pub data Grid { frame: Frame, heights: List<Height> }
 
 pub fn Grid.at(self, column: Int, row: Int) -> Height { @heights[@frame.cell(column, row)] }
+
+// One row of the map, without its border.
+pub fn Grid.row(self, row: Int) -> [Height] {
+  @heights[@frame.cell(0, row)..@frame.cell(@frame.columns, row)]
+}
 
 // Makes a grid of the same frame on all cores. `fill_row` gets the first cell of each of the map's
 // rows, and that row of the new grid.

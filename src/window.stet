@@ -1,0 +1,26 @@
+// The circle around a cell in which a higher cell stops it from being a treetop.
+import ./grid { CellSize, Level }
+
+pub type Percent = Int where 0 <= it <= 100
+pub type Micrometers = Int where 1000 <= it <= 1_000_000_000_000
+
+// A window's radius is `base` centimeters, plus `slope` percent of the cell's height. Lengths are
+// whole numbers, so rounding can't move a cell that's exactly on the circle out of it.
+pub data Window { base: Level, slope: Percent, cell_size: Micrometers }
+
+pub fn Window.new(base: Level, slope: Percent, cell_size: CellSize) -> Window {
+  micrometers = (cell_size * 1e6).round().to_int() else panic("a cell's size is finite")
+  Window { base, slope, cell_size: micrometers }
+}
+
+// The square of the radius, in cells. A cell that's dx columns and dy rows away is in the window if
+// dx * dx + dy * dy is at most this. Even the smallest window has the eight neighbors.
+pub fn Window.reach(self, height: Level) -> Int {
+  radius = 10_000 * @base + 100 * @slope * height
+  max(radius * radius / @cell_size / @cell_size, 2)
+}
+
+expect Window(100, 10, 1.0).reach(4000) == 25
+expect Window(100, 10, 1.0).reach(3999) == 24
+expect Window(300, 0, 0.3).reach(0) == 100
+expect Window(100, 10, 30.0).reach(4000) == 2
