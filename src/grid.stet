@@ -36,6 +36,12 @@ pub fn Frame.cell(self, column: Int, row: Int) -> Cell { (row + 1) * @stride() +
 pub fn Frame.column_of(self, cell: Cell) -> Int { cell % @stride() - 1 }
 pub fn Frame.row_of(self, cell: Cell) -> Int { cell / @stride() - 1 }
 
+// What to add to a cell to get each of its neighbors, in reading order.
+pub fn Frame.neighbor_steps(self) -> [Int; 8] {
+  south = @stride()
+  [-south - 1, -south, -south + 1, -1, 1, south - 1, south, south + 1]
+}
+
 // The border's cells hold `no_data`.
 pub data Grid { frame: Frame, heights: List<Height> }
 

@@ -1,6 +1,6 @@
 // Maps for the other modules' tests.
 import random
-import ./grid { CellSize, Frame, Grid, Height, Point, max_height, no_data }
+import ./grid { Cell, CellSize, Frame, Grid, Height, Point, max_height, no_data }
 
 pub fn map_by(columns: Size, rows: Size, cell_size: CellSize, at: fn(Int, Int) -> Int) -> Grid {
   frame = Frame { columns, rows, south_west: Point { x: 0.0, y: 0.0 }, cell_size }
@@ -52,4 +52,8 @@ pub fn Recipe.map(self) -> Grid {
       }
     }
   })
+}
+
+pub fn place_of(frame: Frame, cell: Cell) -> (Int, Int) {
+  (frame.column_of(cell), frame.row_of(cell))
 }

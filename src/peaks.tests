@@ -1,10 +1,9 @@
-import ./maps { Recipe, drawn, map_by }
+import ./maps { Recipe, drawn, map_by, place_of }
 import ./plain
 import ./window { Percent }
 
 fn peak_places(map: Grid, window: Window, canopy_height: Level = 500) -> List<(Int, Int)> {
-  find_peaks(map, window, canopy_height)
-    .map(cell => (map.frame.column_of(cell), map.frame.row_of(cell)))
+  find_peaks(map, window, canopy_height).map(cell => place_of(map.frame, cell))
 }
 
 test "the peaks match a plain search" (recipe: Recipe, base: Level, slope: Percent, lowest: Level) {

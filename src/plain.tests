@@ -23,3 +23,42 @@ pub fn peaks(map: Grid, window: Window, canopy_height: Level) -> List<Place> {
     if is_peak { place } else { none }
   })
 }
+
+// The cells that can be reached from `start`, by steps to neighbors that `can_step` allows.
+pub fn reachable(map: Grid, start: Place, can_step: fn(Place, Place) -> Bool) -> List<Place> {
+  var found = [start].list(), seen = Set.of([start]), done = 0
+  while done < found.size {
+    here = found[done]
+    done += 1
+    for row in max(here.1 - 1, 0)..min(here.1 + 2, map.frame.rows) {
+      for column in max(here.0 - 1, 0)..min(here.0 + 2, map.frame.columns) {
+        if seen.has((column, row)) or not can_step(here, (column, row)) { continue }
+        seen.add((column, row))
+        found.push((column, row))
+      }
+    }
+  }
+
+  found
+}
+
+pub fn flat_around(map: Grid, start: Place) -> List<Place> {
+  reachable(map, start, (_, to) => map.at(to.0, to.1) == map.at(start.0, start.1))
+}
+
+// One top for each flat that has a peak: the peak that's nearest to all of the flat's cells.
+pub fn tops(map: Grid, window: Window, canopy_height: Level) -> List<Place> {
+  all_peaks = peaks(map, window, canopy_height)
+  var chosen = Set<Place>(), counted = Set<Place>()
+  for peak in all_peaks {
+    if counted.has(peak) { continue }
+    flat = Set.of(flat_around(map, peak))
+    counted.add_all(flat)
+    rivals = all_peaks.filter(rival => flat.has(rival))
+    best =
+      rivals.min_by(((x, y)) => flat.keys().sum(cell => (cell.0 - x).pow(2) + (cell.1 - y).pow(2)))
+    chosen.add(best else panic("the peak is in its own flat"))
+  }
+
+  all_peaks.filter(peak => chosen.has(peak))
+}
