@@ -1,5 +1,6 @@
 // Maps for the other modules' tests.
 import random
+import ./gaps { Gap }
 import ./grid { Cell, CellSize, Frame, Grid, Height, Point, max_height, no_data }
 
 pub fn map_by(columns: Size, rows: Size, cell_size: CellSize, at: fn(Int, Int) -> Int) -> Grid {
@@ -56,4 +57,8 @@ pub fn Recipe.map(self) -> Grid {
 
 pub fn place_of(frame: Frame, cell: Cell) -> (Int, Int) {
   (frame.column_of(cell), frame.row_of(cell))
+}
+
+pub fn gap_places(frame: Frame, gap: Gap) -> List<(Int, Int)> {
+  gap.runs.flat_map(run => List.filled_by(run.end - run.start, n => place_of(frame, run.start + n)))
 }

@@ -1,0 +1,74 @@
+// Finds the canopy gaps. A cell is open if it has data and is lower than the canopy, and a gap is
+// open cells that are joined by their sides.
+import graph { UnionFind }
+import ./grid { Cell, Grid, Height, Level, no_data }
+
+// The cells `start..end`, which are all in one row.
+pub data Run { start: Cell, end: Cell }
+
+pub data Gap {
+  runs: List<Run> = [],  // These are in reading order, and no two in a row touch.
+  cell_count: Int = 0,
+  is_at_edge: Bool = false,  // It touches the map's edge or missing data, so it may be larger.
+}
+
+// Returns the gaps of at least `min_cells`, in the reading order of their first cells.
+pub fn find_gaps(map: Grid, canopy_height: Level, min_cells: Int) -> List<Gap> {
+  runs = open_runs(map.heights, i16(canopy_height))
+  var groups = join_touching(runs, map.frame.stride())
+
+  // A group's root is its first run, so its gap exists by the time that a later run needs it.
+  var gaps = List<Gap>(), gap_of_run = List.filled(runs.size, 0)
+  for index, run in runs {
+    root = groups.find(index)
+    if root == index {
+      gap_of_run[root] = gaps.size
+      gaps.push(Gap {})
+    }
+
+    edit gap = gaps[gap_of_run[root]]
+    gap.runs.push(run)
+    gap.cell_count += run.end - run.start
+    gap.is_at_edge = gap.is_at_edge or touches_no_data(map, run)
+  }
+
+  gaps.retain(gap => gap.cell_count >= min_cells)
+  gaps
+}
+
+// The border isn't open, so every run ends in its own row.
+simd fn open_runs(heights: [Height], canopy_height: Height) -> List<Run> {
+  var runs = List<Run>(), at = 0
+  while heights[at..].find_where(height => no_data < height < canopy_height) is some(skipped) {
+    start = at + skipped
+    size = heights[start..].find_where(height => not (no_data < height < canopy_height))
+      else panic("the grid ends with its border")
+    at = start + size
+    runs.push(Run { start, end: at })
+  }
+
+  runs
+}
+
+// Joins each run to those that are directly north of it.
+fn join_touching(runs: [Run], stride: Int) -> UnionFind {
+  var groups = UnionFind(), first = 0
+  for index, run in runs {
+    while runs[first].end <= run.start - stride { first += 1 }
+
+    var north = first
+    while runs[north].start < run.end - stride {
+      _ = groups.union(north, index)
+      north += 1
+    }
+  }
+
+  groups
+}
+
+fn touches_no_data(map: Grid, run: Run) -> Bool {
+  stride = map.frame.stride()
+  [-stride, 0, stride].any(
+    step => map.heights[run.start + step - 1..run.end + step + 1].has(no_data)
+  )
+}
