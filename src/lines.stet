@@ -1,0 +1,117 @@
+// Survey lines, and where a point lies beside one.
+import csv
+import ./grid { Point }
+
+pub type Side = left | right
+
+// `along` is how far one walks from the line's start to be nearest a point, and `offset` is how far
+// away the point is then. Both are in meters.
+pub data Position { along: F64, offset: F64, side: Side }
+
+data Direction { east: F64, north: F64 }
+
+// This is positive if the step by `east` and `north` leads to the left.
+fn Direction.leftward(self, east: F64, north: F64) -> F64 { @east * north - @north * east }
+
+fn Direction.plus(self, other: Direction) -> Direction {
+  Direction { east: @east + other.east, north: @north + other.north }
+}
+
+// A straight part of a line.
+pub type Leg {
+  pub readonly start: Point,
+  pub readonly end: Point,
+  start_along: F64,
+  length: F64,
+  direction: Direction,  // This is 1 m long.
+  // Halfway through the turn at each end. Past a sharp bend, only these tell left from right.
+  start_direction: Direction,
+  end_direction: Direction,
+}
+
+pub fn Leg.position_of(self, point: Point) -> Position {
+  (east, north) = (point.x - @start.x, point.y - @start.y)
+  ahead = @direction.east * east + @direction.north * north
+  across = @direction.leftward(east, north)
+  walked = ahead.clamp(0.0, @length)
+  leftward = if ahead <= 0.0 {
+    @start_direction.leftward(east, north)
+  } else if ahead >= @length {
+    @end_direction.leftward(point.x - @end.x, point.y - @end.y)
+  } else {
+    across
+  }
+
+  Position {
+    along: @start_along + walked,
+    offset: across.hypot(ahead - walked),
+    side: if leftward > 0.0 { :left } else { :right },
+  }
+}
+
+pub type Line { pub readonly name: Text, pub readonly legs: List<Leg>, pub readonly length: F64 }
+
+pub type Problem = not_utf8 | no_lines | no_length(Text)
+
+pub fn Problem.message(self) -> Text {
+  match self {
+    :not_utf8 => "the file isn't UTF-8 text"
+    :no_lines => "there are no survey lines"
+    :no_length(name) => "line {name} needs at least two different points"
+  }
+}
+
+// A point that repeats the one before it is left out, as happens when a GPS stands still.
+pub fn Line.new(name: Str, points: [Point]) -> Line {
+  var legs = List<Leg>(), walked = 0.0
+  for index in 1..points.size {
+    (start, end) = (points[index - 1], points[index])
+    length = (end.x - start.x).hypot(end.y - start.y)
+    if length == 0.0 { continue }
+
+    direction = Direction { east: (end.x - start.x) / length, north: (end.y - start.y) / length }
+    var start_direction = direction
+    if edit legs.last() is some(previous) {
+      start_direction = direction.plus(previous.direction)
+      previous.end_direction = start_direction
+    }
+
+    legs.push(Leg {
+      start,
+      end,
+      start_along: walked,
+      length,
+      direction,
+      start_direction,
+      end_direction: direction,
+    })
+
+    walked += length
+  }
+
+  if legs.is_empty() { fail Problem.no_length(name) }
+  Line { name, legs, length: walked }
+}
+
+// The range is far beyond any map of the Earth, and keeps every distance finite.
+type Coordinate = F64 where -1e9 <= it <= 1e9, "must be in meters, from -1e9 to 1e9"
+
+type Name = Text where not it.is_blank(), "can't be blank"
+data Row { line: Name, x: Coordinate, y: Coordinate }
+Row is csv.Csv
+
+// Reads CSV with the columns line, x and y. A line's points are in the order that they're walked.
+pub fn parse_lines(bytes: [u8]) -> List<Line> {
+  var reader = csv.named_reader(bytes.utf8() else fail Problem.not_utf8, ',')
+  reader.rename_columns(name => name.trim().lower_ascii())
+
+  var points = Map<Text, List<Point>>()
+  while reader.next() {
+    if reader.row.all(cell => cell.is_blank()) { continue }
+    row = reader.decode<Row>()
+    points.get_or_insert(row.line.trim(), []).push(Point { x: row.x, y: row.y })
+  }
+
+  if points.is_empty() { fail Problem.no_lines }
+  points.map((name, line_points) => Line(name, line_points))
+}

@@ -1,0 +1,36 @@
+fn at(x: F64, y: F64) -> Point { Point { x, y } }
+
+test "a point's position beside a leg" {
+  leg = Line("a", [at(0.0, 0.0), at(0.0, 10.0), at(20.0, 10.0)]).legs[1]
+  expect leg.position_of(at(5.0, 12.0)) == Position { along: 15.0, offset: 2.0, side: :left }
+  expect leg.position_of(at(5.0, 7.0)) == Position { along: 15.0, offset: 3.0, side: :right }
+  expect leg.position_of(at(23.0, 6.0)) == Position { along: 30.0, offset: 5.0, side: :right }
+}
+
+test "everything beyond a hairpin to the left is on the right" {
+  line = Line("a", [at(0.0, 0.0), at(10.0, 0.0), at(0.0, 1.0)])
+  point = each(at(12.0, 1.0), at(12.0, 0.0), at(12.0, -1.0))
+  for leg in line.legs { expect leg.position_of(point).side == :right }
+}
+
+test "lines are read as a spreadsheet saves them" {
+  lines = parse_lines(
+    "\u{feff}X, Y,Line,note\r\n0,0,A,\r\n0,0,A,rest\r\n5,5,B,\r\n,,,\r\n3, 4,A ,\r\n5,7,B,\r\n"
+  )
+  expect lines.map(line => (line.name, line.legs.size, line.length))
+    == [("A", 1, 5.0), ("B", 1, 2.0)]
+}
+
+test "a damaged file of lines is refused" {
+  expect parse_lines([0xff]) fails Problem.not_utf8
+  expect parse_lines(each("", "line,x,y\n")) fails Problem.no_lines
+  expect parse_lines(each("line,x,y\nA,1,1\n", "line,x,y\nA,1,1\nA,1,1\n")) fails Problem.no_length(
+    "A"
+  )
+  expect parse_lines("line,x,y\nA,1\n") fails csv.ParseError { line: 2, .. }
+  expect parse_lines("line,x\nA,1\n") fails csv.RecordError { column: "y", .. }
+  expect parse_lines("line,x,y\n ,1,1\n") fails csv.RecordError { column: "line", .. }
+  expect parse_lines(
+    "line,x,y\nA,0,0\nA,{each("", "east", "nan", "inf", "1e300")},1\n"
+  ) fails csv.RecordError { column: "x", line: 3, .. }
+}
