@@ -13,7 +13,7 @@ pub data Gap {
 }
 
 // Returns the gaps of at least `min_cells`, in the reading order of their first cells.
-pub fn find_gaps(map: Grid, canopy_height: Level, min_cells: Int) -> List<Gap> {
+pub fn find_gaps(map: Grid, canopy_height: Level, min_cells: i128) -> List<Gap> {
   runs = open_runs(map.heights, i16(canopy_height))
   var groups = join_touching(runs, map.frame.stride())
 

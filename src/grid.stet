@@ -19,6 +19,13 @@ pub data Point { x: F64, y: F64 }
 // A cell's side in meters. The range turns away a map whose coordinates are in degrees.
 pub type CellSize = F64 where 0.001 <= it <= 1_000_000.0
 
+// Tests against a cell's size use whole numbers, since a float can't hold a size such as 0.1 m.
+pub type Micrometers = Int where 1000 <= it <= 1_000_000_000_000
+
+pub fn in_micrometers(size: CellSize) -> Micrometers {
+  (size * 1e6).round().to_int() else panic("a cell's size is finite")
+}
+
 // Where a grid lies on the ground, and how its cells are numbered. A border one cell wide surrounds
 // the map, so that every cell of the map has eight neighbors, and no loop has to test for an edge.
 pub data Frame { columns: Size, rows: Size, south_west: Point, cell_size: CellSize }

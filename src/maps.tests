@@ -1,5 +1,6 @@
 // Maps for the other modules' tests.
 import random
+import ./forest { Settings }
 import ./gaps { Gap }
 import ./grid { Cell, CellSize, Frame, Grid, Height, Point, max_height, no_data }
 
@@ -61,4 +62,13 @@ pub fn place_of(frame: Frame, cell: Cell) -> (Int, Int) {
 
 pub fn gap_places(frame: Frame, gap: Gap) -> List<(Int, Int)> {
   gap.runs.flat_map(run => List.filled_by(run.end - run.start, n => place_of(frame, run.start + n)))
+}
+
+pub const usual_settings = Settings {
+  smoothing_passes: 1,
+  window_base: 100,
+  window_slope: 10,
+  canopy_height: 500,
+  crown_floor: 50,
+  min_gap_area: 1,
 }

@@ -1,4 +1,4 @@
-// Smooths a map, so that a branch or a pit between the leaves doesn't look like a tree or a gap.
+// Smooths a map, so that a branch or a pit between the leaves doesn't look like a tree or a valley.
 import ./grid { Grid, Height, no_data }
 
 // Each pass replaces every height with a weighted mean of the 3 by 3 cells around it:
@@ -8,9 +8,12 @@ import ./grid { Grid, Height, no_data }
 //     1 2 1
 //
 // A neighbor with no data counts as level with the middle cell, so trees don't sag at an edge.
-pub fn smooth(take map: Grid, passes: Size) -> Grid {
-  for _ in 0..passes { map = smooth_once(map) }
-  map
+pub fn smooth(map: Grid, passes: Size) -> Grid {
+  if passes == 0 { return map }
+
+  var smoothed = smooth_once(map)
+  for _ in 1..passes { smoothed = smooth_once(smoothed) }
+  smoothed
 }
 
 fn smooth_once(map: Grid) -> Grid {

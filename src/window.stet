@@ -1,16 +1,14 @@
 // The circle around a cell in which a higher cell stops it from being a treetop.
-import ./grid { CellSize, Level }
+import ./grid { CellSize, Level, Micrometers, in_micrometers }
 
 pub type Percent = Int where 0 <= it <= 100
-pub type Micrometers = Int where 1000 <= it <= 1_000_000_000_000
 
 // A window's radius is `base` centimeters, plus `slope` percent of the cell's height. Lengths are
 // whole numbers, so rounding can't move a cell that's exactly on the circle out of it.
 pub data Window { base: Level, slope: Percent, cell_size: Micrometers }
 
 pub fn Window.new(base: Level, slope: Percent, cell_size: CellSize) -> Window {
-  micrometers = (cell_size * 1e6).round().to_int() else panic("a cell's size is finite")
-  Window { base, slope, cell_size: micrometers }
+  Window { base, slope, cell_size: in_micrometers(cell_size) }
 }
 
 // The square of the radius, in cells. A cell that's dx columns and dy rows away is in the window if
