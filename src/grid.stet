@@ -43,6 +43,18 @@ pub fn Frame.cell(self, column: Int, row: Int) -> Cell { (row + 1) * @stride() +
 pub fn Frame.column_of(self, cell: Cell) -> Int { cell % @stride() - 1 }
 pub fn Frame.row_of(self, cell: Cell) -> Int { cell / @stride() - 1 }
 
+// A place on the ground, given in cells east and south of the map's north-west corner.
+pub fn Frame.point(self, columns: F64, rows: F64) -> Point {
+  Point {
+    x: @south_west.x + columns * @cell_size,
+    y: @south_west.y + (F64(@rows) - rows) * @cell_size,
+  }
+}
+
+pub fn Frame.center(self, cell: Cell) -> Point {
+  @point(F64(@column_of(cell)) + 0.5, F64(@row_of(cell)) + 0.5)
+}
+
 // What to add to a cell to get each of its neighbors, in reading order.
 pub fn Frame.neighbor_steps(self) -> [Int; 8] {
   south = @stride()

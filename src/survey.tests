@@ -1,0 +1,100 @@
+import random
+import ./forest { Settings, find_forest }
+import ./maps { Recipe, drawn, gap_places, place_of, places, usual_settings }
+
+fn survey_of(picture: Str, points: [(F64, F64)], distance: F64) -> Survey {
+  forest =
+    find_forest(drawn(picture), Settings { ..usual_settings, smoothing_passes: 0, window_slope: 0 })
+  survey_lines(forest, [Line("a", points.map(((x, y)) => Point { x, y }))], distance)[0]
+}
+
+test "trees are listed in walking order, out to exactly the distance" {
+  picture = "0000030 0000000 0300000 0000000 0000000 0003000"
+  survey = survey_of(picture, [(7.0, 3.5), (0.0, 3.5)], 2.0)
+  expect survey.trees == [
+    NearTree { tree: 0, position: Position { along: 1.5, offset: 2.0, side: :right } },
+    NearTree { tree: 1, position: Position { along: 5.5, offset: 0.0, side: :right } },
+  ]
+}
+
+test "a line that doubles back lists a tree once, where it passes nearest" {
+  survey = survey_of("000 030 000", [(0.0, 0.0), (3.0, 0.0), (3.0, 2.0), (0.0, 2.0)], 5.0)
+  expect survey.trees.map(near => near.position)
+    == [Position { along: 6.5, offset: 0.5, side: :left }]
+}
+
+test "a gap has the stretch of the line that's beside it" {
+  survey = survey_of("0000033 3300333 3333333", [(0.0, 0.5), (7.0, 0.5)], 1.0)
+  expect survey.gaps.map(near => (near.from, near.to, near.nearest.offset)) == [(2.5, 3.5, 1.0)]
+}
+
+test "a strip that the map doesn't cover says so" {
+  picture = "?333 33?3 3333"
+  inside = survey_of(picture, [(1.0, 1.5), (3.0, 1.5)], 1.0)
+  expect not inside.runs_off_map and inside.missing_cells == 1
+  expect survey_of(picture, [(1.0, 1.5), (3.0, 1.5)], 1.01).runs_off_map
+
+  elsewhere = survey_of(picture, [(-1e9, 1e9), (1e9, 1e9)], 1.0)
+  expect elsewhere.runs_off_map and elsewhere.trees.is_empty()
+}
+
+// The textbook distance from a cell's center to the nearest leg.
+fn plain_offset(frame: Frame, line: Line, place: (Int, Int)) -> F64 {
+  x = (F64(place.0) + 0.5) * frame.cell_size
+  y = (F64(frame.rows - place.1) - 0.5) * frame.cell_size
+  var least = F64.infinity()
+  for leg in line.legs {
+    (dx, dy) = (leg.end.x - leg.start.x, leg.end.y - leg.start.y)
+    share =
+      (((x - leg.start.x) * dx + (y - leg.start.y) * dy) / (dx * dx + dy * dy)).clamp(0.0, 1.0)
+    least = min(least, (leg.start.x + share * dx - x).hypot(leg.start.y + share * dy - y))
+  }
+
+  least
+}
+
+// It wanders on and off the map, and some of its legs run due north or east.
+fn any_line(edit rng: random.Rng, cell_size: F64) -> Line {
+  var points =
+    [Point { x: 20.0 * cell_size * rng.float(), y: 7.0 * cell_size * rng.float() }].list()
+  for index in 0..rng.between(1, 4) {
+    (x, y) = ((50.0 * rng.float() - 5.0) * cell_size, (24.0 * rng.float() - 5.0) * cell_size)
+    points.push(match rng.below(4) {
+      0 => Point { x, y: points[index].y }
+      1 => Point { x: points[index].x, y }
+      else => Point { x, y }
+    })
+  }
+
+  Line("a", points)
+}
+
+test "a survey matches a plain look at every tree and cell" (recipe: Recipe, seed: u32) {
+  map = recipe.map()
+  frame = map.frame
+  forest = find_forest(map, Settings { ..usual_settings, window_base: 0, window_slope: 0 })
+  var rng = random.new(seed)
+  line = any_line(edit rng, frame.cell_size)
+  distance = 6.0 * frame.cell_size * rng.float()
+  survey = survey_lines(forest, [line], distance)[0]
+
+  for index, tree in forest.trees {
+    offset = plain_offset(frame, line, place_of(frame, tree.top))
+    listed = survey.trees.filter(near => near.tree == index)
+    expect listed.size == Int(offset <= distance)
+    expect listed.all(near => near.position.offset.is_near(offset, 1e-9))
+  }
+
+  for index, gap in forest.gaps {
+    offset = gap_places(frame, gap).map(place => plain_offset(frame, line, place)).min()
+      else panic("empty")
+    listed = survey.gaps.filter(near => near.gap == index)
+    expect listed.size == Int(offset <= distance)
+    expect listed.all(near => near.nearest.offset.is_near(offset, 1e-9))
+  }
+
+  expect survey.trees.is_sorted_by(near => near.position.along)
+  expect survey.gaps.is_sorted_by(near => near.from)
+  expect survey.missing_cells == places(frame)
+    .count(at => map.at(at.0, at.1) == no_data and plain_offset(frame, line, at) <= distance)
+}
