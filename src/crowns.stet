@@ -14,6 +14,8 @@ pub data Crown {
   is_at_edge: Bool = false,  // It touches the map's edge or missing data, so it may be larger.
 }
 
+pub fn Crown.is_tall(self, tall_height: Level) -> Bool { @height >= tall_height }
+
 // One number holds all that growing needs to know of a cell, so a look at the neighbors reads just
 // three cache lines. A free cell's slot is its height, and a taken one's is below `no_data`. A slot
 // has room for only one owner.

@@ -12,6 +12,12 @@ pub data Gap {
   is_at_edge: Bool = false,  // It touches the map's edge or missing data, so it may be larger.
 }
 
+// The middle of the gap's first widest run. Unlike the gap's mean position, it's always in the gap.
+pub fn Gap.marker(self) -> Cell {
+  widest = @runs.min_by(run => run.start - run.end) else panic("a gap has a cell")
+  (widest.start + widest.end - 1) / 2
+}
+
 // Returns the gaps of at least `min_cells`, in the reading order of their first cells.
 pub fn find_gaps(map: Grid, canopy_height: Level, min_cells: i128) -> List<Gap> {
   runs = open_runs(map.heights, i16(canopy_height))

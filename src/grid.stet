@@ -10,6 +10,9 @@ pub const max_height = 32_767
 // A height in centimeters that can't be `no_data`.
 pub type Level = Int where 0 <= it <= max_height
 
+// Writes a height in meters, with all of its digits.
+pub fn meters_text(height: Level) -> Text { "{height / 100}.{(height % 100).zero_pad(2)}" }
+
 // A cell's position in `Grid.heights`. Cells are in reading order, from the north-west corner.
 pub type Cell = Int
 
@@ -54,6 +57,9 @@ pub fn Frame.point(self, columns: F64, rows: F64) -> Point {
 pub fn Frame.center(self, cell: Cell) -> Point {
   @point(F64(@column_of(cell)) + 0.5, F64(@row_of(cell)) + 0.5)
 }
+
+// In square meters.
+pub fn Frame.area(self, cell_count: Int) -> F64 { F64(cell_count) * @cell_size * @cell_size }
 
 // What to add to a cell to get each of its neighbors, in reading order.
 pub fn Frame.neighbor_steps(self) -> [Int; 8] {

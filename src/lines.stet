@@ -53,11 +53,13 @@ pub type Line { pub readonly name: Text, pub readonly legs: List<Leg>, pub reado
 
 pub type Problem = not_utf8 | no_lines | no_length(Text)
 
-pub fn Problem.message(self) -> Text {
-  match self {
-    :not_utf8 => "the file isn't UTF-8 text"
-    :no_lines => "there are no survey lines"
-    :no_length(name) => "line {name} needs at least two different points"
+pub Problem is Shown {
+  fn text(self) -> Text {
+    match self {
+      :not_utf8 => "the file isn't UTF-8 text"
+      :no_lines => "there are no survey lines"
+      :no_length(name) => "line {name} needs at least two different points"
+    }
   }
 }
 

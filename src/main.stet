@@ -1,18 +1,62 @@
-// treetops HEIGHTS
+// treetops HEIGHTS [LINES]
 //
 // Reads the command line and the files, and prints the report.
 import cli
 import io
 import system
 import ./ascii_grid
+import ./forest { Settings, find_forest }
 import ./grid { Grid }
+import ./lines { Line, parse_lines }
+import ./survey { survey_lines }
+import ./text_report
+import ./window { Percent }
 
-// Finds the trees and canopy gaps in a map of canopy heights.
+type Meters = Decimal(2)
+type HeightOption = Meters where 0 <= it <= 327.67, "must be from 0 to 327.67"
+type Distance = Meters where it > 0, "must be more than 0"
+
+// Finds the trees and canopy gaps in a map of canopy heights, and lists those near each survey
+// line.
 data Options {
   heights: cli.FileOrDash,  // an Esri ASCII grid in meters, or - for standard input
+  lines: cli.File?,  // CSV with the columns line, x and y. Without it, the whole map is listed
+  distance: Distance = 25,  // list what's this near a line
+  tall: HeightOption = 30,  // mark trees of at least this height as tall
+  canopy_height: HeightOption = 5,  // anything lower is open ground
+  min_gap: Size = 10,  // the smallest gap, in square meters
+  smooth: Size = 1,  // how many times to smooth the heights
+  window_base: HeightOption = 1,  // a search window's radius, before the part for height
+  window_slope: Percent = 10,  // how much of a tree's height is added to that radius
+  crown_floor: Percent = 50,  // a crown ends below this much of its tree's height
 }
 
-Options is cli.Cli { heights as "HEIGHTS" }
+Options is cli.Cli {
+  heights as "HEIGHTS"
+  lines as "LINES"
+  distance as "--distance METERS"
+  tall as "--tall METERS"
+  canopy_height as "--canopy-height METERS"
+  min_gap as "--min-gap AREA"
+  smooth as "--smooth PASSES"
+  window_base as "--window-base METERS"
+  window_slope as "--window-slope PERCENT"
+  crown_floor as "--crown-floor PERCENT"
+}
+
+fn Options.settings(self) -> Settings {
+  Settings {
+    smoothing_passes: @smooth,
+    window_base: @window_base.units,
+    window_slope: @window_slope,
+    canopy_height: @canopy_height.units,
+    crown_floor: @crown_floor,
+    min_gap_area: @min_gap,
+  }
+}
+
+// A file could be read, but what it holds is wrong.
+type BadInput { file: Text, reason: Text }
 
 // How much of the map's text is in memory at once.
 const block_size = 1 << 22
@@ -44,20 +88,35 @@ fn read_grid(file: cli.FileOrDash) -> Grid {
   parser.finish()
 }
 
+fn read_lines(file: cli.File) -> List<Line> {
+  bytes = io.reader(file.path()).read_all()
+  parse_lines(bytes) catch e { fail BadInput { file: file.text(), reason: "{e}" } }
+}
+
+fn run(options: Options) {
+  // The lines come first, so that a mistake in them shows before a long wait for the map.
+  lines = if options.lines is some(file) { read_lines(file) } else { [] }
+  map = read_grid(options.heights) catch ascii_grid.Problem(problem) {
+    fail BadInput { file: options.heights.text(), reason: problem.message() }
+  }
+
+  forest = find_forest(map, options.settings())
+  surveys = survey_lines(forest, lines, F64(options.distance.units) / 100.0)
+  io.with_stdout(add => add(text_report.report(forest, surveys, options.tall.units)))
+}
+
 fn report_error(exit_code: u8, message: Str) -> u8 {
   io.report(exit_code, "treetops: {system.unquoted_line(message)}")
 }
 
 fn main() -> u8 {
   options = cli.read<Options>("treetops") catch e { return cli.report(e) }
-  map = read_grid(options.heights) catch e {
+  run(options) catch e {
     return match e {
-      ascii_grid.Problem(problem) =>
-        report_error(1, "{options.heights.text()}: {problem.message()}")
+      BadInput(bad) => report_error(1, "{bad.file}: {bad.reason}")
       io.Error(reason) => report_error(2, reason.unquoted())
     }
   }
 
-  Console.print("{map.frame.columns} by {map.frame.rows} cells")
   0
 }

@@ -1,27 +1,109 @@
 // These tests run the real main on a simulated machine.
 import server/scenarios { CommandResult, run_command }
 
-const small_map = "ncols 3\nnrows 1\nxllcorner 0\nyllcorner 0\ncellsize 1\n10 20 10\n"
+const small_map = """
+  ncols 10
+  nrows 6
+  xllcorner 1000
+  yllcorner 2000
+  cellsize 2
+  8  8  8  8 8 8 8  8  8   8
+  8 30 35 30 8 0 0  8  8   8
+  8 35 40 35 8 0 1  8 20   8
+  8 30 35 30 8 8 8 15 20  15
+  8  8  8  8 8 8 8  8 15   8
+  8  8  8  8 8 8 8  8  8 nan
+  """
+
+const small_lines = "line,x,y\nA,1004,2006\nA,1016,2006\nB,1019,2000\nB,1019,2010\n"
 
 fn with_tool(scene: fn()) {
-  scenarios.run(main, autostart: false, files: [("small.asc", small_map)], scene)
+  files = [("map.asc", small_map), ("lines.csv", small_lines)]
+  scenarios.run(main, autostart: false, files: files.map(x => (x.0, x.1.bytes)), scene)
 }
 
-test "a map comes from a file or from standard input" with scenarios {
+test "each line has its trees, its gaps and any warnings" with scenarios {
+  stdout = """
+    Map of 10 by 6 cells of 2 m: 2 trees (1 tall), 1 gap
+
+    Line A, 12.0 m long: 2 trees (1 tall), 1 gap
+
+    along m  offset m  tree        x        y  height m  crown m²  notes
+        1.0     1.0 L     1  1005.00  2007.00     35.00     36.00  tall
+       12.0     1.4 R     2  1017.00  2005.00     15.13     96.00  edge
+
+    along m  offset m  gap        x        y  area m²  notes
+    7.0-9.0     1.0 L    1  1011.00  2009.00    16.00
+
+    Line B, 10.0 m long: 1 tree (0 tall), 0 gaps
+    Warning: the strip along this line isn't all on the map
+    Warning: the map has no data for 4.00 m² near this line
+
+    along m  offset m  tree        x        y  height m  crown m²  notes
+        5.0     2.0 L     2  1017.00  2005.00     15.13     96.00  edge
+
+    """
   with_tool(() => {
-    expect run_command("small.asc") == CommandResult { stdout: "3 by 1 cells\n" }
-    expect run_command("-", input: small_map) == run_command("small.asc")
+    expect run_command("map.asc lines.csv --distance 3") == CommandResult { stdout }
+    expect run_command("- lines.csv --distance 3", input: small_map) == CommandResult { stdout }
   })
 }
 
-test "a damaged map exits with 1, and a missing one with 2" with scenarios {
+test "without lines, the whole map is listed" with scenarios {
+  stdout = """
+    Map of 10 by 6 cells of 2 m: 2 trees (1 tall), 1 gap
+
+    tree        x        y  height m  crown m²  notes
+       1  1005.00  2007.00     40.00     36.00  tall
+       2  1017.00  2007.00     20.00     20.00  edge
+
+    gap        x        y  area m²  notes
+      1  1011.00  2009.00    16.00
+
+    """
   with_tool(() => {
-    expect run_command("-", input: small_map.replace("20", "2O")) == CommandResult {
+    expect run_command("map.asc --smooth 0 --window-base 6").stdout == stdout
+  })
+}
+
+test "each option has its effect" with scenarios {
+  with_tool(() => {
+    for (options, expected) in [
+      ("--tall 35", "2 trees (1 tall)"),
+      ("--tall 35.01", "2 trees (0 tall)"),
+      ("--min-gap 16", "1 gap\n"),
+      ("--min-gap 17", "0 gaps\n"),
+      ("--canopy-height 16", "1 tree (1 tall)"),
+      ("--window-base 12", "1 tree (1 tall)"),
+      ("--window-slope 100", "1 tree (1 tall)"),
+      ("--crown-floor 100", "35.00      4.00"),
+    ] {
+      expect run_command("map.asc {options}").stdout.contains(expected)
+    }
+  })
+}
+
+test "a damaged file exits with 1" with scenarios {
+  with_tool(() => {
+    expect run_command("-", input: small_map.replace("40", "4O")) == CommandResult {
       exit_code: 1,
-      stderr: "treetops: -: row 1, column 2 isn't a height in meters from -327.67 to 327.67\n",
+      stderr: "treetops: -: row 3, column 3 isn't a height in meters from -327.67 to 327.67\n",
     }
 
-    expect run_command("x.asc")
-      == CommandResult { exit_code: 2, stderr: "treetops: x.asc: no such file or folder\n" }
+    scenarios.write_file("one.csv", "line,x,y\nA,1,1\n")
+    expect run_command("map.asc one.csv") == CommandResult {
+      exit_code: 1,
+      stderr: "treetops: one.csv: line A needs at least two different points\n",
+    }
+  })
+}
+
+test "a missing file or a wrong option exits with 2" with scenarios {
+  with_tool(() => {
+    expect run_command(each("x", "map.asc x"))
+      == CommandResult { exit_code: 2, stderr: "treetops: x: no such file or folder\n" }
+    for option in ["--distance 0", "--tall 400", "--smooth -1", "--crown-floor 101"] {
+      expect run_command("map.asc {option}").exit_code == 2
+    }
   })
 }

@@ -21,6 +21,22 @@ pub data Survey {
   missing_cells: Int,
 }
 
+// Says why the survey may have missed something.
+pub fn Survey.warnings(self, frame: Frame) -> List<Text> {
+  var warnings = List<Text>()
+  if @runs_off_map {
+    warnings.push("the strip along this line isn't all on the map")
+  }
+
+  if @missing_cells > 0 {
+    warnings.push(
+      "the map has no data for {frame.area(@missing_cells).to_fixed(2)} m² near this line"
+    )
+  }
+
+  warnings
+}
+
 data GapRun { run: Run, gap: Int }
 
 // Surveys a strip that reaches `distance` meters from each line.

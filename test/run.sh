@@ -20,7 +20,7 @@ expect_text() {
 
 printf 'ncols 3\nnrows 1\nxllcorner 0\nyllcorner 0\ncellsize 1\n10 20 10\n' > small.asc
 expect_exit 0 "$PROGRAM" small.asc
-expect_text out '3 by 1 cells'
+expect_text out '3 by 1 cells of 1 m: 1 tree'
 
 expect_exit 2 "$PROGRAM" missing.asc
 expect_text err 'no such file or folder'
