@@ -5,22 +5,25 @@ import cli
 import io
 import system
 import ./ascii_grid
+import ./csv_report
 import ./forest { Settings, find_forest }
-import ./grid { Grid }
+import ./grid { Frame, Grid }
 import ./lines { Line, parse_lines }
-import ./survey { survey_lines }
+import ./survey { Survey, survey_lines }
 import ./text_report
 import ./window { Percent }
 
 type Meters = Decimal(2)
 type HeightOption = Meters where 0 <= it <= 327.67, "must be from 0 to 327.67"
 type Distance = Meters where it > 0, "must be more than 0"
+type Format = text | csv
 
 // Finds the trees and canopy gaps in a map of canopy heights, and lists those near each survey
 // line.
 data Options {
   heights: cli.FileOrDash,  // an Esri ASCII grid in meters, or - for standard input
   lines: cli.File?,  // CSV with the columns line, x and y. Without it, the whole map is listed
+  format: Format = :text,  // csv also has the gaps' outlines
   distance: Distance = 25,  // list what's this near a line
   tall: HeightOption = 30,  // mark trees of at least this height as tall
   canopy_height: HeightOption = 5,  // anything lower is open ground
@@ -34,6 +37,7 @@ data Options {
 Options is cli.Cli {
   heights as "HEIGHTS"
   lines as "LINES"
+  format as "--format"
   distance as "--distance METERS"
   tall as "--tall METERS"
   canopy_height as "--canopy-height METERS"
@@ -102,7 +106,24 @@ fn run(options: Options) {
 
   forest = find_forest(map, options.settings())
   surveys = survey_lines(forest, lines, F64(options.distance.units) / 100.0)
-  io.with_stdout(add => add(text_report.report(forest, surveys, options.tall.units)))
+  report = match options.format {
+    :text => text_report.report(forest, surveys, options.tall.units)
+    :csv => {
+      print_warnings(map.frame, surveys)
+      csv_report.report(forest, surveys, options.tall.units)
+    }
+  }
+
+  io.with_stdout(add => add(report))
+}
+
+// CSV has no place for these, so they go to standard error.
+fn print_warnings(frame: Frame, surveys: [Survey]) {
+  for survey in surveys {
+    for warning in survey.warnings(frame) {
+      Log.line("treetops: warning: line {survey.line.name}: {system.unquoted_line(warning)}")
+    }
+  }
 }
 
 fn report_error(exit_code: u8, message: Str) -> u8 {

@@ -66,6 +66,36 @@ test "without lines, the whole map is listed" with scenarios {
   })
 }
 
+test "CSV has the outlines, and its warnings go to standard error" with scenarios {
+  stdout = """
+    line,along_m,along_end_m,offset_m,side,kind,id,x,y,height_m,area_m2,is_tall,is_at_edge,wkt
+    A,1.00,,1.00,left,tree,1,1005,2007,35.00,36.00,true,false,POINT (1005 2007)
+    A,12.00,,1.41,right,tree,2,1017,2005,15.13,96.00,false,true,POINT (1017 2005)
+    A,7.00,9.00,1.00,left,gap,1,1011,2009,,16.00,,false,"POLYGON ((1010 2006, 1014 2006, 1014 2010, 1010 2010, 1010 2006))"
+    B,5.00,,2.00,left,tree,2,1017,2005,15.13,96.00,false,true,POINT (1017 2005)
+
+    """
+  stderr = """
+    treetops: warning: line B: the strip along this line isn't all on the map
+    treetops: warning: line B: the map has no data for 4.00 m² near this line
+
+    """
+  with_tool(() => {
+    expect run_command("map.asc lines.csv --distance 3 --format csv")
+      == CommandResult { stdout, stderr }
+    expect run_command("map.asc --format csv").stdout.lines()[1]
+      == ",,,,,tree,1,1005,2007,35.00,36.00,true,false,POINT (1005 2007)"
+  })
+}
+
+test "a line's name can't run as a formula, or control the terminal" with scenarios {
+  with_tool(() => {
+    scenarios.write_file("odd.csv", small_lines.replace("A", "=A\u{1b}"))
+    expect run_command("map.asc odd.csv --format csv").stdout.contains("'=A")
+    expect not run_command("map.asc odd.csv").stdout.has(0x1b)
+  })
+}
+
 test "each option has its effect" with scenarios {
   with_tool(() => {
     for (options, expected) in [
