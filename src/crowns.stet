@@ -1,8 +1,7 @@
-// Grows each crown downhill from its top.
-//
-// All the crowns grow together, like a falling waterline. The highest cell that hasn't had its turn
-// takes every free neighbor that's no higher than itself, and no lower than its crown's floor. So
-// two crowns meet in the valley between them. Cells of one height go in the order they were taken.
+// Grows each crown downhill from its top, and measures it. The map is flooded in tiles, which fit
+// in a core's cache and run side by side.
+import parallel
+import ./flood { Flood, MarginTooNarrow, Tile, flood_tile }
 import ./grid { Cell, Grid, Level, no_data }
 import ./window { Percent }
 
@@ -10,80 +9,77 @@ pub data Crown {
   top: Cell,
   height: Level,
   floor: Level,  // The crown has no cell that's lower than this.
-  cell_count: Int = 1,
+  cell_count: Int = 0,
   is_at_edge: Bool = false,  // It touches the map's edge or missing data, so it may be larger.
 }
 
 pub fn Crown.is_tall(self, tall_height: Level) -> Bool { @height >= tall_height }
 
-// One number holds all that growing needs to know of a cell, so a look at the neighbors reads just
-// three cache lines. A free cell's slot is its height, and a taken one's is below `no_data`. A slot
-// has room for only one owner.
-type Slot = i32
+// The part of one crown that's in one tile.
+data Share { crown_id: Int, cell_count: Int = 0, is_at_edge: Bool = false }
 
-fn slot_for(crown: Int) -> Slot { i32(-2 - crown) }
-fn owner_in(slot: Slot) -> Int { -2 - Int(slot) }
-
-// The crowns are in the order of their tops.
-pub type Canopy { pub readonly crowns: List<Crown>, slots: List<Slot> }
-
-// How many turns ahead to start loading a cell's neighbors, since turns jump all over the map.
-const prefetch_turns = 12
-
-// A crown stops at `floor_percent` of its top's height, and at `canopy_height`.
+// A crown stops at `floor_percent` of its top's height, and at `canopy_height`. The tops have to be
+// in reading order. `tile_side` only affects the speed.
 pub fn grow_crowns(
   map: Grid,
   tops: [Cell],
   canopy_height: Level,
   floor_percent: Percent,
-) -> Canopy {
-  crowns = tops.map(top => {
+  tile_side: Size = 512,
+) -> List<Crown> {
+  require tile_side >= 1
+
+  var crowns = tops.map(top => {
     height = Level(map.heights[top])
     Crown { top, height, floor: max((height * floor_percent).ceil_div(100), canopy_height) }
   })
 
-  var canopy = Canopy { crowns, slots: map.heights.map(height => Slot(height)) }
-  highest = canopy.crowns.map(crown => crown.height).max() else return canopy
-
-  // There's a queue of cells for each centimeter of height.
-  var queues = List.filled(highest + 1, List<Cell>())
-  for index, crown in canopy.crowns {
-    canopy.slots[crown.top] = slot_for(index)
-    queues[crown.height].push(crown.top)
+  for share in share_out(map, crowns, canopy_height, tile_side) {
+    edit crown = crowns[share.crown_id]
+    crown.cell_count += share.cell_count
+    crown.is_at_edge = crown.is_at_edge or share.is_at_edge
   }
 
-  for level in reverse 0..=highest {
-    while not queues[level].is_empty() {
-      turns = replace(edit queues[level], [])
-      canopy.take_turns(turns, level, map.frame.stride(), edit queues)
-    }
-  }
-
-  canopy
+  crowns
 }
 
-fn Canopy.take_turns(
-  edit self,
-  turns: [Cell],
-  level: Level,
-  stride: Int,
-  edit queues: [List<Cell>],
-) {
-  for turn, cell in turns {
-    if turns.get(turn + prefetch_turns) is some(later) {
-      for step in [-stride, 0, stride] { @slots.prefetch(later + step) }
+// A very long slope or a wide flat needs larger tiles. One that covers the whole map can't fail.
+fn share_out(map: Grid, crowns: [Crown], lowest: Level, first_side: Size) -> List<Share> {
+  var side = first_side
+  loop {
+    (across, down) = (map.frame.columns.ceil_div(side), map.frame.rows.ceil_div(side))
+    by_tile = parallel.filled_by(across * down, number => {
+      (west, north) = (number % across * side, number / across * side)
+      tile = Tile { west, east: west + side, north, south: north + side }.widened(0, map.frame)
+      measure(map, tile, flood_tile(map, crowns, tile, side / 2, lowest))
+    }) catch MarginTooNarrow(_) {
+      side *= 4
+      continue
     }
 
-    own = @slots[cell]
-    edit crown = @crowns[owner_in(own)]
-    for step in [-stride - 1, -stride, -stride + 1, -1, 1, stride - 1, stride, stride + 1] {
-      slot = @slots[cell + step]
-      if slot == no_data { crown.is_at_edge = true }
-      if crown.floor <= slot <= level {
-        @slots[cell + step] = own
-        queues[slot].push(cell + step)
-        crown.cell_count += 1
+    return by_tile.flatten()
+  }
+}
+
+fn measure(map: Grid, tile: Tile, flood: Flood) -> List<Share> {
+  var shares = flood.crown_ids.map(crown_id => Share { crown_id })
+  for row in tile.north..tile.south {
+    for column in tile.west..tile.east {
+      if flood.owner(column, row) is some(owner) { shares[owner].cell_count += 1 }
+    }
+  }
+
+  // Missing cells are rare, so it's quicker to look around those than around every crown's cells.
+  for y in tile.north - 1..=tile.south {
+    for x in tile.west - 1..=tile.east {
+      if map.at(x, y) != no_data { continue }
+      for row in max(y - 1, tile.north)..min(y + 2, tile.south) {
+        for column in max(x - 1, tile.west)..min(x + 2, tile.east) {
+          if flood.owner(column, row) is some(owner) { shares[owner].is_at_edge = true }
+        }
       }
     }
   }
+
+  shares
 }

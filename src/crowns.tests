@@ -3,14 +3,17 @@ import ./plain { Place }
 import ./tops { find_tops }
 import ./window { Window }
 
-fn grow(map: Grid, floor_percent: Percent, base: Level = 100) -> Canopy {
-  grow_crowns(map, find_tops(map, Window(base, 0, map.frame.cell_size), 500), 500, floor_percent)
+// The crowns, and the one that each cell belongs to when the whole map is a single tile.
+data Canopy { crowns: List<Crown>, whole: Flood }
+
+fn grow(map: Grid, floor_percent: Percent, base: Level = 100, tile_side: Size = 6) -> Canopy {
+  tops = find_tops(map, Window(base, 0, map.frame.cell_size), 500)
+  crowns = grow_crowns(map, tops, 500, floor_percent, tile_side)
+  everything = Tile { west: 0, east: map.frame.columns, north: 0, south: map.frame.rows }
+  Canopy { crowns, whole: flood_tile(map, crowns, everything, 0, 500) }
 }
 
-fn Canopy.owner(self, map: Grid, place: Place) -> Int? {
-  slot = @slots[map.frame.cell(place.0, place.1)]
-  if slot < no_data { owner_in(slot) } else { none }
-}
+fn Canopy.owner(self, place: Place) -> Int? { @whole.crown_ids[try @whole.owner(place.0, place.1)] }
 
 // Draws each crown with a letter.
 fn crowns_in(picture: Str, floor_percent: Percent = 0, base: Level = 100) -> Text {
@@ -19,7 +22,7 @@ fn crowns_in(picture: Str, floor_percent: Percent = 0, base: Level = 100) -> Tex
   var letters = ""
   for place in places(map.frame) {
     if place.0 == 0 and place.1 > 0 { letters.add(" ") }
-    letters.push_char(if canopy.owner(map, place) is some(n) { Char(u8('a' + n)) } else { '.' })
+    letters.push_char(if canopy.owner(place) is some(n) { Char(u8('a' + n)) } else { '.' })
   }
 
   letters
@@ -66,7 +69,7 @@ test "the crowns match a plain flood" (recipe: Recipe, floor_percent: Percent, b
   canopy = grow(map, floor_percent, base)
   expected =
     plain_owners(map, canopy.crowns.map(crown => place_of(map.frame, crown.top)), floor_percent)
-  for place in places(map.frame) { expect canopy.owner(map, place) == expected.get(place) }
+  for place in places(map.frame) { expect canopy.owner(place) == expected.get(place) }
 }
 
 test "no ground is counted twice, and each crown runs downhill from its top" (
@@ -78,7 +81,7 @@ test "no ground is counted twice, and each crown runs downhill from its top" (
   var counted = Set<Place>()
   for index, crown in canopy.crowns {
     cells = plain.reachable(map, place_of(map.frame, crown.top), (from, to) => {
-      canopy.owner(map, to) == index and map.at(to.0, to.1) <= map.at(from.0, from.1)
+      canopy.owner(to) == index and map.at(to.0, to.1) <= map.at(from.0, from.1)
     })
 
     expect cells.size == crown.cell_count
@@ -86,5 +89,43 @@ test "no ground is counted twice, and each crown runs downhill from its top" (
     counted.extend(cells)
   }
 
-  expect counted.size == places(map.frame).count(place => canopy.owner(map, place) is not none)
+  expect counted.size == places(map.frame).count(place => canopy.owner(place) is not none)
+}
+
+test "tiles of any size give the same crowns" (recipe: Recipe, floor_percent: Percent, side: u8) {
+  map = recipe.map()
+  canopy = grow(map, floor_percent, tile_side: Int(side % 16) + 1)
+  var counts = List.filled(canopy.crowns.size, 0), at_edge = Set<Int>()
+  for (x, y) in places(map.frame) {
+    id = canopy.owner((x, y)) else continue
+    counts[id] += 1
+    if [-1, 0, 1].any(dx => [-1, 0, 1].any(dy => map.at(x + dx, y + dy) == no_data)) {
+      at_edge.add(id)
+    }
+  }
+
+  for id, crown in canopy.crowns {
+    expect (crown.cell_count, crown.is_at_edge) == (counts[id], at_edge.has(id))
+  }
+}
+
+test "any tile has the owners that it has in the whole map" (
+  recipe: Recipe,
+  corner: u16,
+  side: u8,
+) {
+  map = recipe.map()
+  canopy = grow(map, 30)
+  (x, y) = places(map.frame)[Int(corner) % (map.frame.columns * map.frame.rows)]
+  tile = Tile { west: x, east: x + 1, north: y, south: y + 1 }.widened(side % 5, map.frame)
+  flood = flood_tile(map, canopy.crowns, tile, 40, 500)
+  for (column, row) in places(map.frame).filter(place => tile.has(place.0, place.1)) {
+    expect flood.owner(column, row).map(owner => flood.crown_ids[owner])
+      == canopy.owner((column, row))
+  }
+}
+
+test "a crown follows a slope that's much longer than a tile" {
+  map = maps.map_by(100, 2, 1.0, (column, _) => 3000 - column)
+  expect grow(map, 50, tile_side: 2).crowns.map(crown => crown.cell_count) == [200]
 }

@@ -33,8 +33,8 @@ pub fn find_forest(map: Grid, settings: Settings) -> Forest {
 
   window = Window(settings.window_base, settings.window_slope, frame.cell_size)
   tops = find_tops(surface, window, settings.canopy_height)
-  canopy = grow_crowns(surface, tops, settings.canopy_height, settings.crown_floor)
-  Forest { surface, trees: canopy.crowns, gaps }
+  trees = grow_crowns(surface, tops, settings.canopy_height, settings.crown_floor)
+  Forest { surface, trees, gaps }
 }
 
 fn cells_to_cover(frame: Frame, square_meters: Size) -> i128 {
