@@ -32,22 +32,79 @@ pub fn find_peaks(map: Grid, window: Window, canopy_height: Level) -> List<Cell>
   bands.flatten()
 }
 
+// No cell of row y is both inside the circle and higher than the cell at its center.
+spec fn is_row_clear(map: Grid, column: Int, row: Int, reach: Int, y: Int) -> Bool {
+  every x in 0..map.frame.columns {
+    if (x - column) * (x - column) + (y - row) * (y - row) <= reach {
+      height_at(map, x, y) <= height_at(map, column, row)
+    }
+  }
+}
+
+spec fn height_at(map: Grid, x: Int, y: Int) -> Int {
+  map.heights.get((y + 1) * (map.frame.columns + 2) + x + 1) else -1
+}
+
 // Tries the circle's rows from the middle outward, since a higher cell is most often close by.
 simd fn is_highest_within(map: Grid, column: Int, row: Int, reach: Int) -> Bool {
+  require 0 <= column < map.frame.columns, 0 <= row < map.frame.rows, reach >= 0
+  require map.heights.size == map.frame.padded_size()
+  claim result == every y in 0..map.frame.rows { is_row_clear(map, column, row, reach, y) }
+
   frame = map.frame
-  height = map.at(column, row)
   radius = reach.isqrt()
-  var half_width = min(radius, frame.columns)
-  for dy in 0..=min(radius, max(row, frame.rows - 1 - row)) {
-    while half_width * half_width + dy * dy > reach { half_width -= 1 }
-    start = frame.cell(max(column - half_width, 0), row)
-    end = frame.cell(min(column + half_width + 1, frame.columns), row)
-    step = dy * frame.stride()
-    if dy <= row and has_higher(map.heights, start - step, end - step, height) { return false }
-    if 0 < dy < frame.rows - row and has_higher(map.heights, start + step, end + step, height) {
+  for dy in 0..min(radius, max(row, frame.rows - 1 - row)) + 1 {
+    invariant every y in 0..frame.rows {
+      if row - dy < y < row + dy { is_row_clear(map, column, row, reach, y) }
+    }
+
+    proof within_root(dy, reach)
+    if dy <= row and has_higher_in_row(map, column, row, reach, row - dy) { return false }
+    if 0 < dy < frame.rows - row and has_higher_in_row(map, column, row, reach, row + dy) {
       return false
     }
   }
 
+  prove every y in 0..frame.rows { is_row_clear(map, column, row, reach, y) } by {
+    within_root(y - row, reach)
+  }
+
   true
+}
+
+inline fn has_higher_in_row(map: Grid, column: Int, row: Int, reach: Int, y: Int) -> Bool {
+  require 0 <= column < map.frame.columns, 0 <= row < map.frame.rows, 0 <= y < map.frame.rows
+  require map.heights.size == map.frame.padded_size(), (y - row) * (y - row) <= reach
+  claim result == not is_row_clear(map, column, row, reach, y)
+
+  room = reach - (y - row) * (y - row)
+  half_width = room.isqrt()
+  (west, east) = (max(column - half_width, 0), min(column + half_width + 1, map.frame.columns))
+  first = map.frame.cell(0, y)
+  prove every x in 0..map.frame.columns {
+    ((x - column) * (x - column) <= room) == (west <= x < east)
+  } by {
+    within_root(x - column, room)
+  }
+
+  prove every cell in first + west..first + east {
+    (cell - first - column) * (cell - first - column) <= room
+      and map.heights[cell] == height_at(map, cell - first, y)
+  } by {
+    within_root(cell - first - column, room)
+  }
+
+  prove if is_row_clear(map, column, row, reach, y) {
+    every cell in first + west..first + east {
+      height_at(map, cell - first, y) <= height_at(map, column, row)
+    }
+  }
+
+  prove map.at(column, row) == height_at(map, column, row)
+  has_higher(map.heights, first + west, first + east, map.at(column, row))
+}
+
+proof fn within_root(n: Int, limit: Int) {
+  require limit >= 0
+  claim (n * n <= limit) == (-limit.isqrt() <= n <= limit.isqrt())
 }

@@ -73,9 +73,12 @@ pub simd fn find_at_maximum(heights: [Height], maximums: [Height], lowest: Heigh
 // this loads past the run's end wherever it can, and ignores the extra lanes.
 pub inline fn has_higher(heights: [Height], start: Size, end: Size, limit: Height) -> Bool {
   require start <= end <= heights.size
+  claim result == any x in start..end { heights[x] > limit }
 
   var at = start
   while at < end and at + lanes <= heights.size {
+    invariant start <= at and every x in start..min(at, end) { heights[x] <= limit }
+
     higher = masks.bitmask_x16(k => heights[at + k] > limit)
     if higher != 0 { return at + masks.first_set_bit(higher) < end }
     at += lanes

@@ -14,8 +14,15 @@ pub fn Window.new(base: Level, slope: Percent, cell_size: CellSize) -> Window {
 // The square of the radius, in cells. A cell that's dx columns and dy rows away is in the window if
 // dx * dx + dy * dy is at most this. Even the smallest window has the eight neighbors.
 pub fn Window.reach(self, height: Level) -> Int {
+  claim result >= 2
+
   radius = 10_000 * @base + 100 * @slope * height
   max(radius * radius / @cell_size / @cell_size, 2)
+}
+
+pub proof fn taller_is_never_narrower(window: Window, shorter: Level, taller: Level) {
+  require shorter <= taller
+  claim window.reach(shorter) <= window.reach(taller)
 }
 
 expect Window(100, 10, 1.0).reach(4000) == 25
