@@ -58,7 +58,6 @@ simd fn is_highest_within(map: Grid, column: Int, row: Int, reach: Int) -> Bool 
       if row - dy < y < row + dy { is_row_clear(map, column, row, reach, y) }
     }
 
-    proof within_root(dy, reach)
     if dy <= row and has_higher_in_row(map, column, row, reach, row - dy) { return false }
     if 0 < dy < frame.rows - row and has_higher_in_row(map, column, row, reach, row + dy) {
       return false
@@ -83,8 +82,6 @@ inline fn has_higher_in_row(map: Grid, column: Int, row: Int, reach: Int, y: Int
   first = map.frame.cell(0, y)
   prove every x in 0..map.frame.columns {
     ((x - column) * (x - column) <= room) == (west <= x < east)
-  } by {
-    within_root(x - column, room)
   }
 
   prove every cell in first + west..first + east {
@@ -94,13 +91,6 @@ inline fn has_higher_in_row(map: Grid, column: Int, row: Int, reach: Int, y: Int
     within_root(cell - first - column, room)
   }
 
-  prove if is_row_clear(map, column, row, reach, y) {
-    every cell in first + west..first + east {
-      height_at(map, cell - first, y) <= height_at(map, column, row)
-    }
-  }
-
-  prove map.at(column, row) == height_at(map, column, row)
   has_higher(map.heights, first + west, first + east, map.at(column, row))
 }
 

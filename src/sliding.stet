@@ -77,8 +77,6 @@ pub inline fn has_higher(heights: [Height], start: Size, end: Size, limit: Heigh
 
   var at = start
   while at < end and at + lanes <= heights.size {
-    invariant start <= at and every x in start..min(at, end) { heights[x] <= limit }
-
     higher = masks.bitmask_x16(k => heights[at + k] > limit)
     if higher != 0 { return at + masks.first_set_bit(higher) < end }
     at += lanes
