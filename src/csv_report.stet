@@ -14,30 +14,42 @@ const feature_headings: List<Text> = [
 ]
 
 // With no surveys, it lists everything on the map, and leaves the columns about a line empty.
-pub fn report(forest: Forest, surveys: [Survey], tall_height: Level) -> Text {
-  var out = csv.Writer.for_people(',', line_ending: :lf)
-  out.write_row(place_headings + feature_headings)
+// Each row goes to `add` as it's made, since one outline can take many megabytes.
+pub fn write_report<E>(
+  forest: Forest,
+  surveys: [Survey],
+  tall_height: Level,
+  add: fn([u8]) fails E,
+) {
+  add(row_text(place_headings, feature_headings))
   if surveys.is_empty() {
     no_place: List<Text> = List.filled(place_headings.size, "")
     for index in 0..forest.trees.size {
-      out.write_row((copy no_place) + tree_cells(forest, index, tall_height))
+      add(row_text(no_place, tree_cells(forest, index, tall_height)))
     }
 
-    for index in 0..forest.gaps.size { out.write_row((copy no_place) + gap_cells(forest, index)) }
+    for index in 0..forest.gaps.size { add(row_text(no_place, gap_cells(forest, index))) }
   }
 
+  // A river or a clearing may be near every line, and is slow to outline.
+  var outlined = Map<Int, List<Text>>()
   for survey in surveys {
     for near in survey.trees {
       place = place_cells(survey.line.name, near.position.along, none, near.position)
-      out.write_row(place + tree_cells(forest, near.tree, tall_height))
+      add(row_text(place, tree_cells(forest, near.tree, tall_height)))
     }
 
     for near in survey.gaps {
       place = place_cells(survey.line.name, near.from, near.to, near.nearest)
-      out.write_row(place + gap_cells(forest, near.gap))
+      add(row_text(place, outlined.get_or_insert_by(near.gap, () => gap_cells(forest, near.gap))))
     }
   }
+}
 
+fn row_text(place: [Text], feature: [Text]) -> Text {
+  var out = csv.Writer.for_people(',', line_ending: :lf)
+  for cell in place { out.write_cell(cell) }
+  for cell in feature { out.write_cell(cell) }
   out.take_text()
 }
 

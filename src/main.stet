@@ -106,15 +106,11 @@ fn run(options: Options) {
 
   forest = find_forest(map, options.settings())
   surveys = survey_lines(forest, lines, F64(options.distance.units) / 100.0)
-  report = match options.format {
-    :text => text_report.report(forest, surveys, options.tall.units)
-    :csv => {
-      print_warnings(map.frame, surveys)
-      csv_report.report(forest, surveys, options.tall.units)
-    }
-  }
-
-  io.with_stdout(add => add(report))
+  if options.format is :csv { print_warnings(map.frame, surveys) }
+  io.with_stdout(add => match options.format {
+    :text => add(text_report.report(forest, surveys, options.tall.units))
+    :csv => csv_report.write_report(forest, surveys, options.tall.units, add)
+  })
 }
 
 // CSV has no place for these, so they go to standard error.

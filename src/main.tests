@@ -88,6 +88,12 @@ test "CSV has the outlines, and its warnings go to standard error" with scenario
   })
 }
 
+test "a gap that's near two lines has its outline in both rows" with scenarios {
+  with_tool(() => {
+    expect run_command("map.asc lines.csv --format csv").stdout.count("POLYGON ((1010 2006, ") == 2
+  })
+}
+
 test "a line's name can't run as a formula, or control the terminal" with scenarios {
   with_tool(() => {
     scenarios.write_file("odd.csv", small_lines.replace("A", "=A\u{1b}"))
