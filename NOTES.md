@@ -4,6 +4,8 @@
 - **Are two peaks of exactly the same height one tree?** Only if cells of that height join them, at
   a side or a corner. With a dip between them they're two trees, even inside each other's window,
   since neither has a higher cell there and they aren't one flat top.
+- **Is a level shelf beside a taller tree a tree?** Yes, if any of its cells has no higher cell in its
+  window. Such shelves are commonest in a map that's rounded to whole meters.
 - **Should a crown take in a small bump that isn't a treetop?** The spec says downhill, so a crown
   goes around a bump and never climbs it. The bump's cap is then in no crown, and crown areas are
   low on a rough canopy. More smoothing leaves fewer bumps.
@@ -18,3 +20,24 @@
 5. A gap's outline encloses exactly its cells, and ground with no data is never called a gap.
 6. Every tree and gap near a line is listed for it once, and nothing farther away is.
 7. A map with too few heights, too many or an unreadable one is refused.
+
+## Other rules
+- Heights are rounded to centimeters. One below 0 is read as 0, and one beyond 327.67 m either way is
+  refused.
+- A cell has no data if it's `nan` or the header's `NODATA_value`, which is -9999 if it's left out.
+- A cell size below 1 mm is refused, since such a map is surely in degrees.
+- In smoothing, a neighbor that has no data or is off the map counts as level with the middle cell.
+- Gaps are found in the measured heights. Tops, crowns and the trees' reported heights use the
+  smoothed ones, so a sharp top reads a little low unless `--smooth` is 0.
+- A window includes its rim, and always has the eight neighboring cells.
+- A flat top is placed on the cell nearest its middle that has no higher cell in its window. A tie
+  goes to the northernmost, and then the westernmost.
+- A cell that two crowns could take goes to the one that comes from the higher neighbor. Level ground
+  goes to the crown that gets there first.
+- A tree is near a line if its top's center is, and a gap if any of its cells' centers is. The
+  distance is inclusive, and also reaches past a line's ends. Each is listed with its whole area.
+- A gap's `along` runs from the first to the last of its near cells, and its offset is the nearest
+  one's. Its x and y are the middle of its widest west-to-east run of cells.
+- Trees and gaps are numbered from 1, north to south, so one that's near two lines has one number.
+- Rows with the same line name make one line, even if other rows come between them. A point that
+  repeats the one before it is ignored, and a line with no length is refused.

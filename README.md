@@ -2,3 +2,74 @@
 
 Picks individual trees out of a forest height map, and reports the tall crowns and canopy gaps along
 each survey line.
+
+    stet build -o tmp/treetops
+    python3 demo/make_forest.py > tmp/forest.asc
+    tmp/treetops tmp/forest.asc demo/lines.csv --distance 3
+    tmp/treetops tmp/forest.asc demo/lines.csv --format csv > tmp/near_lines.csv
+    tmp/treetops tmp/forest.asc > tmp/whole_map.txt
+
+The first report begins like this:
+
+    Map of 300 by 200 cells of 1 m: 385 trees (141 tall), 17 gaps
+
+    Line Ridge, 240.0 m long: 7 trees (3 tall), 1 gap
+
+    along m  offset m  tree          x          y  height m  crown m²  notes
+       13.5     2.5 R    92  588043.50  547157.50     30.87    133.00  tall
+       28.5     2.5 L    85  588058.50  547162.50     12.25     25.00
+       32.5     1.5 L    89  588062.50  547161.50     12.28     42.00
+       48.5     2.5 R    93  588078.50  547157.50     28.86    155.00
+       96.5     2.5 L    86  588126.50  547162.50     49.69    272.00  tall
+      138.5     2.5 L    87  588168.50  547162.50     32.66    182.00  tall
+      231.5     1.5 R    90  588261.50  547158.50     29.59    103.00
+
+    along m  offset m  gap          x          y  area m²  notes
+    5.5-5.5     2.5 R    5  588039.50  547152.50   143.00
+
+## Input
+- **The map** is an Esri ASCII grid (AAIGrid in GDAL and QGIS) of heights above the ground. Heights
+  and coordinates are in meters, and cells are square. `-` reads it from standard input.
+- **The lines** are CSV with the columns `line`, `x` and `y`, in the map's coordinates. Each row is a
+  point, in walking order. Without this file, every tree and gap on the map is listed.
+
+## Output
+`along` is the distance from the line's start, and `offset` is the distance from the line, to the
+walker's left or right. `edge` marks a crown or a gap that touches the map's edge or missing data, and
+so may be larger. A line gets a warning if the map doesn't cover all the ground near it.
+
+With `--format csv`, the column `wkt` has each treetop's point and each gap's outline, for a GIS to
+draw, and warnings go to standard error.
+
+The exit code is 1 if a file's contents are wrong, and 2 for a wrong option or an unreadable file.
+
+## What it does
+
+| Step | Options, with their defaults |
+|-|-|
+| A gap is cells lower than the canopy that are joined by their sides. | `--canopy-height 5` (m), `--min-gap 10` (m²) |
+| Heights outside the gaps are smoothed by a weighted 3 by 3 mean. | `--smooth 1` (passes) |
+| A treetop is a canopy cell with no higher cell in a circle around it, whose radius grows with its height. A flat top is one tree. | `--window-base 1` (m), plus `--window-slope 10` (% of the height) |
+| Crowns grow downhill, highest cells first, until they meet or reach their floor. | `--crown-floor 50` (% of the height) |
+| Trees and gaps near each line are listed, and tall trees are marked. | `--distance 25` (m), `--tall 30` (m) |
+
+The defaults haven't been calibrated on field data, so try them on a plot that you know.
+
+On four cores, a made-up forest of 10,000 by 10,000 cells with 40 lines takes about 1.5 s and 500 MB.
+A map of that size that's all one flat top takes 12 s and 2.2 GB.
+
+## What's proved and what's tested
+**Proved,** for every call that returns:
+- The vector check of a cell's window passes exactly when no cell of the map inside that circle is
+  higher. Choosing which cells to check, and turning meters into the circle's size, are only tested.
+- A taller tree's window is never narrower, and every window has the eight neighboring cells.
+
+**Tested** on generated maps, against slow and plain versions:
+- The list of tops matches a plain search exactly, and a flat top counts once. A separate search in
+  Python checks the built program's vector code too.
+- No cell is in two crowns, each crown runs downhill from its top, and growing crowns in tiles on all
+  cores gives the same areas as growing them in one piece.
+- Smoothing, the gaps, their outlines, and what's near each line.
+
+Refusing damaged files and the reports' layout are tested by examples. Indexes and arithmetic that
+the compiler can't prove safe are checked at run time.
