@@ -1,104 +1,207 @@
 // The report for a spreadsheet or a GIS, with a row for each tree and gap near each line. The last
 // column holds a treetop's point or a gap's outline, as well-known text in the map's coordinates.
 import csv
+import parallel
+import ./digits { add_coordinate, add_fixed, add_meters }
 import ./forest { Forest }
-import ./grid { Frame, Level, Point, meters_text }
+import ./grid { Frame, Level, Point }
 import ./lines { Position }
-import ./outline { Ring, outline }
+import ./outline { Corner, outline }
 import ./survey { Survey }
 
-const place_headings: List<Text> = ["line", "along_m", "along_end_m", "offset_m", "side"]
-
-const feature_headings: List<Text> = [
-  "kind", "id", "x", "y", "height_m", "area_m2", "is_tall", "is_at_edge", "wkt",
-]
+const headings =
+  "line,along_m,along_end_m,offset_m,side,kind,id,x,y,height_m,area_m2,is_tall,is_at_edge,wkt\n"
 
 // With no surveys, it lists everything on the map, and leaves the columns about a line empty.
-// Each row goes to `add` as it's made, since one outline can take many megabytes.
-pub fn write_report<E>(
+// Rows go to `add` as they're made, since one outline can take many megabytes.
+pub fn write_report(
   forest: Forest,
   surveys: [Survey],
   tall_height: Level,
-  add: fn([u8]) fails E,
+  add: nonblocking fn([u8]),
 ) {
-  add(row_text(place_headings, feature_headings))
+  add(headings)
   if surveys.is_empty() {
-    no_place: List<Text> = List.filled(place_headings.size, "")
-    for index in 0..forest.trees.size {
-      add(row_text(no_place, tree_cells(forest, index, tall_height)))
-    }
+    write_unplaced(forest.frame(), forest.trees.size, 1024, add, (edit out, index) => {
+      add_tree(edit out, forest, index, tall_height)
+    })
 
-    for index in 0..forest.gaps.size { add(row_text(no_place, gap_cells(forest, index))) }
+    write_unplaced(forest.frame(), forest.gaps.size, 128, add, (edit out, index) => {
+      add_gap(edit out, forest, index)
+    })
+  } else {
+    write_surveys(forest, surveys, tall_height, add)
   }
+}
 
+// Writes `count` rows that belong to no line. A core makes `batch_size` of them at a time, and each
+// round of batches is written while the next is made.
+fn write_unplaced(
+  frame: Frame,
+  count: Size,
+  batch_size: Size,
+  add: nonblocking fn([u8]),
+  add_feature: pure fn(edit Text, Int),
+) {
+  rows = Rows(frame, "")
+  round_size = 24 * batch_size
+  var ready = List<Text>()
+  for first in 0..count + round_size by round_size {
+    batch_count = (count - first).clamp(0, round_size).ceil_div(batch_size)
+    (_, made) = parallel.both_complete(
+      () => for text in ready { add(text) },
+      () => parallel.filled_by(batch_count, batch => {
+        start = first + batch * batch_size
+        var out = ""
+        out.reserve(128 * min(count - start, batch_size))
+        for index in start..min(start + batch_size, count) {
+          rows.add(edit out, (edit row) => {
+            row.add(",,,,")
+            add_feature(edit row, index)
+          })
+        }
+
+        out
+      }),
+    )
+
+    ready = made
+  }
+}
+
+fn write_surveys(forest: Forest, surveys: [Survey], tall_height: Level, add: fn([u8])) {
   // A river or a clearing may be near every line, and is slow to outline.
-  var outlined = Map<Int, List<Text>>()
-  for survey in surveys {
-    for near in survey.trees {
-      place = place_cells(survey.line.name, near.position.along, none, near.position)
-      add(row_text(place, tree_cells(forest, near.tree, tall_height)))
-    }
+  near_gaps = Set.of(surveys.flat_map(survey => survey.gaps.map(near => near.gap))).keys().sorted()
+  gap_cells = parallel.map(near_gaps, gap => {
+    var out = ""
+    add_gap(edit out, forest, gap)
+    out
+  })
 
-    for near in survey.gaps {
-      place = place_cells(survey.line.name, near.from, near.to, near.nearest)
-      add(row_text(place, outlined.get_or_insert_by(near.gap, () => gap_cells(forest, near.gap))))
+  for batch in surveys.chunks(32) {
+    tree_rows = parallel.map(batch, survey => tree_rows(forest, survey, tall_height))
+    for index, survey in batch {
+      add(tree_rows[index])
+      rows = Rows(forest.frame(), survey.line.name)
+      var out = ""
+      for near in survey.gaps {
+        out.clear()
+        rows.add(edit out, (edit row) => {
+          add_place(edit row, near.from, near.to, near.nearest)
+          row.add(gap_cells[near_gaps.partition_point(gap => gap < near.gap)])
+        })
+
+        add(out)
+      }
     }
   }
 }
 
-fn row_text(place: [Text], feature: [Text]) -> Text {
+fn tree_rows(forest: Forest, survey: Survey, tall_height: Level) -> Text {
+  rows = Rows(forest.frame(), survey.line.name)
+  var out = ""
+  for near in survey.trees {
+    rows.add(edit out, (edit row) => {
+      add_place(edit row, near.position.along, none, near.position)
+      add_tree(edit row, forest, near.tree, tall_height)
+    })
+  }
+
+  out
+}
+
+// Makes the rows of one line. Most need no escaping, but an odd name or a negative coordinate can
+// look like a formula, and then the library writes the row.
+type Rows { line: Text, is_plain: Bool }
+
+fn Rows.new(frame: Frame, line: Str) -> Rows {
+  is_positive = frame.south_west.x >= 0.0 and frame.south_west.y >= 0.0
+  Rows {
+    line,
+    is_plain: is_positive and escaped_row(line, "1,\"(1, 1)\"") == "{line},1,\"(1, 1)\"\n",
+  }
+}
+
+// `add_cells` adds all but the first cell, with commas between them. Only the last may be quoted.
+inline fn Rows.add(self, edit out: Text, add_cells: fn(edit Text)) {
+  start = out.size
+  if @is_plain {
+    out.add(@line)
+    out.push(',')
+  }
+
+  add_cells(edit out)
+  if @is_plain {
+    out.push('\n')
+  } else {
+    row = escaped_row(@line, out[start..])
+    out.truncate(start)
+    out.add(row)
+  }
+}
+
+fn escaped_row(line: Str, cells: Str) -> Text {
   var out = csv.Writer.for_people(',', line_ending: :lf)
-  for cell in place { out.write_cell(cell) }
-  for cell in feature { out.write_cell(cell) }
+  out.write_cell(line)
+  (unquoted, quoted) = cells.cut('"')
+  for cell in unquoted.trim_suffix(",").split(',') { out.write_cell(cell) }
+  if quoted is some(last) { out.write_cell(last.trim_suffix("\"")) }
   out.take_text()
 }
 
-fn place_cells(line: Str, from: F64, to: F64?, nearest: Position) -> List<Text> {
-  offset = nearest.offset.to_fixed(2)
-  side = if offset == "0.00" { "" } else { nearest.side.name }
-  [line, from.to_fixed(2), to.map(end => end.to_fixed(2)) else "", offset, side]
+fn add_place(edit out: Text, from: F64, to: F64?, nearest: Position) {
+  add_fixed(edit out, from, 2)
+  out.push(',')
+  if to is some(end) { add_fixed(edit out, end, 2) }
+  out.push(',')
+  add_fixed(edit out, nearest.offset, 2)
+  out.add(
+    if out.ends_with(",0.00") { ",," } else if nearest.side is :left { ",left," } else { ",right," }
+  )
 }
 
-fn tree_cells(forest: Forest, index: Int, tall_height: Level) -> List<Text> {
-  (frame, tree) = (forest.surface.frame, forest.trees[index])
+fn add_tree(edit out: Text, forest: Forest, index: Int, tall_height: Level) {
+  (frame, tree) = (forest.frame(), forest.trees[index])
   top = frame.center(tree.top)
-  [
-    "tree",
-    "{index + 1}",
-    coordinate(top.x),
-    coordinate(top.y),
-    meters_text(tree.height),
-    frame.area(tree.cell_count).to_fixed(2),
-    "{tree.is_tall(tall_height)}",
-    "{tree.is_at_edge}",
-    "POINT ({pair(top)})",
-  ]
+  out.add("tree,{index + 1},")
+  add_point(edit out, top, ',')
+  out.push(',')
+  add_meters(edit out, tree.height)
+  out.push(',')
+  add_fixed(edit out, frame.area(tree.cell_count), 2)
+  out.add(",{tree.is_tall(tall_height)},{tree.is_at_edge},POINT (")
+  add_point(edit out, top, ' ')
+  out.push(')')
 }
 
-fn gap_cells(forest: Forest, index: Int) -> List<Text> {
-  (frame, gap) = (forest.surface.frame, forest.gaps[index])
-  marker = frame.center(gap.marker())
-  rings = outline(frame, gap).map(ring => ring_text(frame, ring))
-  [
-    "gap",
-    "{index + 1}",
-    coordinate(marker.x),
-    coordinate(marker.y),
-    "",
-    frame.area(gap.cell_count).to_fixed(2),
-    "",
-    "{gap.is_at_edge}",
-    "POLYGON ({rings.join(", ")})",
-  ]
+fn add_gap(edit out: Text, forest: Forest, index: Int) {
+  (frame, gap) = (forest.frame(), forest.gaps[index])
+  out.add("gap,{index + 1},")
+  add_point(edit out, frame.center(gap.marker()), ',')
+  out.add(",,")
+  add_fixed(edit out, frame.area(gap.cell_count), 2)
+  out.add(",,{gap.is_at_edge},\"POLYGON (")
+  for number, ring in outline(frame, gap) {
+    out.add(if number == 0 { "(" } else { ", (" })
+    for corner in ring {
+      add_corner(edit out, frame, corner)
+      out.add(", ")
+    }
+
+    // A ring's text ends by repeating its first corner.
+    add_corner(edit out, frame, ring[0])
+    out.push(')')
+  }
+
+  out.add(")\"")
 }
 
-// A ring's text ends by repeating its first corner.
-fn ring_text(frame: Frame, ring: Ring) -> Text {
-  pairs = ring.map(corner => pair(frame.point(F64(corner.column), F64(corner.row))))
-  "({pairs.join(", ")}, {pairs[0]})"
+inline fn add_corner(edit out: Text, frame: Frame, corner: Corner) {
+  add_point(edit out, frame.point(F64(corner.column), F64(corner.row)), ' ')
 }
 
-fn pair(point: Point) -> Text { "{coordinate(point.x)} {coordinate(point.y)}" }
-
-// Four places tell the smallest cells apart, and drop a float's noise.
-fn coordinate(meters: F64) -> Text { meters.round_to(4).without_exponent() }
+inline fn add_point(edit out: Text, point: Point, separator: Ascii) {
+  add_coordinate(edit out, point.x)
+  out.push(separator)
+  add_coordinate(edit out, point.y)
+}

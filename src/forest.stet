@@ -18,6 +18,8 @@ pub data Settings {
 // The trees and the gaps are each in reading order.
 pub data Forest { surface: Grid, trees: List<Crown>, gaps: List<Gap> }
 
+pub fn Forest.frame(self) -> Frame { @surface.frame }
+
 pub fn find_forest(map: Grid, settings: Settings) -> Forest {
   frame = map.frame
 

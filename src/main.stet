@@ -107,9 +107,11 @@ fn run(options: Options) {
   forest = find_forest(map, options.settings())
   surveys = survey_lines(forest, lines, F64(options.distance.units) / 100.0)
   if options.format is :csv { print_warnings(map.frame, surveys) }
+
+  // Its `add` can't be called beside a parallel loop, but it still fails if any output was lost.
   io.with_stdout(add => match options.format {
     :text => add(text_report.report(forest, surveys, options.tall.units))
-    :csv => csv_report.write_report(forest, surveys, options.tall.units, add)
+    :csv => csv_report.write_report(forest, surveys, options.tall.units, text => Stdout.write(text))
   })
 }
 
