@@ -10,9 +10,6 @@ pub const max_height = 32_767
 // A height in centimeters that can't be `no_data`.
 pub type Level = Int where 0 <= it <= max_height
 
-// Writes a height in meters, with all of its digits.
-pub fn meters_text(height: Level) -> Text { "{height / 100}.{(height % 100).zero_pad(2)}" }
-
 // A cell's position in `Grid.heights`. Cells are in reading order, from the north-west corner.
 pub type Cell = Int
 

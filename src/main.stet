@@ -108,10 +108,11 @@ fn run(options: Options) {
   surveys = survey_lines(forest, lines, F64(options.distance.units) / 100.0)
   if options.format is :csv { print_warnings(map.frame, surveys) }
 
-  // Its `add` can't be called beside a parallel loop, but it still fails if any output was lost.
-  io.with_stdout(add => match options.format {
-    :text => add(text_report.report(forest, surveys, options.tall.units))
-    :csv => csv_report.write_report(forest, surveys, options.tall.units, text => Stdout.write(text))
+  // Its own writer can't be called beside a parallel loop, but it still fails if output was lost.
+  tall = options.tall.units
+  io.with_stdout(_ => match options.format {
+    :text => text_report.write_report(forest, surveys, tall, text => Stdout.write(text))
+    :csv => csv_report.write_report(forest, surveys, tall, text => Stdout.write(text))
   })
 }
 

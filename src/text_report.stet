@@ -1,57 +1,60 @@
 // The report for people to read. Trees and gaps are numbered from 1, across the whole map.
+import parallel
 import printf
-import unicode
+import ./columns { Table }
+import ./digits { add_fixed, add_meters }
 import ./forest { Forest }
-import ./grid { Level, meters_text }
+import ./grid { Level, Point }
 import ./lines { Position }
 import ./survey { Survey }
 
 // With no surveys, it lists everything on the map.
-pub fn report(forest: Forest, surveys: [Survey], tall_height: Level) -> Text {
-  frame = forest.surface.frame
+pub fn write_report(forest: Forest, surveys: [Survey], tall_height: Level, add: fn([u8])) {
+  frame = forest.frame()
   tall_count = forest.trees.count(tree => tree.is_tall(tall_height))
-  var out = "Map of {frame.columns} by {frame.rows} cells of {frame.cell_size} m: "
-  out.add("{counts(forest.trees.size, tall_count, forest.gaps.size)}\n")
-  if surveys.is_empty() {
-    out.add(
-      aligned(
-        tree_headings,
-        List.filled_by(forest.trees.size, n => tree_cells(forest, n, tall_height)),
-      )
-    )
-    out.add(aligned(gap_headings, List.filled_by(forest.gaps.size, n => gap_cells(forest, n))))
+  add("Map of {frame.columns} by {frame.rows} cells of {frame.cell_size} m: ")
+  add("{counts(forest.trees.size, tall_count, forest.gaps.size)}\n")
+  if surveys.is_empty() { add(whole_map(forest, tall_height)) }
+
+  for batch in surveys.chunks(32) {
+    for section in parallel.map(batch, survey => line_section(forest, survey, tall_height)) {
+      add(section)
+    }
   }
+}
 
-  for survey in surveys { out.add(line_section(forest, survey, tall_height)) }
-
+fn whole_map(forest: Forest, tall_height: Level) -> Text {
+  var trees = Table(tree_headings), gaps = Table(gap_headings), out = ""
+  for index in 0..forest.trees.size { add_tree(edit trees, forest, index, tall_height) }
+  for index in 0..forest.gaps.size { add_gap(edit gaps, forest, index) }
+  trees.add_to(edit out)
+  gaps.add_to(edit out)
   out
 }
 
 fn line_section(forest: Forest, survey: Survey, tall_height: Level) -> Text {
   tall_count = survey.trees.count(near => forest.trees[near.tree].is_tall(tall_height))
-  var out = "\nLine {printf.replace_control_chars(survey.line.name)}, {survey.line.length.to_fixed(1)} m long: "
+  name = printf.replace_control_chars(survey.line.name)
+  var out = "\nLine {name}, {survey.line.length.to_fixed(1)} m long: "
   out.add("{counts(survey.trees.size, tall_count, survey.gaps.size)}\n")
-  for warning in survey.warnings(forest.surface.frame) { out.add("Warning: {warning}\n") }
+  for warning in survey.warnings(forest.frame()) { out.add("Warning: {warning}\n") }
 
-  tree_rows = survey.trees.map(near => {
-    with_place(
-      near.position.along.to_fixed(1),
-      near.position,
-      tree_cells(forest, near.tree, tall_height),
-    )
-  })
+  var trees = Table(place_headings + tree_headings), gaps = Table(place_headings + gap_headings)
+  for near in survey.trees {
+    trees.add((edit cell) => add_fixed(edit cell, near.position.along, 1))
+    trees.add((edit cell) => add_offset(edit cell, near.position))
+    add_tree(edit trees, forest, near.tree, tall_height)
+  }
 
-  gap_rows = survey.gaps.map(near => {
-    with_place(
-      "{near.from.to_fixed(1)}-{near.to.to_fixed(1)}",
-      near.nearest,
-      gap_cells(forest, near.gap),
-    )
-  })
+  for near in survey.gaps {
+    gaps.add((edit cell) => cell.add("{near.from.to_fixed(1)}-{near.to.to_fixed(1)}"))
+    gaps.add((edit cell) => add_offset(edit cell, near.nearest))
+    add_gap(edit gaps, forest, near.gap)
+  }
 
+  trees.add_to(edit out)
+  gaps.add_to(edit out)
   out
-    + aligned(place_headings + tree_headings, tree_rows)
-    + aligned(place_headings + gap_headings, gap_rows)
 }
 
 fn counts(trees: Int, tall: Int, gaps: Int) -> Text {
@@ -62,52 +65,36 @@ const place_headings: List<Text> = ["along m", "offset m"]
 const tree_headings: List<Text> = ["tree", "x", "y", "height m", "crown m²", "notes"]
 const gap_headings: List<Text> = ["gap", "x", "y", "area m²", "notes"]
 
-fn with_place(take along: Text, position: Position, cells: [Text]) -> List<Text> {
-  offset = position.offset.to_fixed(1)
-  side = match position.side {
-    :left => "L"
-    :right => "R"
-  }
-
-  var row: List<Text> = [along, "{offset} {if offset == "0.0" { " " } else { side }}"]
-  row.extend(cells)
-  row
+fn add_offset(edit out: Text, position: Position) {
+  start = out.size
+  add_fixed(edit out, position.offset, 1)
+  out.add(if out[start..] == "0.0" { "  " } else if position.side is :left { " L" } else { " R" })
 }
 
-fn tree_cells(forest: Forest, index: Int, tall_height: Level) -> List<Text> {
-  (frame, tree) = (forest.surface.frame, forest.trees[index])
-  top = frame.center(tree.top)
-  var notes = List<Text>()
-  if tree.is_tall(tall_height) { notes.push("tall") }
-  if tree.is_at_edge { notes.push("edge") }
-  area = frame.area(tree.cell_count).to_fixed(2)
-  [
-    "{index + 1}",
-    top.x.to_fixed(2),
-    top.y.to_fixed(2),
-    meters_text(tree.height),
-    area,
-    notes.join(", "),
-  ]
+fn add_tree(edit rows: Table, forest: Forest, index: Int, tall_height: Level) {
+  (frame, tree) = (forest.frame(), forest.trees[index])
+  add_number_and_point(edit rows, index + 1, frame.center(tree.top))
+  rows.add((edit cell) => add_meters(edit cell, tree.height))
+  rows.add((edit cell) => add_fixed(edit cell, frame.area(tree.cell_count), 2))
+  rows.add((edit cell) => cell.add(notes(tree.is_tall(tall_height), tree.is_at_edge)))
 }
 
-fn gap_cells(forest: Forest, index: Int) -> List<Text> {
-  (frame, gap) = (forest.surface.frame, forest.gaps[index])
-  marker = frame.center(gap.marker())
-  area = frame.area(gap.cell_count).to_fixed(2)
-  [
-    "{index + 1}",
-    marker.x.to_fixed(2),
-    marker.y.to_fixed(2),
-    area,
-    if gap.is_at_edge { "edge" } else { "" },
-  ]
+fn add_gap(edit rows: Table, forest: Forest, index: Int) {
+  (frame, gap) = (forest.frame(), forest.gaps[index])
+  add_number_and_point(edit rows, index + 1, frame.center(gap.marker()))
+  rows.add((edit cell) => add_fixed(edit cell, frame.area(gap.cell_count), 2))
+  rows.add((edit cell) => cell.add(notes(false, gap.is_at_edge)))
 }
 
-// Every column holds numbers, apart from the last.
-fn aligned(headings: [Text], take rows: List<List<Text>>) -> Text {
-  if rows.is_empty() { return "" }
+fn add_number_and_point(edit rows: Table, number: Int, point: Point) {
+  rows.add((edit cell) => cell.add_int(number))
+  rows.add((edit cell) => add_fixed(edit cell, point.x, 2))
+  rows.add((edit cell) => add_fixed(edit cell, point.y, 2))
+}
 
-  rows.insert(0, headings.list())
-  "\n" + unicode.format_table(rows, List.filled(headings.size - 1, unicode.Align.right))
+table notes(is_tall: Bool, is_at_edge: Bool) -> Str {
+  true  | true  => "tall, edge"
+  true  | false => "tall"
+  false | true  => "edge"
+  false | false => ""
 }
