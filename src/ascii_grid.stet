@@ -1,7 +1,8 @@
 // Reads an Esri ASCII grid: a header of names and values, and then the heights in meters, row by
 // row from the north. Words may be separated by any white space.
 import parallel
-import ./grid { CellSize, Frame, Grid, Height, Level, Point, max_height, no_data }
+import ./grid { CellSize, Frame, Grid, Height, Point, no_data }
+import ./heights { HeightParser, parse_number, spaces }
 
 pub type Problem =
   | not_a_grid
@@ -29,16 +30,11 @@ pub fn Problem.message(self) -> Text {
   }
 }
 
-const spaces = ascii_set(" \t\r\n")
-const digits = ascii_set("0123456789")
-
 // ## The header
 
 type Key = ncols | nrows | xllcorner | yllcorner | xllcenter | yllcenter | cellsize | nodata_value
 
 type Header { values: Map<Key, F64> = Map() }
-
-fn parse_number(word: [u8]) -> F64? { word.to_float() else word.to_inf_or_nan() }
 
 // Reads the header, and returns it with the text that follows it.
 fn split_header(text: [u8]) -> (Header, [u8]) {
@@ -97,75 +93,6 @@ fn Header.frame(self) -> Frame {
 
 // ## The heights
 
-// Returns none if the word is neither a height nor a mark for missing data. Laser scans put some
-// ground a little below zero, so a negative height is read as zero.
-fn parse_height(word: [u8], missing: F64) -> Height? {
-  meters = try parse_number(word)
-
-  // Most maps hold 32-bit floats, which the header and the cells may print to different lengths.
-  if meters.is_nan() or F32(meters) == F32(missing) { return no_data }
-  centimeters = try (meters * 100.0).round().to_int(-max_height, max_height)
-  i16(max(centimeters, 0))
-}
-
-// The heights in a piece of the text, up to the first word that isn't one.
-type Piece { heights: List<Height>, has_bad_word: Bool }
-
-fn parse_piece(text: [u8], missing: F64) -> Piece {
-  // A word that's within rounding of the mark for missing data needs the exact comparison.
-  missing_centimeters = (missing * 100.0).to_int(0, max_height) else -9
-  var heights = List<Height>(), at = text.skip(0, spaces)
-  while at < text.size {
-    var end = at
-    if scan_decimal(text, edit end) is some(centimeters)
-        and (centimeters - missing_centimeters).abs() > 1 {
-      heights.push(i16(centimeters))
-    } else {
-      end = at + text[at..].find_in_or_end(spaces)
-      height = parse_height(text[at..end], missing)
-        else return Piece { heights, has_bad_word: true }
-      heights.push(height)
-    }
-
-    at = end
-    while at < text.size and spaces.has(text[at]) { at += 1 }
-  }
-
-  Piece { heights, has_bad_word: false }
-}
-
-// The fast path, for a word such as 7 or 23.45. It moves `at` to the word's end. It returns none
-// for any other kind of word, and for one whose third decimal place makes the rounding a close
-// call.
-inline fn scan_decimal(text: [u8], edit at: Int) -> Level? {
-  var meters = try next_digit(text, edit at)
-  while next_digit(text, edit at) is some(digit) {
-    meters = 10 * meters + digit
-    if meters > max_height { return none }
-  }
-
-  var centimeters = 100 * meters
-  if text.get(at) == '.' {
-    at += 1
-    centimeters += 10 * (next_digit(text, edit at) else 0)
-    centimeters += next_digit(text, edit at) else 0
-    if next_digit(text, edit at) is some(millimeters) {
-      if millimeters is 4 | 5 { return none }
-      centimeters += Int(millimeters > 5)
-      at = text.skip(at, digits)
-    }
-  }
-
-  if at < text.size and not spaces.has(text[at]) { return none }
-  Level.of(centimeters)
-}
-
-inline fn next_digit(text: [u8], edit at: Int) -> Int? {
-  digit = try (try text.get(at)).to_digit(10)
-  at += 1
-  digit
-}
-
 // Cuts the text between words, into pieces of at least `size` bytes, apart from the last.
 fn split_pieces(text: [u8], size: Size) -> List<[u8]> {
   var pieces = List<[u8]>(), rest = text
@@ -201,7 +128,12 @@ pub fn Parser.new(first_block: [u8]) -> Parser {
 // The block is parsed on all cores, in pieces of about `piece_size` bytes.
 pub fn Parser.add(edit self, block: [u8], piece_size: Size = 1 << 17) {
   missing = @missing
-  for piece in parallel.map(split_pieces(block, piece_size), text => parse_piece(text, missing)) {
+  pieces = parallel.map(split_pieces(block, piece_size), text => {
+    var parser = HeightParser(missing)
+    parser.parse(text)
+  })
+
+  for piece in pieces {
     @append(piece.heights)
     if piece.has_bad_word {
       if @row == @frame.rows { fail Problem.too_many_heights }

@@ -1,4 +1,5 @@
 import tasks
+import ./grid { Level }
 
 fn parse(text: [u8]) -> Grid { Parser.new(text).finish() }
 
@@ -86,21 +87,4 @@ test "damaged input is read or refused, without a panic or a hang" (position: u1
   _ = tasks.isolated(limits: tasks.Limits { cpu: :total(1s), memory: 1 << 28 }, () => {
     parse(input).heights.size catch _ { 0 }
   })
-}
-
-test "the fast path reads each word as the general parser does" {
-  ending = each("", "\n")
-  for missing in [-9999.0, 0.0, 0.29, 2.555, 327.0, F64.nan()] {
-    for whole in ["", "0", "2", "007", "326", "327", "328", "99999999999999999999", "-1", "+1"] {
-      for fraction in ["", ".", ".0", ".3", ".29", ".554", ".555", ".556", ".67", ".679", ".995"] {
-        for tail in ["", "0", "00000001", "99999999999999999999", "e1", "x", "."] {
-          word = whole + fraction + tail
-          if word.is_empty() { continue }
-          expected = parse_height(word, missing)
-          piece = parse_piece(word + ending, missing)
-          expect (piece.heights.first(), piece.has_bad_word) == (expected, expected is none)
-        }
-      }
-    }
-  }
 }
