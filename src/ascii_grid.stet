@@ -1,8 +1,7 @@
 // Reads an Esri ASCII grid: a header of names and values, and then the heights in meters, row by
 // row from the north. Words may be separated by any white space.
-import parallel
-import ./grid { CellSize, Frame, Grid, Height, Point, no_data }
-import ./heights { HeightParser, parse_number, spaces }
+import ./grid { CellSize, Frame, Point }
+import ./heights { Piece, parse_number, spaces }
 
 pub type Problem =
   | not_a_grid
@@ -94,7 +93,7 @@ fn Header.frame(self) -> Frame {
 // ## The heights
 
 // Cuts the text between words, into pieces of at least `size` bytes, apart from the last.
-fn split_pieces(text: [u8], size: Size) -> List<[u8]> {
+pub fn split_pieces(text: [u8], size: Size) -> List<[u8]> {
   var pieces = List<[u8]>(), rest = text
   while rest.size > size {
     end = size + rest[size..].find_in_or_end(spaces)
@@ -106,68 +105,38 @@ fn split_pieces(text: [u8], size: Size) -> List<[u8]> {
   pieces
 }
 
-// Builds a grid from a file's blocks, so that the whole text is never in memory. The grid grows
-// with the heights that arrive, and so a damaged header can't ask for memory.
-pub type Parser {
-  frame: Frame,
-  missing: F64,
-  heights: List<Height> = [],
-  column: Int = 0,  // The column and the row are those of the next height.
-  row: Int = 0,
-}
+// What the header says of the heights, and how many of them have arrived.
+pub type Body { pub readonly frame: Frame, pub readonly missing: F64, arrived: Int = 0 }
 
-// The first block has to hold the whole header. No block may end inside a word.
-pub fn Parser.new(first_block: [u8]) -> Parser {
-  (header, rest) = split_header(first_block)
+// Returns the header's size too. The text has to be the whole file, or pass `has_whole_header`.
+pub fn Body.after_header(text: [u8]) -> (Body, Size) {
+  (header, rest) = split_header(text)
   missing = header.values.get(:nodata_value) else -9999.0  // This is the format's default.
-  var parser = Parser { frame: header.frame(), missing }
-  parser.add(rest)
-  parser
+  (Body { frame: header.frame(), missing }, text.size - rest.size)
 }
 
-// The block is parsed on all cores, in pieces of about `piece_size` bytes.
-pub fn Parser.add(edit self, block: [u8], piece_size: Size = 1 << 17) {
-  missing = @missing
-  pieces = parallel.map(split_pieces(block, piece_size), text => {
-    var parser = HeightParser(missing)
-    parser.parse(text)
-  })
+// The longest header has a name and a value for each key. It takes one more word to see that it has
+// ended, and another to see that that one is whole.
+pub fn has_whole_header(text: [u8]) -> Bool {
+  var rest = text
+  for _ in 0..2 * Key.all.size + 2 { rest = split_word(rest).1 }
+  not rest.is_empty()
+}
 
-  for piece in pieces {
-    @append(piece.heights)
-    if piece.has_bad_word {
-      if @row == @frame.rows { fail Problem.too_many_heights }
-      fail Problem.bad_height(@row + 1, @column + 1)
-    }
+// Counts the next piece's heights, and fails at the first that's wrong or one too many.
+pub fn Body.count(edit self, piece: Piece) {
+  @arrived += piece.heights.size
+  if @arrived + Int(piece.has_bad_word) > @expected() { fail Problem.too_many_heights }
+  if piece.has_bad_word {
+    fail Problem.bad_height(@arrived / @frame.columns + 1, @arrived % @frame.columns + 1)
   }
 }
 
-fn Parser.append(edit self, heights: [Height]) {
-  var rest = heights
-  while not rest.is_empty() {
-    if @row == @frame.rows { fail Problem.too_many_heights }
-    count = min(rest.size, @frame.columns - @column)
-    if @column == 0 { @heights.push(no_data) }
-    @heights.extend(rest[..count])
-    rest = rest[count..]
-    @column += count
-    if @column == @frame.columns { @end_row() }
-  }
+pub fn Body.finish(self) {
+  if @arrived < @expected() { fail Problem.too_few_heights }
 }
 
-fn Parser.end_row(edit self) {
-  @heights.push(no_data)
-
-  // The northern border waits until a whole row has shown that the map really is this wide.
-  if @row == 0 { @heights = List.filled(@frame.stride(), no_data) + @heights }
-  (@column, @row) = (0, @row + 1)
-}
-
-pub fn Parser.finish(take self) -> Grid {
-  if @row < @frame.rows { fail Problem.too_few_heights }
-  @heights.grow_by(@frame.stride(), no_data)
-  Grid { frame: @frame, heights: take @heights }
-}
+fn Body.expected(self) -> i128 { i128(@frame.columns) * i128(@frame.rows) }
 
 // The size of the longest start of `block` that can't end inside a word.
 pub fn whole_words_size(block: [u8]) -> Size {

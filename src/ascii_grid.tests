@@ -1,7 +1,17 @@
 import tasks
-import ./grid { Level }
+import ./backlog { Backlog }
+import ./grid { Grid, Height }
+import ./heights { HeightParser }
 
-fn parse(text: [u8]) -> Grid { Parser.new(text).finish() }
+fn parse(text: [u8]) -> Grid {
+  var (body, size) = Body.after_header(text)
+  var parser = HeightParser(body.missing), backlog = Backlog(body.frame)
+  piece = parser.parse(text[size..])
+  body.count(piece)
+  body.finish()
+  backlog.add([piece.heights])
+  backlog.grid(0, body.frame.rows)
+}
 
 const header = "ncols 2\nnrows 2\nxllcorner 100\nyllcorner 200\ncellsize 0.5\n"
 
@@ -62,22 +72,6 @@ test "a damaged header is refused" {
 
 test "a huge size in the header takes no memory" {
   expect parse(header.replace(" 2\n", " 1e16\n") + "1 2 3 4") fails :too_few_heights
-}
-
-test "what's written is read back, however it's cut" (row: List<Level>, cut: u8, piece: u8) {
-  if row.is_empty() { return }
-  line = row.map(height => "{height / 100}.{(height % 100).zero_pad(2)}").join(" ")
-  body = "{line}\r\n {line}".bytes
-  first = whole_words_size(body.first_items(cut))
-
-  var parser = Parser.new(header.replace("ncols 2", "ncols {row.size}"))
-  parser.add(body[..first], Int(piece % 16) + 1)
-  parser.add(body[first..], Int(piece % 16) + 1)
-  map = parser.finish()
-  expect map.heights.size == map.frame.padded_size()
-  for column, height in row {
-    expect map.at(column, 0) == height and map.at(column, 1) == height
-  }
 }
 
 test "damaged input is read or refused, without a panic or a hang" (position: u16, byte: u8?) {

@@ -5,10 +5,12 @@ import cli
 import io
 import system
 import ./ascii_grid
+import ./backlog { Backlog }
 import ./csv_report
 import ./forest { Settings, find_forest }
 import ./grid { Frame, Grid }
 import ./lines { Line, parse_lines }
+import ./map_reader { MapReader }
 import ./survey { Survey, survey_lines }
 import ./text_report
 import ./window { Percent }
@@ -62,34 +64,11 @@ fn Options.settings(self) -> Settings {
 // A file could be read, but what it holds is wrong.
 type BadInput { file: Text, reason: Text }
 
-// How much of the map's text is in memory at once.
-const block_size = 1 << 22
-
-// Passes the next block to `use`. A block ends between words, and is empty at the end of the input.
-fn with_next_block<R: Owned, E>(edit input: io.Reader, use: fn([u8]) -> R fails E) -> R {
-  var wanted = block_size, size = 0
-  while size == 0 {
-    is_last = input.fill(wanted) < wanted
-    size = if is_last {
-      input.buffered().size
-    } else {
-      ascii_grid.whole_words_size(input.buffered())
-    }
-
-    if is_last { break }
-    wanted *= 2
-  }
-
-  answer = use(input.buffered()[..size])
-  input.skip(size)
-  answer
-}
-
 fn read_grid(file: cli.FileOrDash) -> Grid {
-  var input = io.reader_or_stdin(file.path())
-  var parser = with_next_block(edit input, block => ascii_grid.Parser.new(block))
-  while input.fill(1) > 0 { with_next_block(edit input, block => parser.add(block)) }
-  parser.finish()
+  var reader = MapReader.open(file.path())
+  var backlog = Backlog(reader.frame())
+  while reader.next() is some(pieces) { backlog.add(pieces) }
+  backlog.grid(0, reader.frame().rows)
 }
 
 fn read_lines(file: cli.File) -> List<Line> {

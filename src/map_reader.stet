@@ -1,0 +1,121 @@
+// Reads a map's heights a round at a time, so that its whole text is never in memory. The cores
+// read and parse a file side by side. A pipe is read in order, and then parsed on all cores.
+import cores
+import io
+import parallel
+import ./ascii_grid { Body, has_whole_header, split_pieces, whole_words_size }
+import ./grid { Frame, Height }
+import ./heights { HeightParser, Piece, spaces }
+
+// A piece's text stays in a core's cache while it's parsed. A job is some pieces in a row.
+pub data Sizes { piece: Size = 1 << 17, job: Size = 1 << 19, round: Size = 1 << 25 }
+  where 1 <= piece <= job <= round
+
+// The heights are in the bytes `start..end`, and those before `at` have been read.
+type Region { file: io.File, start: Int, end: Int, at: Int }
+
+type Input = file(Region) | stream(io.Reader)
+
+pub type MapReader { input: Input, body: Body, sizes: Sizes }
+
+// Reads the header of the file, or of standard input if there's no path.
+pub fn MapReader.open(path: Path?, sizes: Sizes = Sizes {}) -> MapReader {
+  opened = if path is some(name) { io.open(name) } else { io.open_stdin() }
+  some(file) = take opened else return from_stream(io.stdin(), sizes)
+  stat = file.stat()
+  if stat.kind is not :file or stat.size == 0 { return from_stream(file.into_reader(), sizes) }
+
+  var reader = file.reader()
+  (body, start) = read_header(edit reader)
+  MapReader { input: :file(Region { file, start, end: stat.size, at: start }), body, sizes }
+}
+
+fn from_stream(take reader: io.Reader, sizes: Sizes) -> MapReader {
+  (body, size) = read_header(edit reader)
+  reader.skip(size)
+  MapReader { input: :stream(reader), body, sizes }
+}
+
+fn read_header(edit reader: io.Reader) -> (Body, Size) {
+  var wanted = 1024
+  while reader.fill(wanted) >= wanted and not has_whole_header(reader.buffered()) { wanted *= 2 }
+  Body.after_header(reader.buffered())
+}
+
+pub fn MapReader.frame(self) -> Frame { @body.frame }
+
+// Returns the next heights in reading order, or none once the whole map has been read.
+pub fn MapReader.next(edit self) -> List<List<Height>>? {
+  pieces = match edit @input {
+    :file(region) => region.read_round(@body.missing, @sizes)
+    :stream(reader) => read_block(edit reader, @body.missing, @sizes)
+  }
+
+  if pieces.is_empty() {
+    @body.finish()
+    return none
+  }
+
+  var heights = List<List<Height>>()
+  for piece in take pieces {
+    @body.count(piece)
+    heights.push(take piece.heights)
+  }
+
+  heights
+}
+
+fn read_block(edit reader: io.Reader, missing: F64, sizes: Sizes) -> List<Piece> {
+  // A block ends between words.
+  var wanted = 8 * sizes.job, size = 0
+  while size == 0 {
+    is_last = reader.fill(wanted) < wanted
+    size = if is_last { reader.buffered().size } else { whole_words_size(reader.buffered()) }
+    if is_last and size == 0 { return [] }
+    wanted *= 2
+  }
+
+  pieces = parallel.map(split_pieces(reader.buffered()[..size], sizes.piece), text => {
+    var parser = HeightParser(missing)
+    parser.parse(text)
+  })
+
+  reader.skip(size)
+  pieces
+}
+
+fn Region.read_round(edit self, missing: F64, sizes: Sizes) -> List<Piece> {
+  (first, end) = (@at, min(@at + sizes.round, @end))
+  starts = List.filled_by((end - first).ceil_div(sizes.job), job => first + job * sizes.job)
+  by_job = cores.map(starts, start => {
+    var parser = HeightParser(missing), buffer = List<u8>(), pieces = List<Piece>()
+    job_end = min(start + sizes.job, end)
+    for at in start..job_end by sizes.piece {
+      (from, to) = @read_words(at, min(sizes.piece, job_end - at), edit buffer)
+      pieces.push(parser.parse(buffer[from..to]))
+    }
+
+    pieces
+  })
+
+  @at = end
+  var pieces = List<Piece>()
+  for some_pieces in take by_job { pieces.append(some_pieces) }
+  pieces
+}
+
+// Reads the words that follow a space in the `size` bytes at `at`, and returns where they are in
+// the buffer. The last of them usually ends beyond those bytes.
+fn Region.read_words(self, at: Int, size: Size, edit buffer: List<u8>) -> (Int, Int) {
+  var extra = 64
+  loop {
+    wanted = min(size + extra, @end - at)
+    buffer.grow_to(wanted, 0)
+    if @file.read_at(at, edit buffer[..wanted]) < wanted { fail @file.error(:busy) }
+
+    from = buffer[..size].find_in(spaces) else return (0, 0)
+    to = size + buffer[size..wanted].find_in_or_end(spaces)
+    if to < wanted or at + wanted == @end { return (from, to) }
+    extra *= 4
+  }
+}
