@@ -82,7 +82,7 @@ fn write_surveys(forest: Forest, surveys: [Survey], tall_height: Level, add: fn(
     tree_rows = parallel.map(batch, survey => tree_rows(forest, survey, tall_height))
     for index, survey in batch {
       add(tree_rows[index])
-      rows = Rows(forest.frame(), survey.line.name)
+      rows = Rows(forest.frame(), survey.name)
       var out = ""
       for near in survey.gaps {
         out.clear()
@@ -98,7 +98,7 @@ fn write_surveys(forest: Forest, surveys: [Survey], tall_height: Level, add: fn(
 }
 
 fn tree_rows(forest: Forest, survey: Survey, tall_height: Level) -> Text {
-  rows = Rows(forest.frame(), survey.line.name)
+  rows = Rows(forest.frame(), survey.name)
   var out = ""
   for near in survey.trees {
     rows.add(edit out, (edit row) => {

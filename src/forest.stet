@@ -1,6 +1,6 @@
 // Runs the steps that turn a map of heights into trees and gaps.
 import ./crowns { Crown, grow_crowns }
-import ./gaps { Gap, find_gaps }
+import ./gaps { Gap, Run, find_gaps, missing_runs }
 import ./grid { Frame, Grid, Level, in_micrometers }
 import ./smooth { smooth }
 import ./tops { find_tops }
@@ -16,7 +16,7 @@ pub data Settings {
 }
 
 // The trees and the gaps are each in reading order.
-pub data Forest { surface: Grid, trees: List<Crown>, gaps: List<Gap> }
+pub data Forest { surface: Grid, trees: List<Crown>, gaps: List<Gap>, missing: List<Run> }
 
 pub fn Forest.frame(self) -> Frame { @surface.frame }
 
@@ -36,7 +36,7 @@ pub fn find_forest(map: Grid, settings: Settings) -> Forest {
   window = Window(settings.window_base, settings.window_slope, frame.cell_size)
   tops = find_tops(surface, window, settings.canopy_height)
   trees = grow_crowns(surface, tops, settings.canopy_height, settings.crown_floor)
-  Forest { surface, trees, gaps }
+  Forest { surface, trees, gaps, missing: missing_runs(map) }
 }
 
 fn cells_to_cover(frame: Frame, square_meters: Size) -> i128 {

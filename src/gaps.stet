@@ -1,6 +1,8 @@
 // Finds the canopy gaps. A cell is open if it has data and is lower than the canopy, and a gap is
 // open cells that are joined by their sides.
 import graph { UnionFind }
+import masks
+import cpu/simd512
 import ./grid { Cell, Grid, Height, Level, no_data }
 
 // The cells `start..end`, which are all in one row.
@@ -20,7 +22,7 @@ pub fn Gap.marker(self) -> Cell {
 
 // Returns the gaps of at least `min_cells`, in the reading order of their first cells.
 pub fn find_gaps(map: Grid, canopy_height: Level, min_cells: i128) -> List<Gap> {
-  runs = open_runs(map.heights, i16(canopy_height))
+  runs = runs_within(map, 0, i16(canopy_height - 1))
   var groups = join_touching(runs, map.frame.stride())
 
   // A group's root is its first run, so its gap exists by the time that a later run needs it.
@@ -42,15 +44,34 @@ pub fn find_gaps(map: Grid, canopy_height: Level, min_cells: i128) -> List<Gap> 
   gaps
 }
 
-// The border isn't open, so every run ends in its own row.
-simd fn open_runs(heights: [Height], canopy_height: Height) -> List<Run> {
-  var runs = List<Run>(), at = 0
-  while heights[at..].find_where(height => no_data < height < canopy_height) is some(skipped) {
-    start = at + skipped
-    size = heights[start..].find_where(height => not (no_data < height < canopy_height))
-      else panic("the grid ends with its border")
-    at = start + size
-    runs.push(Run { start, end: at })
+// Returns the runs of cells that have no data, in reading order.
+pub fn missing_runs(map: Grid) -> List<Run> { runs_within(map, no_data, no_data) }
+
+// Returns the runs of heights from `lowest` to `highest`, in reading order.
+simd fn runs_within(map: Grid, lowest: Height, highest: Height) -> List<Run> {
+  simd512.enable()
+  var runs = List<Run>()
+  for row in 0..map.frame.rows {
+    (heights, first) = (map.row(row), map.frame.cell(0, row))
+    var is_in_run = false, start = 0
+    for at in 0..heights.size by 64 {
+      var inside: u64 = 0
+      if at + 64 <= heights.size {
+        inside = masks.bitmask_x64(k => (lowest <= heights[at + k]) & (heights[at + k] <= highest))
+      } else {
+        for k, height in heights[at..] { inside |= u64(lowest <= height <= highest) << k }
+      }
+
+      var changes = inside ^ ((inside <<% 1) | u64(is_in_run))
+      while changes != 0 {
+        cell = first + at + masks.first_set_bit(changes)
+        if is_in_run { runs.push(Run { start, end: cell }) }
+        (is_in_run, start) = (not is_in_run, cell)
+        changes = masks.clear_first_set_bit(changes)
+      }
+    }
+
+    if is_in_run { runs.push(Run { start, end: first + heights.size }) }
   }
 
   runs

@@ -43,6 +43,8 @@ pub fn Frame.cell(self, column: Int, row: Int) -> Cell { (row + 1) * @stride() +
 pub fn Frame.column_of(self, cell: Cell) -> Int { cell % @stride() - 1 }
 pub fn Frame.row_of(self, cell: Cell) -> Int { cell / @stride() - 1 }
 
+pub fn Frame.place_of(self, cell: Cell) -> (Int, Int) { (@column_of(cell), @row_of(cell)) }
+
 // A place on the ground, given in cells east and south of the map's north-west corner.
 pub fn Frame.point(self, columns: F64, rows: F64) -> Point {
   Point {

@@ -8,7 +8,7 @@ pub type Side = left | right
 // away the point is then. Both are in meters.
 pub data Position { along: F64, offset: F64, side: Side }
 
-data Direction { east: F64, north: F64 }
+pub data Direction { east: F64, north: F64 }
 
 // This is positive if the step by `east` and `north` leads to the left.
 fn Direction.leftward(self, east: F64, north: F64) -> F64 { @east * north - @north * east }
@@ -22,8 +22,8 @@ pub type Leg {
   pub readonly start: Point,
   pub readonly end: Point,
   start_along: F64,
-  length: F64,
-  direction: Direction,  // This is 1 m long.
+  pub readonly length: F64,
+  pub readonly direction: Direction,  // This is 1 m long.
   // Halfway through the turn at each end. Past a sharp bend, only these tell left from right.
   start_direction: Direction,
   end_direction: Direction,

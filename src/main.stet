@@ -11,6 +11,7 @@ import ./forest { Settings, find_forest }
 import ./grid { Frame, Grid }
 import ./lines { Line, parse_lines }
 import ./map_reader { MapReader }
+import ./strips { Strips }
 import ./survey { Survey, survey_lines }
 import ./text_report
 import ./window { Percent }
@@ -84,7 +85,9 @@ fn run(options: Options) {
   }
 
   forest = find_forest(map, options.settings())
-  surveys = survey_lines(forest, lines, F64(options.distance.units) / 100.0)
+  var strips = Strips(map.frame, lines, F64(options.distance.units) / 100.0)
+  strips.cover(map.frame.rows)
+  surveys = survey_lines(forest, strips)
   if options.format is :csv { print_warnings(map.frame, surveys) }
 
   // Its own writer can't be called beside a parallel loop, but it still fails if output was lost.
@@ -99,7 +102,7 @@ fn run(options: Options) {
 fn print_warnings(frame: Frame, surveys: [Survey]) {
   for survey in surveys {
     for warning in survey.warnings(frame) {
-      Log.line("treetops: warning: line {survey.line.name}: {system.unquoted_line(warning)}")
+      Log.line("treetops: warning: line {survey.name}: {system.unquoted_line(warning)}")
     }
   }
 }

@@ -2,8 +2,9 @@
 import parallel
 import ./forest { Forest }
 import ./gaps { Run }
-import ./grid { Cell, Frame, Point, no_data }
-import ./lines { Leg, Line, Position }
+import ./grid { Frame, Point }
+import ./lines { Position }
+import ./strips { Stretch, Strips }
 
 // `tree` and `gap` are positions in the forest's lists.
 pub data NearTree { tree: Int, position: Position }
@@ -14,7 +15,8 @@ pub data NearGap { gap: Int, nearest: Position, from: F64, to: F64 }
 // The trees and the gaps are each in walking order. The last two fields say where the map can't
 // tell what's near the line, so that nobody takes an unmapped stretch for an empty one.
 pub data Survey {
-  line: Line,
+  name: Text,
+  length: F64,
   trees: List<NearTree>,
   gaps: List<NearGap>,
   runs_off_map: Bool,
@@ -37,77 +39,108 @@ pub fn Survey.warnings(self, frame: Frame) -> List<Text> {
   warnings
 }
 
-data GapRun { run: Run, gap: Int }
+// Surveys the strip along each line. The strips have to cover the whole map.
+pub fn survey_lines(forest: Forest, strips: Strips) -> List<Survey> {
+  if strips.lines.is_empty() { return [] }
 
-// Surveys a strip that reaches `distance` meters from each line.
-pub fn survey_lines(forest: Forest, lines: [Line], distance: F64) -> List<Survey> {
-  var gap_runs = List<GapRun>()
-  for index, gap in forest.gaps {
-    for run in gap.runs { gap_runs.push(GapRun { run, gap: index }) }
+  (frame, distance) = (strips.frame, strips.distance)
+  trees = by_line<NearTree>(strips, forest.trees.size, (tree, edit found) => {
+    (column, row) = frame.place_of(forest.trees[tree].top)
+    strips.each_stretch(row, column, column + 1, stretch => {
+      if strips.position(stretch, column) is some(position) {
+        found.push((stretch.line, NearTree { tree, position }))
+      }
+    })
+  })
+
+  gaps = by_line<NearGap>(strips, forest.gaps.size, (gap, edit found) => {
+    for line, sighting in sight_gap(strips, gap, forest.gaps[gap].runs) {
+      found.push((line, sighting.near))
+    }
+  })
+
+  missing = by_line<Int>(strips, forest.missing.size, (index, edit found) => {
+    each_stretch_of(strips, forest.missing[index], stretch => {
+      count = strips.count_near(stretch)
+      if count > 0 { found.push((stretch.line, count)) }
+    })
+  })
+
+  parallel.filled_by(strips.lines.size, index => {
+    line = strips.lines[index]
+    Survey {
+      name: line.name,
+      length: line.length,
+      trees: trees[index].sorted_by(near => (near.position.along, near.tree)),
+      gaps: gaps[index].sorted_by(near => (near.from, near.gap)),
+      runs_off_map: line.legs.any(
+        leg => not (is_inside(frame, leg.start, distance) and is_inside(frame, leg.end, distance))
+      ),
+      missing_cells: missing[index].sum(),
+    }
+  })
+}
+
+// Calls `look` for each of `0..count` on all cores, and sorts what it finds by line.
+fn by_line<T: Plain>(
+  strips: Strips,
+  count: Size,
+  look: pure fn(Int, edit List<(Int, T)>),
+) -> List<List<T>> {
+  batches = parallel.filled_by(count.ceil_div(256), batch => {
+    var found = List<(Int, T)>()
+    for index in 256 * batch..min(256 * batch + 256, count) { look(index, edit found) }
+    found
+  })
+
+  var sorted = List.filled(strips.lines.size, List<T>())
+  for batch in batches {
+    for (line, item) in batch { sorted[line].push(item) }
   }
 
-  gap_runs.sort_by_int(each_run => each_run.run.start)
-  parallel.map(lines, line => survey_line(forest, gap_runs, line, distance))
+  sorted
 }
 
-// Keeps the nearest position of each thing that's in the strip. If legs tie, the first one wins.
-type Sightings<K: Key + Copy> { distance: F64, nearest: Map<K, Position> = Map() }
-
-fn Sightings.note(edit self, take key: K, position: Position) {
-  if position.offset > @distance { return }
-  edit best = @nearest.get_or_insert(key, position)
-  if position.offset < best.offset { best = position }
+inline fn each_stretch_of(strips: Strips, run: Run, visit: fn(Stretch)) {
+  (west, row) = strips.frame.place_of(run.start)
+  strips.each_stretch(row, west, west + run.end - run.start, visit)
 }
 
-fn survey_line(forest: Forest, gap_runs: [GapRun], line: Line, distance: F64) -> Survey {
-  frame = forest.surface.frame
-  var trees = Sightings<Int> { distance }, gap_cells = Sightings<(Int, Cell)> { distance }
-  var missing = Sightings<Cell> { distance }
-  for leg in line.legs {
-    each_span_near(frame, leg, distance, span => {
-      for tree in forest.trees.partition_point(tree => tree.top < span.start)..forest.trees.size {
-        top = forest.trees[tree].top
-        if top >= span.end { break }
-        trees.note(tree, leg.position_of(frame.center(top)))
+// `leg` is the first that the gap's nearest cell is near.
+data Sighting { near: NearGap, leg: Int }
+
+// Returns how each line sees the gap. Of cells that are equally near, the one that a walker comes
+// near first counts, and then the first in reading order.
+fn sight_gap(strips: Strips, gap: Int, runs: [Run]) -> Map<Int, Sighting> {
+  var sightings = Map<Int, Sighting>()
+  for run in runs {
+    each_stretch_of(strips, run, stretch => {
+      var seen = copy sightings.get(stretch.line)
+      for column in stretch.west..stretch.east {
+        nearest = strips.position(stretch, column) else continue
+        along = nearest.along
+        var sighting = seen else Sighting {
+          near: NearGap { gap, nearest, from: along, to: along },
+          leg: Int.max_value(),
+        }
+
+        edit near = sighting.near
+        (near.from, near.to) = (min(near.from, along), max(near.to, along))
+        if nearest.offset <= near.nearest.offset {
+          leg = strips.first_leg(stretch, column) else panic("the cell is near")
+          if nearest.offset < near.nearest.offset or leg < sighting.leg {
+            (sighting.near.nearest, sighting.leg) = (nearest, leg)
+          }
+        }
+
+        seen = sighting
       }
 
-      for found in gap_runs[gap_runs.partition_point(found => found.run.end <= span.start)..] {
-        if found.run.start >= span.end { break }
-        for cell in max(found.run.start, span.start)..min(found.run.end, span.end) {
-          gap_cells.note((found.gap, cell), leg.position_of(frame.center(cell)))
-        }
-      }
-
-      for cell in span.start..span.end {
-        if forest.surface.heights[cell] == no_data {
-          missing.note(cell, leg.position_of(frame.center(cell)))
-        }
-      }
+      if seen is some(sighting) { sightings[stretch.line] = sighting }
     })
   }
 
-  near_trees = trees.nearest.map((tree, position) => NearTree { tree, position })
-  Survey {
-    line,
-    trees: near_trees.sorted_by(near => (near.position.along, near.tree)),
-    gaps: gather_gaps(gap_cells.nearest).sorted_by(near => (near.from, near.gap)),
-    runs_off_map: line.legs.any(
-      leg => not (is_inside(frame, leg.start, distance) and is_inside(frame, leg.end, distance))
-    ),
-    missing_cells: missing.nearest.size,
-  }
-}
-
-fn gather_gaps(cells: Map<(Int, Cell), Position>) -> List<NearGap> {
-  var gaps = Map<Int, NearGap>()
-  for (gap, _), position in cells {
-    along = position.along
-    edit near = gaps.get_or_insert(gap, NearGap { gap, nearest: position, from: along, to: along })
-    (near.from, near.to) = (min(near.from, along), max(near.to, along))
-    if position.offset < near.nearest.offset { near.nearest = position }
-  }
-
-  gaps.values()
+  sightings
 }
 
 // Whether the point is on the map, with `margin` meters to spare on every side.
@@ -115,32 +148,4 @@ fn is_inside(frame: Frame, point: Point, margin: F64) -> Bool {
   north_east = frame.point(F64(frame.columns), 0.0)
   frame.south_west.x + margin <= point.x <= north_east.x - margin
     and frame.south_west.y + margin <= point.y <= north_east.y - margin
-}
-
-// Visits one span of cells in each row, which has all that are near the leg and a few that aren't.
-fn each_span_near(frame: Frame, leg: Leg, distance: F64, visit: fn(Run)) {
-  // Lengths here are in cells from the north-west corner. The extra cell covers any rounding.
-  corner = frame.point(0.0, 0.0)
-  reach = distance / frame.cell_size + 1.0
-  (x0, x1) = ((leg.start.x - corner.x) / frame.cell_size, (leg.end.x - corner.x) / frame.cell_size)
-  (y0, y1) = ((corner.y - leg.start.y) / frame.cell_size, (corner.y - leg.end.y) / frame.cell_size)
-
-  first_row = (min(y0, y1) - reach).to_int_clamped(0, frame.rows)
-  end_row = (max(y0, y1) + reach + 1.0).to_int_clamped(0, frame.rows)
-  for row in first_row..end_row {
-    // Only the part of the leg that's within reach to the north or south can be near this row.
-    y = F64(row) + 0.5
-    (a, b) = if y0 == y1 {
-      (x0, x1)
-    } else {
-      (
-        x0 + (x1 - x0) * ((y - reach - y0) / (y1 - y0)).clamp(0.0, 1.0),
-        x0 + (x1 - x0) * ((y + reach - y0) / (y1 - y0)).clamp(0.0, 1.0),
-      )
-    }
-
-    first_column = (min(a, b) - reach).to_int_clamped(0, frame.columns)
-    end_column = (max(a, b) + reach + 1.0).to_int_clamped(0, frame.columns)
-    visit(Run { start: frame.cell(first_column, row), end: frame.cell(end_column, row) })
-  }
 }

@@ -1,11 +1,19 @@
 import random
 import ./forest { Settings, find_forest }
+import ./grid { no_data }
+import ./lines { Line }
 import ./maps { Recipe, drawn, gap_places, place_of, places, usual_settings }
+
+fn survey_all(forest: Forest, lines: [Line], distance: F64) -> List<Survey> {
+  var strips = Strips(forest.frame(), lines.list(), distance)
+  for rows in 1..=forest.frame().rows { strips.cover(rows) }
+  survey_lines(forest, strips)
+}
 
 fn survey_of(picture: Str, points: [(F64, F64)], distance: F64) -> Survey {
   forest =
     find_forest(drawn(picture), Settings { ..usual_settings, smoothing_passes: 0, window_slope: 0 })
-  survey_lines(forest, [Line("a", points.map(((x, y)) => Point { x, y }))], distance)[0]
+  survey_all(forest, [Line("a", points.map(((x, y)) => Point { x, y }))], distance)[0]
 }
 
 test "trees are listed in walking order, out to exactly the distance" {
@@ -76,7 +84,7 @@ test "a survey matches a plain look at every tree and cell" (recipe: Recipe, see
   var rng = random.new(seed)
   line = any_line(edit rng, frame.cell_size)
   distance = 6.0 * frame.cell_size * rng.float()
-  survey = survey_lines(forest, [line], distance)[0]
+  survey = survey_all(forest, [line], distance)[0]
 
   for index, tree in forest.trees {
     offset = plain_offset(frame, line, place_of(frame, tree.top))
@@ -97,4 +105,70 @@ test "a survey matches a plain look at every tree and cell" (recipe: Recipe, see
   expect survey.gaps.is_sorted_by(near => near.from)
   expect survey.missing_cells == places(frame)
     .count(at => map.at(at.0, at.1) == no_data and plain_offset(frame, line, at) <= distance)
+}
+
+// Gives each cell to each leg in turn, and keeps the nearest position of those that are near.
+fn plain_positions(frame: Frame, line: Line, distance: F64) -> Map<(Int, Int), Position> {
+  var nearest = Map<(Int, Int), Position>()
+  for leg in line.legs {
+    for place in places(frame) {
+      position = leg.position_of(frame.center(frame.cell(place.0, place.1)))
+      if position.offset > distance { continue }
+      edit best = nearest.get_or_insert(place, position)
+      if position.offset < best.offset { best = position }
+    }
+  }
+
+  nearest
+}
+
+fn plain_gaps(forest: Forest, positions: Map<(Int, Int), Position>) -> List<NearGap> {
+  var gap_at = Map<(Int, Int), Int>(), gaps = Map<Int, NearGap>()
+  for index, gap in forest.gaps {
+    for place in gap_places(forest.frame(), gap) { gap_at[place] = index }
+  }
+
+  for place, position in positions {
+    (gap, along) = (gap_at.get(place) else continue, position.along)
+    edit near = gaps.get_or_insert(gap, NearGap { gap, nearest: position, from: along, to: along })
+    (near.from, near.to) = (min(near.from, along), max(near.to, along))
+    if position.offset < near.nearest.offset { near.nearest = position }
+  }
+
+  gaps.values().sorted_by(near => (near.from, near.gap))
+}
+
+// Its points are on a lattice of half meters, so it has many ties.
+fn lattice_line(edit rng: random.Rng) -> Line {
+  var (x, y) = (F64(rng.below(70)), F64(rng.below(70)))
+  var points = [Point { x: x - 3.0, y }].list()
+  for _ in 0..rng.between(1, 20) {
+    points.push(Point { x, y })
+    if rng.chance(0.7) { x += F64(rng.between(-20, 20)) / 2.0 }
+    if rng.chance(0.7) { y += F64(rng.between(-20, 20)) / 2.0 }
+  }
+
+  Line("a", points)
+}
+
+test "long lines across several blocks have exactly the plain positions" (seed: u32) {
+  var rng = random.new(seed)
+  patches = List.filled_by(144, _ => [no_data, 0, 0, 900, 2000][rng.below(5)])
+  map = maps.map_by(70, 70, 1.0, (column, row) => patches[row / 6 * 12 + column / 6])
+  forest = find_forest(map, Settings { ..usual_settings, smoothing_passes: 0 })
+  (lines, distance) =
+    (List.filled_by(2, _ => lattice_line(edit rng)), F64(rng.between(1, 30)) / 2.0)
+  for index, survey in survey_all(forest, lines, distance) {
+    positions = plain_positions(map.frame, lines[index], distance)
+    var trees = List<NearTree>()
+    for tree, crown in forest.trees {
+      if positions.get(map.frame.place_of(crown.top)) is some(position) {
+        trees.push(NearTree { tree, position })
+      }
+    }
+
+    expect survey.trees == trees.sorted_by(near => near.position.along)
+    expect survey.gaps == plain_gaps(forest, positions)
+    expect survey.missing_cells == positions.count(((x, y), _) => map.at(x, y) == no_data)
+  }
 }

@@ -34,8 +34,8 @@ fn whole_map(forest: Forest, tall_height: Level) -> Text {
 
 fn line_section(forest: Forest, survey: Survey, tall_height: Level) -> Text {
   tall_count = survey.trees.count(near => forest.trees[near.tree].is_tall(tall_height))
-  name = printf.replace_control_chars(survey.line.name)
-  var out = "\nLine {name}, {survey.line.length.to_fixed(1)} m long: "
+  name = printf.replace_control_chars(survey.name)
+  var out = "\nLine {name}, {survey.length.to_fixed(1)} m long: "
   out.add("{counts(survey.trees.size, tall_count, survey.gaps.size)}\n")
   for warning in survey.warnings(forest.frame()) { out.add("Warning: {warning}\n") }
 
