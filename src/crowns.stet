@@ -1,85 +1,147 @@
-// Grows each crown downhill from its top, and measures it. The map is flooded in tiles, which fit
+// Grows the crowns that are wanted, and measures them. The tops are taken in tiles, whose plots fit
 // in a core's cache and run side by side.
 import parallel
-import ./flood { Flood, MarginTooNarrow, Tile, flood_tile }
-import ./grid { Cell, Grid, Level, no_data }
+import ./flood { Flood }
+import ./grid { Cell, Grid, Height, Level }
+import ./plot { Extent, Plot, Seed, Tile }
+import ./tops { Top }
 import ./window { Percent }
 
 pub data Crown {
+  number: Int,  // Trees are numbered from 1, in reading order.
   top: Cell,
-  height: Level,
-  floor: Level,  // The crown has no cell that's lower than this.
-  cell_count: Int = 0,
-  is_at_edge: Bool = false,  // It touches the map's edge or missing data, so it may be larger.
+  cell_count: Int,
+  height: Height,
+  is_at_edge: Bool,  // It touches the map's edge or missing data, so it may be larger.
 }
 
 pub fn Crown.is_tall(self, tall_height: Level) -> Bool { @height >= tall_height }
 
-// The part of one crown that's in one tile.
-data Share { crown_id: Int, cell_count: Int = 0, is_at_edge: Bool = false }
-
-// A crown stops at `floor_percent` of its top's height, and at `canopy_height`. The tops have to be
-// in reading order. `tile_side` only affects the speed.
-pub fn grow_crowns(
-  map: Grid,
-  tops: [Cell],
-  canopy_height: Level,
+// A crown stops at `floor_percent` of its top's height, and at `lowest`.
+pub data Canopy {
+  map: read Grid,
+  tops: [List<Top>],  // There's a list for each row.
+  lowest: Level,
   floor_percent: Percent,
-  tile_side: Size = 512,
-) -> List<Crown> {
-  require tile_side >= 1
+}
 
-  var crowns = tops.map(top => {
-    height = Level(map.heights[top])
-    Crown { top, height, floor: max((height * floor_percent).ceil_div(100), canopy_height) }
+// These only affect the speed. A plot reaches `margin` cells beyond the tops that it's for.
+pub data Tiling { columns: Size, rows: Size, margin: Size }
+  where columns >= 1 and rows >= 1 and margin >= 1
+
+// A crown that's still to be measured.
+data Wanted { number: Int, column: Int, row: Int }
+
+data Outcome { crowns: List<Crown> = [], cut_off: List<Wanted> = [] }
+
+// Returns the crowns of the tops that are wanted, in reading order.
+pub fn Canopy.grow(
+  self,
+  first_tiling: Tiling,
+  is_wanted: pure fn(Int, Int) -> Bool,
+) -> List<Crown> {
+  (frame, tiling) = (@map.frame, first_tiling)
+  var first_numbers = [1].list()
+  for row in 0..frame.rows { first_numbers.push(first_numbers[row] + @tops[row].size) }
+
+  across = frame.columns.ceil_div(tiling.columns)
+  var outcomes = parallel.filled_by(across * frame.rows.ceil_div(tiling.rows), tile => {
+    (west, north) = (tile % across * tiling.columns, tile / across * tiling.rows)
+    var wanted = List<Wanted>()
+    for row in north..min(north + tiling.rows, frame.rows) {
+      @each_top(row, west, west + tiling.columns, (index, top) => {
+        if is_wanted(top.column, row) {
+          wanted.push(Wanted { number: first_numbers[row] + index, column: top.column, row })
+        }
+      })
+    }
+
+    @grow_together(wanted, tiling.margin)
   })
 
-  for share in share_out(map, crowns, canopy_height, tile_side) {
-    edit crown = crowns[share.crown_id]
-    crown.cell_count += share.cell_count
-    crown.is_at_edge = crown.is_at_edge or share.is_at_edge
+  // A long slope or a wide flat needs a larger plot. One that covers the whole map can't fail.
+  var cut_off = outcomes.flat_map(outcome => outcome.cut_off), margin = tiling.margin
+  while not cut_off.is_empty() {
+    margin *= 2
+    cut_off.sort_by_int(wanted => wanted.number)
+    side = 4 * margin
+    tiles = cut_off.group_by(wanted => (wanted.column / side, wanted.row / side)).values()
+    more = parallel.map(tiles, wanted => @grow_together(wanted, margin))
+    cut_off = more.flat_map(outcome => outcome.cut_off)
+    outcomes.append(more)
+  }
+
+  in_order(outcomes, 1, first_numbers[frame.rows] - 1)
+}
+
+// Visits the row's tops from column `west` up to `east`, with their positions in its list.
+inline fn Canopy.each_top(self, row: Int, west: Int, east: Int, visit: fn(Int, Top)) {
+  tops = @tops[row]
+  for index in tops.partition_point(top => top.column < west)..tops.size {
+    if tops[index].column >= east { break }
+    visit(index, tops[index])
+  }
+}
+
+// The tops that are wanted have to be in reading order.
+fn Canopy.plot(self, area: Tile, wanted: [Wanted]) -> Plot {
+  var seeds = List<Seed>(), rest = wanted
+  for row in area.north..area.south {
+    @each_top(row, area.west, area.east, (_, top) => {
+      is_wanted = rest.first() is some(next) and next.row == row and next.column == top.column
+      rest = rest[Int(is_wanted)..]
+      floor = max((top.height * @floor_percent).ceil_div(100), @lowest)
+      seeds.push(Seed { column: top.column, row, floor, is_wanted })
+    })
+  }
+
+  Plot { area, seeds, lowest: @lowest }
+}
+
+fn Canopy.grow_together(self, wanted: [Wanted], margin: Size) -> Outcome {
+  first = wanted.first() else return Outcome {}
+  var tile = Tile { west: first.column, east: 0, north: first.row, south: 0 }
+  for top in wanted {
+    (tile.west, tile.east) = (min(tile.west, top.column), max(tile.east, top.column + 1))
+    tile.south = top.row + 1
+  }
+
+  plot = @plot(tile.widened(margin, Tile.whole(@map.frame)), wanted)
+  var outcome = Outcome {}, done = 0
+  for index, extent in Flood(@map, plot).measure(@map, plot) {
+    if not plot.seeds[index].is_wanted { continue }
+    top = wanted[done]
+    done += 1
+    if extent.is_cut_off {
+      outcome.cut_off.push(top)
+    } else {
+      outcome.crowns.push(@crown(top, extent))
+    }
+  }
+
+  outcome
+}
+
+fn Canopy.crown(self, top: Wanted, extent: Extent) -> Crown {
+  Crown {
+    number: top.number,
+    top: @map.frame.cell(top.column, top.row),
+    cell_count: extent.cell_count,
+    height: @map.at(top.column, top.row),
+    is_at_edge: extent.is_at_edge,
+  }
+}
+
+// The crowns are some or all of the `count` trees from number `first` on.
+fn in_order(outcomes: [Outcome], first: Int, count: Int) -> List<Crown> {
+  var crowns = outcomes.flat_map(outcome => outcome.crowns)
+  if crowns.size < count {
+    crowns.sort_by_int(crown => crown.number)
+  } else {
+    for outcome in outcomes {
+      for crown in outcome.crowns { crowns[crown.number - first] = crown }
+    }
   }
 
   crowns
-}
-
-// A very long slope or a wide flat needs larger tiles. One that covers the whole map can't fail.
-fn share_out(map: Grid, crowns: [Crown], lowest: Level, first_side: Size) -> List<Share> {
-  var side = first_side
-  loop {
-    (across, down) = (map.frame.columns.ceil_div(side), map.frame.rows.ceil_div(side))
-    by_tile = parallel.filled_by(across * down, number => {
-      (west, north) = (number % across * side, number / across * side)
-      tile = Tile { west, east: west + side, north, south: north + side }.widened(0, map.frame)
-      measure(map, tile, flood_tile(map, crowns, tile, side / 2, lowest))
-    }) catch MarginTooNarrow(_) {
-      side *= 4
-      continue
-    }
-
-    return by_tile.flatten()
-  }
-}
-
-fn measure(map: Grid, tile: Tile, flood: Flood) -> List<Share> {
-  var shares = flood.crown_ids.map(crown_id => Share { crown_id })
-  for row in tile.north..tile.south {
-    for column in tile.west..tile.east {
-      if flood.owner(column, row) is some(owner) { shares[owner].cell_count += 1 }
-    }
-  }
-
-  // Missing cells are rare, so it's quicker to look around those than around every crown's cells.
-  for y in tile.north - 1..=tile.south {
-    for x in tile.west - 1..=tile.east {
-      if map.at(x, y) != no_data { continue }
-      for row in max(y - 1, tile.north)..min(y + 2, tile.south) {
-        for column in max(x - 1, tile.west)..min(x + 2, tile.east) {
-          if flood.owner(column, row) is some(owner) { shares[owner].is_at_edge = true }
-        }
-      }
-    }
-  }
-
-  shares
 }

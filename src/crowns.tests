@@ -1,19 +1,22 @@
+import ./grid { no_data }
 import ./maps { Recipe, drawn, place_of, places }
 import ./plain { Place }
 import ./tops { find_tops }
 import ./window { Window }
 
-// The crowns, and the one that each cell belongs to when the whole map is a single tile.
-data Canopy { crowns: List<Crown>, whole: Flood }
+// The crowns, and the one that each cell belongs to when the whole map is a single plot.
+data Grown { tops: List<List<Top>>, crowns: List<Crown>, whole: Flood }
 
-fn grow(map: Grid, floor_percent: Percent, base: Level = 100, tile_side: Size = 6) -> Canopy {
+fn grow(map: Grid, floor_percent: Percent, base: Level = 100, tile_side: Size = 6) -> Grown {
   tops = find_tops(map, Window(base, 0, map.frame.cell_size), 500)
-  crowns = grow_crowns(map, tops, 500, floor_percent, tile_side)
-  everything = Tile { west: 0, east: map.frame.columns, north: 0, south: map.frame.rows }
-  Canopy { crowns, whole: flood_tile(map, crowns, everything, 0, 500) }
+  canopy = Canopy { map, tops, lowest: 500, floor_percent }
+  tiling = Tiling { columns: tile_side, rows: tile_side, margin: tile_side.ceil_div(2) }
+  crowns = canopy.grow(tiling, (_, _) => true)
+  whole = Flood(map, canopy.plot(Tile.whole(map.frame), []))
+  Grown { tops, crowns, whole }
 }
 
-fn Canopy.owner(self, place: Place) -> Int? { @whole.crown_ids[try @whole.owner(place.0, place.1)] }
+fn Grown.owner(self, place: Place) -> Int? { @whole.owner(place.0, place.1) }
 
 // Draws each crown with a letter.
 fn crowns_in(picture: Str, floor_percent: Percent = 0, base: Level = 100) -> Text {
@@ -109,20 +112,37 @@ test "tiles of any size give the same crowns" (recipe: Recipe, floor_percent: Pe
   }
 }
 
-test "any tile has the owners that it has in the whole map" (
+test "a cell that the stranger doesn't get has the owner that it has in the whole map" (
   recipe: Recipe,
   corner: u16,
   side: u8,
 ) {
   map = recipe.map()
-  canopy = grow(map, 30)
+  grown = grow(map, 30)
   (x, y) = places(map.frame)[Int(corner) % (map.frame.columns * map.frame.rows)]
-  tile = Tile { west: x, east: x + 1, north: y, south: y + 1 }.widened(side % 5, map.frame)
-  flood = flood_tile(map, canopy.crowns, tile, 40, 500)
-  for (column, row) in places(map.frame).filter(place => tile.has(place.0, place.1)) {
-    expect flood.owner(column, row).map(owner => flood.crown_ids[owner])
-      == canopy.owner((column, row))
+  area =
+    Tile { west: x, east: x + 1, north: y, south: y + 1 }.widened(side % 7, Tile.whole(map.frame))
+  plot = Canopy { map, tops: grown.tops, lowest: 500, floor_percent: 30 }.plot(area, [])
+  flood = Flood(map, plot)
+  for row in area.north..area.south {
+    for column in area.west..area.east {
+      owner = flood.owner(column, row)
+      if owner == plot.seeds.size { continue }
+      expect owner.map(index => map.frame.cell(plot.seeds[index].column, plot.seeds[index].row))
+        == grown.owner((column, row)).map(index => grown.crowns[index].top)
+    }
   }
+}
+
+test "a crown is the same whichever others are wanted" (recipe: Recipe, choice: u64) {
+  map = recipe.map()
+  grown = grow(map, 30)
+  canopy = Canopy { map, tops: grown.tops, lowest: 500, floor_percent: 30 }
+  tiling = Tiling { columns: 20, rows: 9, margin: 2 }
+  expect canopy.grow(
+    tiling,
+    (column, row) => (choice >> (map.frame.cell(column, row) % 64)) & 1 == 1,
+  ) == grown.crowns.filter(crown => (choice >> (crown.top % 64)) & 1 == 1)
 }
 
 test "a crown follows a slope that's much longer than a tile" {

@@ -22,11 +22,11 @@ pub fn write_report(
 ) {
   add(headings)
   if surveys.is_empty() {
-    write_unplaced(forest.frame(), forest.trees.size, 1024, add, (edit out, index) => {
+    write_unplaced(forest.frame, forest.trees.size, 1024, add, (edit out, index) => {
       add_tree(edit out, forest, index, tall_height)
     })
 
-    write_unplaced(forest.frame(), forest.gaps.size, 128, add, (edit out, index) => {
+    write_unplaced(forest.frame, forest.gaps.size, 128, add, (edit out, index) => {
       add_gap(edit out, forest, index)
     })
   } else {
@@ -82,7 +82,7 @@ fn write_surveys(forest: Forest, surveys: [Survey], tall_height: Level, add: fn(
     tree_rows = parallel.map(batch, survey => tree_rows(forest, survey, tall_height))
     for index, survey in batch {
       add(tree_rows[index])
-      rows = Rows(forest.frame(), survey.name)
+      rows = Rows(forest.frame, survey.name)
       var out = ""
       for near in survey.gaps {
         out.clear()
@@ -98,7 +98,7 @@ fn write_surveys(forest: Forest, surveys: [Survey], tall_height: Level, add: fn(
 }
 
 fn tree_rows(forest: Forest, survey: Survey, tall_height: Level) -> Text {
-  rows = Rows(forest.frame(), survey.name)
+  rows = Rows(forest.frame, survey.name)
   var out = ""
   for near in survey.trees {
     rows.add(edit out, (edit row) => {
@@ -161,9 +161,9 @@ fn add_place(edit out: Text, from: F64, to: F64?, nearest: Position) {
 }
 
 fn add_tree(edit out: Text, forest: Forest, index: Int, tall_height: Level) {
-  (frame, tree) = (forest.frame(), forest.trees[index])
+  (frame, tree) = (forest.frame, forest.trees[index])
   top = frame.center(tree.top)
-  out.add("tree,{index + 1},")
+  out.add("tree,{tree.number},")
   add_point(edit out, top, ',')
   out.push(',')
   add_meters(edit out, tree.height)
@@ -175,7 +175,7 @@ fn add_tree(edit out: Text, forest: Forest, index: Int, tall_height: Level) {
 }
 
 fn add_gap(edit out: Text, forest: Forest, index: Int) {
-  (frame, gap) = (forest.frame(), forest.gaps[index])
+  (frame, gap) = (forest.frame, forest.gaps[index])
   out.add("gap,{index + 1},")
   add_point(edit out, frame.center(gap.marker()), ',')
   out.add(",,")

@@ -1,34 +1,7 @@
-// Decides which crown each cell of one tile belongs to.
-//
-// All the crowns grow together, like a falling waterline. The highest cell that hasn't had its turn
-// takes every free neighbor that's no higher than itself, and no lower than its crown's floor. So
-// two crowns meet in the valley between them. Cells of one height go in the order they were taken.
-//
-// A cell's fate depends only on the cells from which it can be reached downhill. So flooding a tile
-// along with those cells gives it the same owners as flooding the whole map would.
+// Grows a plot's crowns a turn at a time, just as plot.stet describes.
 import masks
-import ./crowns { Crown }
-import ./grid { Frame, Grid, Level, no_data }
-
-// The columns `west..east` of the rows `north..south`.
-pub data Tile { west: Int, east: Int, north: Int, south: Int }
-
-pub fn Tile.has(self, column: Int, row: Int) -> Bool {
-  @west <= column < @east and @north <= row < @south
-}
-
-// Widens the tile by `margin` on each side, and cuts it to the map.
-pub fn Tile.widened(self, margin: Size, frame: Frame) -> Tile {
-  Tile {
-    west: max(@west - margin, 0),
-    east: min(@east + margin, frame.columns),
-    north: max(@north - margin, 0),
-    south: min(@south + margin, frame.rows),
-  }
-}
-
-// A slope leads into the tile from beyond the margin.
-pub data MarginTooNarrow {}
+import ./grid { Grid, no_data }
+import ./plot { Extent, Plot, Tile }
 
 // One number holds all that a turn needs to know of a cell. A free cell's slot is its height, one
 // that plays no part has `no_data`, and a taken one is below that. It has room for only one owner.
@@ -37,85 +10,77 @@ type Slot = i32
 fn slot_for(owner: Int) -> Slot { i32(-2 - owner) }
 fn owner_in(slot: Slot) -> Int { -2 - Int(slot) }
 
-// The slots cover `area`, inside a border like a Grid's. An owner is a position in `crown_ids`,
-// which lists the crowns that took part.
-pub type Flood { area: Tile, slots: List<Slot>, pub readonly crown_ids: List<Int> = [] }
+// The slots cover `area` and its rim, inside a border like a Grid's. An owner is a position in the
+// plot's seeds, and the stranger comes after those.
+pub type Flood { area: Tile, slots: List<Slot> }
 
-fn Flood.stride(self) -> Int { @area.east - @area.west + 2 }
+fn Flood.stride(self) -> Int { @area.east - @area.west + 4 }
 
 fn Flood.index(self, column: Int, row: Int) -> Int {
-  (row - @area.north + 1) * @stride() + column - @area.west + 1
+  (row - @area.north + 2) * @stride() + column - @area.west + 2
 }
 
-// The answer only counts for a cell of the tile.
 pub fn Flood.owner(self, column: Int, row: Int) -> Int? {
   slot = @slots[@index(column, row)]
   if slot < no_data { owner_in(slot) } else { none }
 }
 
-// The crowns have to be in reading order, and no floor may be below `lowest`.
-pub fn flood_tile(map: Grid, crowns: [Crown], tile: Tile, margin: Size, lowest: Level) -> Flood {
-  area = tile.widened(margin, map.frame)
-  size = (area.east - area.west + 2) * (area.south - area.north + 2)
+pub fn Flood.new(map: Grid, plot: Plot) -> Flood {
+  area = plot.area
+  size = (area.east - area.west + 4) * (area.south - area.north + 4)
   var flood = Flood { area, slots: List.filled(size, Slot(no_data)) }
-  for row in tile.north..tile.south {
-    edit slots = flood.slots[flood.index(tile.west, row)..flood.index(tile.east, row)]
-    for x, height in map.row(row)[tile.west..tile.east] { slots[x] = height }
+  for row in area.north - 1..=area.south {
+    edit slots = flood.slots[flood.index(area.west - 1, row)..flood.index(area.east + 1, row)]
+    for x, height in map.heights[map.frame.cell(area.west - 1, row)..][..slots.size] {
+      slots[x] = height
+    }
   }
 
-  flood.add_slopes(map, tile, lowest)
   var queues = Queues(flood.slots)
-  floors = flood.plant(map.frame, crowns, edit queues)
+  for row in area.north - 1..=area.south {
+    step = if area.north <= row < area.south { area.east - area.west + 1 } else { 1 }
+    for column in area.west - 1..area.east + 1 by step {
+      flood.plant(column, row, plot.seeds.size, edit queues)
+    }
+  }
+
+  for owner, seed in plot.seeds { flood.plant(seed.column, seed.row, owner, edit queues) }
+  var floors = plot.seeds.map(seed => Slot(seed.floor))
+  floors.push(Slot(plot.lowest))
   take_turns(edit flood.slots, flood.stride(), floors, edit queues)
   flood
 }
 
-// Climbs outward from the tile's rim, and adds every cell from which it can be reached downhill.
-fn Flood.add_slopes(edit self, map: Grid, tile: Tile, lowest: Level) {
-  var waiting = List<(Int, Int)>()
-  for column in tile.west..tile.east {
-    waiting.extend([(column, tile.north), (column, tile.south - 1)])
-  }
+fn Flood.plant(edit self, column: Int, row: Int, owner: Int, edit queues: Queues) {
+  index = @index(column, row)
+  if @slots[index] == no_data { return }
+  queues.push(@slots[index], index)
+  @slots[index] = slot_for(owner)
+}
 
-  for row in tile.north..tile.south { waiting.extend([(tile.west, row), (tile.east - 1, row)]) }
+// Returns each seed's extent.
+pub fn Flood.measure(self, map: Grid, plot: Plot) -> List<Extent> {
+  (area, stranger) = (@area, plot.seeds.size)
+  var extents = List.filled(stranger + 1, Extent {})
+  for row in area.north - 1..=area.south {
+    for column in area.west - 1..=area.east {
+      (owner, height) = (@owner(column, row), map.at(column, row))
+      if owner is some(crown) { extents[crown].cell_count += 1 }
 
-  while waiting.pop() is some((x, y)) {
-    height = map.at(x, y)
-    if height < lowest { continue }
-
-    for row in y - 1..=y + 1 {
-      for column in x - 1..=x + 1 {
-        if map.at(column, row) < height or @slots[@index(column, row)] != no_data { continue }
-        if not @area.has(column, row) { fail MarginTooNarrow {} }
-        @slots[@index(column, row)] = map.at(column, row)
-        waiting.push((column, row))
+      // These cells are rare, so it's quicker to look around them than around every crown's cells.
+      if owner != stranger and height != no_data { continue }
+      for y in row - 1..=row + 1 {
+        for x in column - 1..=column + 1 {
+          if @owner(x, y) is some(crown) and crown != stranger {
+            extents[crown].meet(plot.seeds[crown].floor, map.at(x, y), height)
+          }
+        }
       }
     }
   }
-}
 
-// Gives each top that takes part to its crown, and returns each owner's floor.
-fn Flood.plant(edit self, frame: Frame, crowns: [Crown], edit queues: Queues) -> List<Slot> {
-  var floors = List<Slot>()
-  first = crowns.partition_point(crown => crown.top < frame.cell(0, @area.north))
-  var row = @area.north
-  for id in first..crowns.size {
-    crown = crowns[id]
-    while crown.top >= frame.cell(0, row + 1) { row += 1 }
-    if row >= @area.south { break }
-
-    column = crown.top - frame.cell(0, row)
-    if not @area.has(column, row) { continue }
-    index = @index(column, row)
-    if @slots[index] == no_data { continue }
-
-    @slots[index] = slot_for(@crown_ids.size)
-    @crown_ids.push(id)
-    floors.push(i32(crown.floor))
-    queues.push(crown.height, index)
-  }
-
-  floors
+  extents.pop()
+  extents
 }
 
 // A queue of slots for each centimeter of height. A slot is queued once at most, so the queues are

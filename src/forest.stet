@@ -1,8 +1,9 @@
 // Runs the steps that turn a map of heights into trees and gaps.
-import ./crowns { Crown, grow_crowns }
+import ./crowns { Canopy, Crown, Tiling }
 import ./gaps { Gap, Run, find_gaps, missing_runs }
 import ./grid { Frame, Grid, Level, in_micrometers }
 import ./smooth { smooth }
+import ./strips { Strips }
 import ./tops { find_tops }
 import ./window { Percent, Window }
 
@@ -11,32 +12,67 @@ pub data Settings {
   window_base: Level,
   window_slope: Percent,
   canopy_height: Level,
+  tall_height: Level,
   crown_floor: Percent,
   min_gap_area: Size,  // This is in square meters.
 }
 
-// The trees and the gaps are each in reading order.
-pub data Forest { surface: Grid, trees: List<Crown>, gaps: List<Gap>, missing: List<Run> }
+// The trees, the gaps and the runs of missing data are each in reading order. If there are survey
+// lines, `trees` has only those that are near one, but the counts are of the whole map.
+pub data Forest {
+  frame: Frame,
+  tree_count: Int,
+  tall_count: Int,
+  trees: List<Crown>,
+  gaps: List<Gap>,
+  missing: List<Run>,
+}
 
-pub fn Forest.frame(self) -> Frame { @surface.frame }
-
-pub fn find_forest(map: Grid, settings: Settings) -> Forest {
+pub fn find_forest(map: Grid, settings: Settings, strips: Strips) -> Forest {
   frame = map.frame
 
   // Smoothing would blur the tall trees around a gap into it, so a gap is found in the measured
   // heights, and keeps them. That also keeps treetops and crowns out of it.
   gaps = find_gaps(map, settings.canopy_height, cells_to_cover(frame, settings.min_gap_area))
-  var surface = smooth(map, settings.smoothing_passes)
+  surface = surface_of(map, gaps, settings.smoothing_passes)
+  window = Window(settings.window_base, settings.window_slope, frame.cell_size)
+  tops = find_tops(surface, window, settings.canopy_height)
+  canopy = Canopy {
+    map: surface,
+    tops,
+    lowest: settings.canopy_height,
+    floor_percent: settings.crown_floor,
+  }
+
+  trees = canopy.grow(
+    tiling_for(frame),
+    (column, row) => strips.lines.is_empty() or strips.has(column, row),
+  )
+  Forest {
+    frame,
+    tree_count: tops.sum(row => Int(row.size)),
+    tall_count: tops.sum(row => row.count(top => top.height >= settings.tall_height)),
+    trees,
+    gaps,
+    missing: missing_runs(map),
+  }
+}
+
+fn surface_of(map: Grid, gaps: [Gap], passes: Size) -> Grid {
+  var surface = smooth(map, passes)
   for gap in gaps {
     for run in gap.runs {
       surface.heights[run.start..run.end].copy_from(map.heights[run.start..run.end])
     }
   }
 
-  window = Window(settings.window_base, settings.window_slope, frame.cell_size)
-  tops = find_tops(surface, window, settings.canopy_height)
-  trees = grow_crowns(surface, tops, settings.canopy_height, settings.crown_floor)
-  Forest { surface, trees, gaps, missing: missing_runs(map) }
+  surface
+}
+
+// A crown seldom depends on anything that's more than 24 m from its top.
+fn tiling_for(frame: Frame) -> Tiling {
+  margin = (24.0 / frame.cell_size).to_int_clamped(8, 128)
+  Tiling { columns: 512, rows: 512, margin }
 }
 
 fn cells_to_cover(frame: Frame, square_meters: Size) -> i128 {

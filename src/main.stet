@@ -57,6 +57,7 @@ fn Options.settings(self) -> Settings {
     window_base: @window_base.units,
     window_slope: @window_slope,
     canopy_height: @canopy_height.units,
+    tall_height: @tall.units,
     crown_floor: @crown_floor,
     min_gap_area: @min_gap,
   }
@@ -84,9 +85,9 @@ fn run(options: Options) {
     fail BadInput { file: options.heights.text(), reason: problem.message() }
   }
 
-  forest = find_forest(map, options.settings())
   var strips = Strips(map.frame, lines, F64(options.distance.units) / 100.0)
   strips.cover(map.frame.rows)
+  forest = find_forest(map, options.settings(), strips)
   surveys = survey_lines(forest, strips)
   if options.format is :csv { print_warnings(map.frame, surveys) }
 

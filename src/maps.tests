@@ -1,8 +1,9 @@
 // Maps for the other modules' tests.
 import random
-import ./forest { Settings }
+import ./forest { Forest, Settings, find_forest }
 import ./gaps { Gap }
 import ./grid { Cell, CellSize, Frame, Grid, Height, Point, max_height, no_data }
+import ./strips { Strips }
 
 pub fn map_by(columns: Size, rows: Size, cell_size: CellSize, at: fn(Int, Int) -> Int) -> Grid {
   frame = Frame { columns, rows, south_west: Point { x: 0.0, y: 0.0 }, cell_size }
@@ -69,6 +70,12 @@ pub const usual_settings = Settings {
   window_base: 100,
   window_slope: 10,
   canopy_height: 500,
+  tall_height: 3000,
   crown_floor: 50,
   min_gap_area: 1,
+}
+
+// Every tree and gap on the map.
+pub fn forest_of(map: Grid, settings: Settings) -> Forest {
+  find_forest(map, settings, Strips(map.frame, [], 1.0))
 }

@@ -1,18 +1,18 @@
 import random
-import ./forest { Settings, find_forest }
+import ./forest { Settings }
 import ./grid { no_data }
 import ./lines { Line }
-import ./maps { Recipe, drawn, gap_places, place_of, places, usual_settings }
+import ./maps { Recipe, drawn, forest_of, gap_places, place_of, places, usual_settings }
 
 fn survey_all(forest: Forest, lines: [Line], distance: F64) -> List<Survey> {
-  var strips = Strips(forest.frame(), lines.list(), distance)
-  for rows in 1..=forest.frame().rows { strips.cover(rows) }
+  var strips = Strips(forest.frame, lines.list(), distance)
+  for rows in 1..=forest.frame.rows { strips.cover(rows) }
   survey_lines(forest, strips)
 }
 
 fn survey_of(picture: Str, points: [(F64, F64)], distance: F64) -> Survey {
   forest =
-    find_forest(drawn(picture), Settings { ..usual_settings, smoothing_passes: 0, window_slope: 0 })
+    forest_of(drawn(picture), Settings { ..usual_settings, smoothing_passes: 0, window_slope: 0 })
   survey_all(forest, [Line("a", points.map(((x, y)) => Point { x, y }))], distance)[0]
 }
 
@@ -80,7 +80,7 @@ fn any_line(edit rng: random.Rng, cell_size: F64) -> Line {
 test "a survey matches a plain look at every tree and cell" (recipe: Recipe, seed: u32) {
   map = recipe.map()
   frame = map.frame
-  forest = find_forest(map, Settings { ..usual_settings, window_base: 0, window_slope: 0 })
+  forest = forest_of(map, Settings { ..usual_settings, window_base: 0, window_slope: 0 })
   var rng = random.new(seed)
   line = any_line(edit rng, frame.cell_size)
   distance = 6.0 * frame.cell_size * rng.float()
@@ -125,7 +125,7 @@ fn plain_positions(frame: Frame, line: Line, distance: F64) -> Map<(Int, Int), P
 fn plain_gaps(forest: Forest, positions: Map<(Int, Int), Position>) -> List<NearGap> {
   var gap_at = Map<(Int, Int), Int>(), gaps = Map<Int, NearGap>()
   for index, gap in forest.gaps {
-    for place in gap_places(forest.frame(), gap) { gap_at[place] = index }
+    for place in gap_places(forest.frame, gap) { gap_at[place] = index }
   }
 
   for place, position in positions {
@@ -155,7 +155,7 @@ test "long lines across several blocks have exactly the plain positions" (seed: 
   var rng = random.new(seed)
   patches = List.filled_by(144, _ => [no_data, 0, 0, 900, 2000][rng.below(5)])
   map = maps.map_by(70, 70, 1.0, (column, row) => patches[row / 6 * 12 + column / 6])
-  forest = find_forest(map, Settings { ..usual_settings, smoothing_passes: 0 })
+  forest = forest_of(map, Settings { ..usual_settings, smoothing_passes: 0 })
   (lines, distance) =
     (List.filled_by(2, _ => lattice_line(edit rng)), F64(rng.between(1, 30)) / 2.0)
   for index, survey in survey_all(forest, lines, distance) {

@@ -10,10 +10,9 @@ import ./survey { Survey }
 
 // With no surveys, it lists everything on the map.
 pub fn write_report(forest: Forest, surveys: [Survey], tall_height: Level, add: fn([u8])) {
-  frame = forest.frame()
-  tall_count = forest.trees.count(tree => tree.is_tall(tall_height))
+  frame = forest.frame
   add("Map of {frame.columns} by {frame.rows} cells of {frame.cell_size} m: ")
-  add("{counts(forest.trees.size, tall_count, forest.gaps.size)}\n")
+  add("{counts(forest.tree_count, forest.tall_count, forest.gaps.size)}\n")
   if surveys.is_empty() { add(whole_map(forest, tall_height)) }
 
   for batch in surveys.chunks(32) {
@@ -37,7 +36,7 @@ fn line_section(forest: Forest, survey: Survey, tall_height: Level) -> Text {
   name = printf.replace_control_chars(survey.name)
   var out = "\nLine {name}, {survey.length.to_fixed(1)} m long: "
   out.add("{counts(survey.trees.size, tall_count, survey.gaps.size)}\n")
-  for warning in survey.warnings(forest.frame()) { out.add("Warning: {warning}\n") }
+  for warning in survey.warnings(forest.frame) { out.add("Warning: {warning}\n") }
 
   var trees = Table(place_headings + tree_headings), gaps = Table(place_headings + gap_headings)
   for near in survey.trees {
@@ -72,15 +71,15 @@ fn add_offset(edit out: Text, position: Position) {
 }
 
 fn add_tree(edit rows: Table, forest: Forest, index: Int, tall_height: Level) {
-  (frame, tree) = (forest.frame(), forest.trees[index])
-  add_number_and_point(edit rows, index + 1, frame.center(tree.top))
+  (frame, tree) = (forest.frame, forest.trees[index])
+  add_number_and_point(edit rows, tree.number, frame.center(tree.top))
   rows.add((edit cell) => add_meters(edit cell, tree.height))
   rows.add((edit cell) => add_fixed(edit cell, frame.area(tree.cell_count), 2))
   rows.add((edit cell) => cell.add(notes(tree.is_tall(tall_height), tree.is_at_edge)))
 }
 
 fn add_gap(edit rows: Table, forest: Forest, index: Int) {
-  (frame, gap) = (forest.frame(), forest.gaps[index])
+  (frame, gap) = (forest.frame, forest.gaps[index])
   add_number_and_point(edit rows, index + 1, frame.center(gap.marker()))
   rows.add((edit cell) => add_fixed(edit cell, frame.area(gap.cell_count), 2))
   rows.add((edit cell) => cell.add(notes(false, gap.is_at_edge)))

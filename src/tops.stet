@@ -8,8 +8,10 @@ import ./window { Window }
 
 type Mark = unmarked | peak | visited
 
-// Returns the treetops in reading order.
-pub fn find_tops(map: Grid, window: Window, canopy_height: Level) -> List<Cell> {
+pub data Top { column: Int, height: Level }
+
+// Returns each row's treetops, from west to east.
+pub fn find_tops(map: Grid, window: Window, canopy_height: Level) -> List<List<Top>> {
   steps = map.frame.neighbor_steps()
   var tops = List<Cell>(), flat_peaks = List<Cell>()
   for peak in find_peaks(map, window, canopy_height) {
@@ -23,8 +25,13 @@ pub fn find_tops(map: Grid, window: Window, canopy_height: Level) -> List<Cell> 
     if marks[peak] is :peak { tops.push(top_of_flat(map, peak, edit marks)) }
   }
 
-  tops.sort_by_int(cell => cell)
-  tops
+  var by_row = List.filled(map.frame.rows, List<Top>())
+  for cell in tops.sorted() {
+    (column, row) = map.frame.place_of(cell)
+    by_row[row].push(Top { column, height: map.heights[cell] })
+  }
+
+  by_row
 }
 
 // Visits the whole flat that has `first_peak`, and returns its treetop.

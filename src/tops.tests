@@ -1,8 +1,16 @@
-import ./maps { Recipe, drawn, place_of }
+import ./maps { Recipe, drawn }
 import ./plain { Place }
 
 fn top_places(map: Grid, window: Window = Window(100, 0, 1.0)) -> List<Place> {
-  find_tops(map, window, 500).map(cell => place_of(map.frame, cell))
+  var places = List<Place>()
+  for row, tops in find_tops(map, window, 500) {
+    for top in tops {
+      expect top.height == map.at(top.column, row)
+      places.push((top.column, row))
+    }
+  }
+
+  places
 }
 
 test "the tops match a plain search" (recipe: Recipe, base: u8, slope: u8) {
