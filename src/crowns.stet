@@ -4,6 +4,8 @@ import parallel
 import ./flood { Flood }
 import ./grid { Cell, Grid, Height, Level }
 import ./plot { Extent, Plot, Seed, Tile }
+import ./sweep { Field }
+import ./ties { TooManyTies, settle_ties }
 import ./tops { Top }
 import ./window { Percent }
 
@@ -30,7 +32,7 @@ pub data Tiling { columns: Size, rows: Size, margin: Size }
   where columns >= 1 and rows >= 1 and margin >= 1
 
 // A crown that's still to be measured.
-data Wanted { number: Int, column: Int, row: Int }
+pub data Wanted { number: Int, column: Int, row: Int }
 
 data Outcome { crowns: List<Crown> = [], cut_off: List<Wanted> = [] }
 
@@ -84,7 +86,7 @@ inline fn Canopy.each_top(self, row: Int, west: Int, east: Int, visit: fn(Int, T
 }
 
 // The tops that are wanted have to be in reading order.
-fn Canopy.plot(self, area: Tile, wanted: [Wanted]) -> Plot {
+pub fn Canopy.plot(self, area: Tile, wanted: [Wanted]) -> Plot {
   var seeds = List<Seed>(), rest = wanted
   for row in area.north..area.south {
     @each_top(row, area.west, area.east, (_, top) => {
@@ -108,7 +110,8 @@ fn Canopy.grow_together(self, wanted: [Wanted], margin: Size) -> Outcome {
 
   plot = @plot(tile.widened(margin, Tile.whole(@map.frame)), wanted)
   var outcome = Outcome {}, done = 0
-  for index, extent in Flood(@map, plot).measure(@map, plot) {
+  extents = swept(@map, plot, margin) else Flood(@map, plot).measure(@map, plot)
+  for index, extent in extents {
     if not plot.seeds[index].is_wanted { continue }
     top = wanted[done]
     done += 1
@@ -120,6 +123,14 @@ fn Canopy.grow_together(self, wanted: [Wanted], margin: Size) -> Outcome {
   }
 
   outcome
+}
+
+// Sweeping is several times quicker than flooding. It returns none where it wouldn't be.
+fn swept(map: Grid, plot: Plot, margin: Size) -> List<Extent>? {
+  var field = try Field(map, plot, margin)
+  if not field.sweep() { return none }
+  settle_ties(edit field) catch TooManyTies(_) { return none }
+  field.measure(plot)
 }
 
 fn Canopy.crown(self, top: Wanted, extent: Extent) -> Crown {
