@@ -5,7 +5,7 @@ import ./grid { Frame, Grid, Height, no_data }
 
 // `ends` has the number of the map's heights up to each piece's end.
 pub type Backlog {
-  frame: Frame,
+  pub readonly frame: Frame,
   pieces: List<List<Height>> = [],
   ends: List<Int> = [],
   count: Int = 0,

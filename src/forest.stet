@@ -1,9 +1,10 @@
 // Runs the steps that turn a map of heights into trees and gaps.
+import ./backlog { Backlog }
 import ./crowns { Canopy, Crown, Tiling }
-import ./gaps { Gap, Run, find_gaps, missing_runs }
-import ./grid { Frame, Grid, Level, in_micrometers }
-import ./smooth { smooth }
+import ./gaps { Gap, Run }
+import ./grid { Frame, Level, in_micrometers }
 import ./strips { Strips }
+import ./surface { Rules, Surface }
 import ./tops { find_tops }
 import ./window { Percent, Window }
 
@@ -28,17 +29,20 @@ pub data Forest {
   missing: List<Run>,
 }
 
-pub fn find_forest(map: Grid, settings: Settings, strips: Strips) -> Forest {
-  frame = map.frame
+pub fn find_forest(backlog: Backlog, settings: Settings, strips: Strips) -> Forest {
+  frame = strips.frame
+  var surface = Surface(frame, Rules {
+    passes: settings.smoothing_passes,
+    canopy_height: settings.canopy_height,
+    min_gap_cells: cells_to_cover(frame, settings.min_gap_area),
+    lists_missing: true,
+  })
 
-  // Smoothing would blur the tall trees around a gap into it, so a gap is found in the measured
-  // heights, and keeps them. That also keeps treetops and crowns out of it.
-  gaps = find_gaps(map, settings.canopy_height, cells_to_cover(frame, settings.min_gap_area))
-  surface = surface_of(map, gaps, settings.smoothing_passes)
+  surface.extend(backlog, frame.rows, max(16, 4 * settings.smoothing_passes))
   window = Window(settings.window_base, settings.window_slope, frame.cell_size)
-  tops = find_tops(surface, window, settings.canopy_height)
+  tops = find_tops(surface.grid, window, settings.canopy_height)
   canopy = Canopy {
-    map: surface,
+    map: surface.grid,
     tops,
     lowest: settings.canopy_height,
     floor_percent: settings.crown_floor,
@@ -48,25 +52,15 @@ pub fn find_forest(map: Grid, settings: Settings, strips: Strips) -> Forest {
     tiling_for(frame),
     (column, row) => strips.lines.is_empty() or strips.has(column, row),
   )
+  (gaps, missing) = surface.finish()
   Forest {
     frame,
     tree_count: tops.sum(row => Int(row.size)),
     tall_count: tops.sum(row => row.count(top => top.height >= settings.tall_height)),
     trees,
     gaps,
-    missing: missing_runs(map),
+    missing,
   }
-}
-
-fn surface_of(map: Grid, gaps: [Gap], passes: Size) -> Grid {
-  var surface = smooth(map, passes)
-  for gap in gaps {
-    for run in gap.runs {
-      surface.heights[run.start..run.end].copy_from(map.heights[run.start..run.end])
-    }
-  }
-
-  surface
 }
 
 // A crown seldom depends on anything that's more than 24 m from its top.

@@ -4,7 +4,7 @@ test "smoothing doesn't shrink a gap, but closes a pit" {
   map = drawn("4444444 4004444 4004404 4444444")
   forest = forest_of(map, Settings { ..usual_settings, min_gap_area: 4 })
   expect forest.gaps.map(gap => gap.cell_count) == [4]
-  surface = surface_of(map, forest.gaps, 1)
+  surface = maps.surface_of(map, 1, 500, 4).0
   expect surface.at(1, 1) == 0 and surface.at(5, 2) == 3000
 }
 

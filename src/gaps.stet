@@ -1,9 +1,13 @@
 // Finds the canopy gaps. A cell is open if it has data and is lower than the canopy, and a gap is
 // open cells that are joined by their sides.
+//
+// The cores find the patches of open cells in separate bands of rows, and a `Joiner` then joins
+// those that cross from one band to the next.
 import graph { UnionFind }
 import masks
 import cpu/simd512
 import ./grid { Cell, Grid, Height, Level, no_data }
+import ./sliding
 
 // The cells `start..end`, which are all in one row.
 pub data Run { start: Cell, end: Cell }
@@ -20,39 +24,119 @@ pub fn Gap.marker(self) -> Cell {
   (widest.start + widest.end - 1) / 2
 }
 
-// Returns the gaps of at least `min_cells`, in the reading order of their first cells.
-pub fn find_gaps(map: Grid, canopy_height: Level, min_cells: i128) -> List<Gap> {
-  runs = runs_within(map, 0, i16(canopy_height - 1))
-  var groups = join_touching(runs, map.frame.stride())
+// Some rows of the measured heights, with at least one more on each side unless the map ends there.
+// Adding `offset` to a cell of the grid gives that of the whole map.
+pub data Band { grid: Grid, north: Int, south: Int, offset: Int }
 
-  // A group's root is its first run, so its gap exists by the time that a later run needs it.
-  var gaps = List<Gap>(), gap_of_run = List.filled(runs.size, 0)
+fn Band.heights(self, run: Run) -> [Height] {
+  @grid.heights[run.start - @offset..run.end - @offset]
+}
+
+// Open cells that may go on in another band. Until they're known to be enough for a gap, `heights`
+// has their measured heights.
+data Patch { gap: Gap, first_cell: Cell, heights: List<Height> = [] }
+
+data Contact { run: Run, patch: Int }
+
+// The gaps that are all inside a band, and the patches that reach its first or last row.
+pub type Patches {
+  gaps: List<Gap> = [],
+  patches: List<Patch> = [],
+  north: List<Contact> = [],
+  south: List<Contact> = [],
+}
+
+// Gives `keep` each run that's now known to be in a gap of at least `min_cells`, with its heights.
+pub fn Band.patches(
+  self,
+  canopy_height: Level,
+  min_cells: i128,
+  keep: fn(Run, [Height]),
+) -> Patches {
+  runs = @runs_within(0, i16(canopy_height - 1))
+  frame = @grid.frame
+  (second_row, last_row) =
+    (frame.cell(0, @north + 1) + @offset, frame.cell(0, @south - 1) + @offset)
+  groups = group_runs(runs, frame.stride(), run => run.start < second_row or run.start >= last_row)
+
+  // Most groups are pits, which get no patch.
+  var found = Patches {}, all = List<Patch>(), patch_of_run = List.filled(runs.size, 0)
   for index, run in runs {
-    root = groups.find(index)
-    if root == index {
-      gap_of_run[root] = gaps.size
-      gaps.push(Gap {})
+    group = groups[groups[index].first_run]
+    if group.cell_count < min_cells and not group.may_go_on { continue }
+    if group.first_run == index {
+      patch_of_run[index] = all.size
+      all.push(Patch { gap: Gap { cell_count: group.cell_count }, first_cell: run.start })
+      all[all.size - 1].gap.runs.reserve_exact(group.run_count)
     }
 
-    edit gap = gaps[gap_of_run[root]]
-    gap.runs.push(run)
-    gap.cell_count += run.end - run.start
-    gap.is_at_edge = gap.is_at_edge or touches_no_data(map, run)
+    edit patch = all[patch_of_run[group.first_run]]
+    patch.gap.runs.push(run)
+    patch.gap.is_at_edge = patch.gap.is_at_edge or @touches_no_data(run)
+    if group.cell_count < min_cells {
+      patch.heights.extend(@heights(run))
+    } else {
+      keep(run, @heights(run))
+    }
   }
 
-  gaps.retain(gap => gap.cell_count >= min_cells)
-  gaps
+  for patch in take all {
+    var may_go_on = false
+    for run in patch.gap.runs {
+      contact = Contact { run, patch: found.patches.size }
+      if run.start < second_row { found.north.push(contact) }
+      if run.start >= last_row { found.south.push(contact) }
+      may_go_on = may_go_on or run.start < second_row or run.start >= last_row
+    }
+
+    if may_go_on { found.patches.push(patch) } else { found.gaps.push(take patch.gap) }
+  }
+
+  found.north.sort_by(contact => contact.run.start)
+  found.south.sort_by(contact => contact.run.start)
+  found
+}
+
+// Each run has one, but only a group's first run has its totals.
+data Group { first_run: Int, run_count: Int = 0, cell_count: Int = 0, may_go_on: Bool = false }
+
+fn group_runs(runs: [Run], stride: Int, may_go_on: fn(Run) -> Bool) -> List<Group> {
+  var sets = UnionFind()
+  each_touching(runs, runs, stride, (north, south) => { _ = sets.union(north, south) })
+
+  // A set's root is its first run.
+  var groups = List.filled_by(runs.size, index => Group { first_run: sets.find(index) })
+  for index, run in runs {
+    edit group = groups[groups[index].first_run]
+    group.run_count += 1
+    group.cell_count += run.end - run.start
+    group.may_go_on = group.may_go_on or may_go_on(run)
+  }
+
+  groups
+}
+
+// Visits each pair in which a run of `northern` is directly north of one of `southern`.
+inline fn each_touching(northern: [Run], southern: [Run], stride: Int, visit: fn(Int, Int)) {
+  var first = 0
+  for south, run in southern {
+    while first < northern.size and northern[first].end <= run.start - stride { first += 1 }
+    for north in first..northern.size {
+      if northern[north].start >= run.end - stride { break }
+      visit(north, south)
+    }
+  }
 }
 
 // Returns the runs of cells that have no data, in reading order.
-pub fn missing_runs(map: Grid) -> List<Run> { runs_within(map, no_data, no_data) }
+pub fn Band.missing_runs(self) -> List<Run> { @runs_within(no_data, no_data) }
 
 // Returns the runs of heights from `lowest` to `highest`, in reading order.
-simd fn runs_within(map: Grid, lowest: Height, highest: Height) -> List<Run> {
+simd fn Band.runs_within(self, lowest: Height, highest: Height) -> List<Run> {
   simd512.enable()
   var runs = List<Run>()
-  for row in 0..map.frame.rows {
-    (heights, first) = (map.row(row), map.frame.cell(0, row))
+  for row in @north..@south {
+    (heights, first) = (@grid.row(row), @grid.frame.cell(0, row) + @offset)
     var is_in_run = false, start = 0
     for at in 0..heights.size by 64 {
       var inside: u64 = 0
@@ -77,25 +161,110 @@ simd fn runs_within(map: Grid, lowest: Height, highest: Height) -> List<Run> {
   runs
 }
 
-// Joins each run to those that are directly north of it.
-fn join_touching(runs: [Run], stride: Int) -> UnionFind {
-  var groups = UnionFind(), first = 0
-  for index, run in runs {
-    while runs[first].end <= run.start - stride { first += 1 }
-
-    var north = first
-    while runs[north].start < run.end - stride {
-      _ = groups.union(north, index)
-      north += 1
-    }
+simd fn Band.touches_no_data(self, run: Run) -> Bool {
+  stride = @grid.frame.stride()
+  for step in [-stride, 0, stride] {
+    (start, end) = (run.start - @offset + step - 1, run.end - @offset + step + 1)
+    if sliding.has_no_data(@grid.heights, start, end) { return true }
   }
 
-  groups
+  false
 }
 
-fn touches_no_data(map: Grid, run: Run) -> Bool {
-  stride = map.frame.stride()
-  [-stride, 0, stride].any(
-    step => map.heights[run.start + step - 1..run.end + step + 1].has(no_data)
+// Takes the bands from north to south. `open` has the patches that reach the last band's last row.
+pub type Joiner {
+  stride: Int,
+  min_cells: i128,
+  gaps: List<Gap> = [],
+  open: List<Patch> = [],
+  contacts: List<Contact> = [],
+}
+
+pub fn Joiner.new(stride: Int, min_cells: i128) -> Joiner { Joiner { stride, min_cells } }
+
+// Gives `keep` each run that's only now known to be in a gap, with its heights.
+pub fn Joiner.add(edit self, take band: Patches, keep: fn(Run, [Height])) {
+  @gaps.append(take band.gaps)
+  var patches = @open.take(), sets = UnionFind()
+  old_count = patches.size
+  patches.append(take band.patches)
+  each_touching(
+    @contacts.map(at => at.run),
+    band.north.map(at => at.run),
+    @stride,
+    (north, south) => {
+      _ = sets.union(@contacts[north].patch, old_count + band.north[south].patch)
+    },
   )
+
+  // A set's root is its first patch.
+  var joined = List<Patch>(), places = List<Int>(), index = 0
+  for patch in take patches {
+    root = sets.find(index)
+    places.push(if root == index { joined.size } else { places[root] })
+    if root == index {
+      joined.push(patch)
+    } else {
+      joined[places[root]].absorb(patch, @min_cells, keep)
+    }
+
+    index += 1
+  }
+
+  var is_open = List.filled(joined.size, false), open_places = List<Int>()
+  for contact in band.south { is_open[places[old_count + contact.patch]] = true }
+  for patch in take joined {
+    open_places.push(@open.size)
+    if is_open[open_places.size - 1] { @open.push(patch) } else { @close(patch) }
+  }
+
+  @contacts =
+    band.south.map(at => Contact { ..at, patch: open_places[places[old_count + at.patch]] })
+}
+
+fn Patch.absorb(edit self, take other: Patch, min_cells: i128, keep: fn(Run, [Height])) {
+  // A clearing may grow in every band, so the shorter list is the one that's copied.
+  if @gap.runs.size < other.gap.runs.size { swap(edit self, edit other) }
+  @gap.cell_count += other.gap.cell_count
+  if @gap.cell_count >= min_cells {
+    @give_heights(keep)
+    other.give_heights(keep)
+  }
+
+  @gap.is_at_edge = @gap.is_at_edge or other.gap.is_at_edge
+  @first_cell = min(@first_cell, other.first_cell)
+  @gap.runs.extend(other.gap.runs)
+  @heights.extend(other.heights)
+}
+
+fn Patch.give_heights(edit self, keep: fn(Run, [Height])) {
+  if @heights.is_empty() { return }
+
+  var at = 0
+  for run in @gap.runs {
+    keep(run, @heights[at..at + run.end - run.start])
+    at += run.end - run.start
+  }
+
+  @heights = []
+}
+
+fn Joiner.close(edit self, take patch: Patch) {
+  if patch.gap.cell_count >= @min_cells { @gaps.push(take patch.gap) }
+}
+
+// The first cell that may yet turn out to be in a gap.
+pub fn Joiner.first_in_doubt(self) -> Cell? {
+  @open.filter_map(patch => if patch.heights.is_empty() { none } else { patch.first_cell }).min()
+}
+
+// Returns the gaps in the reading order of their first cells.
+pub fn Joiner.finish(take self) -> List<Gap> {
+  for patch in take @open.take() { @close(patch) }
+  @gaps.parallel_each((_, edit gap) => {
+    if not gap.runs.is_sorted_by(run => run.start) { gap.runs.sort_by(run => run.start) }
+  })
+
+  @gaps.sort_by_int(gap => gap.runs[0].start)
+  take @gaps
 }

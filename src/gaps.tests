@@ -1,4 +1,4 @@
-import ./maps { Recipe, drawn, gap_places, places }
+import ./maps { Recipe, drawn, find_gaps, gap_places, places }
 import ./plain { Place }
 
 fn sizes_in(picture: Str, min_cells: Int = 1) -> List<Int> {
@@ -26,7 +26,7 @@ test "the gaps match a plain flood" (recipe: Recipe, canopy_height: Level, min_c
     if cells.size >= min_cells % 5 { expected.push(cells.sorted_by(cell => (cell.1, cell.0))) }
   }
 
-  gaps = find_gaps(map, lowest, min_cells % 5)
+  gaps = find_gaps(map, lowest, min_cells % 5, Int(min_cells / 5 % 6) + 1)
   expect gaps.map(gap => gap_places(map.frame, gap)) == expected
   unknown = Set.of(places(map.frame).filter(((x, y)) => {
     [-1, 0, 1].any(dx => [-1, 0, 1].any(dy => map.at(x + dx, y + dy) == no_data))

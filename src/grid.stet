@@ -66,7 +66,7 @@ pub fn Frame.neighbor_steps(self) -> [Int; 8] {
   [-south - 1, -south, -south + 1, -1, 1, south - 1, south, south + 1]
 }
 
-// The border's cells hold `no_data`.
+// The border's cells hold `no_data`. There may be spare heights after them.
 pub data Grid { frame: Frame, heights: List<Height> }
 
 pub fn Grid.at(self, column: Int, row: Int) -> Height { @heights[@frame.cell(column, row)] }
@@ -74,16 +74,4 @@ pub fn Grid.at(self, column: Int, row: Int) -> Height { @heights[@frame.cell(col
 // One row of the map, without its border.
 pub fn Grid.row(self, row: Int) -> [Height] {
   @heights[@frame.cell(0, row)..@frame.cell(@frame.columns, row)]
-}
-
-// Makes a grid of the same frame on all cores. `fill_row` gets the first cell of each of the map's
-// rows, and that row of the new grid.
-pub fn Grid.by_rows(frame: Frame, fill_row: pure fn(Cell, edit [Height])) -> Grid {
-  var heights = List.filled(frame.padded_size(), Height(0))
-  heights.parallel_chunks(frame.stride(), (start, edit row) => {
-    row.fill(no_data)
-    if 0 < start < frame.cell(-1, frame.rows) { fill_row(start + 1, edit row[1..row.size - 1]) }
-  })
-
-  Grid { frame, heights }
 }

@@ -8,7 +8,7 @@ import ./ascii_grid
 import ./backlog { Backlog }
 import ./csv_report
 import ./forest { Settings, find_forest }
-import ./grid { Frame, Grid }
+import ./grid { Frame }
 import ./lines { Line, parse_lines }
 import ./map_reader { MapReader }
 import ./strips { Strips }
@@ -66,11 +66,11 @@ fn Options.settings(self) -> Settings {
 // A file could be read, but what it holds is wrong.
 type BadInput { file: Text, reason: Text }
 
-fn read_grid(file: cli.FileOrDash) -> Grid {
+fn read_grid(file: cli.FileOrDash) -> Backlog {
   var reader = MapReader.open(file.path())
   var backlog = Backlog(reader.frame())
   while reader.next() is some(pieces) { backlog.add(pieces) }
-  backlog.grid(0, reader.frame().rows)
+  backlog
 }
 
 fn read_lines(file: cli.File) -> List<Line> {

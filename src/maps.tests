@@ -1,9 +1,11 @@
 // Maps for the other modules' tests.
 import random
+import ./backlog { Backlog }
 import ./forest { Forest, Settings, find_forest }
 import ./gaps { Gap }
-import ./grid { Cell, CellSize, Frame, Grid, Height, Point, max_height, no_data }
+import ./grid { Cell, CellSize, Frame, Grid, Height, Level, Point, max_height, no_data }
 import ./strips { Strips }
+import ./surface
 
 pub fn map_by(columns: Size, rows: Size, cell_size: CellSize, at: fn(Int, Int) -> Int) -> Grid {
   frame = Frame { columns, rows, south_west: Point { x: 0.0, y: 0.0 }, cell_size }
@@ -77,5 +79,34 @@ pub const usual_settings = Settings {
 
 // Every tree and gap on the map.
 pub fn forest_of(map: Grid, settings: Settings) -> Forest {
-  find_forest(map, settings, Strips(map.frame, [], 1.0))
+  find_forest(backlog_of(map), settings, Strips(map.frame, [], 1.0))
+}
+
+pub fn backlog_of(map: Grid) -> Backlog {
+  var backlog = Backlog(map.frame)
+  backlog.add(List.filled_by(map.frame.rows, row => map.row(row).list()))
+  backlog
+}
+
+// The whole map's surface and its gaps, made in bands of `band_rows`.
+pub fn surface_of(
+  map: Grid,
+  passes: Size,
+  canopy_height: Level,
+  min_cells: Int,
+  band_rows: Size = 3,
+) -> (Grid, List<Gap>) {
+  rules = surface.Rules { passes, canopy_height, min_gap_cells: min_cells, lists_missing: false }
+  var made = surface.Surface(map.frame, rules)
+  made.extend(backlog_of(map), map.frame.rows, band_rows)
+  (copy made.grid, made.finish().0)
+}
+
+pub fn find_gaps(
+  map: Grid,
+  canopy_height: Level,
+  min_cells: Int,
+  band_rows: Size = 3,
+) -> List<Gap> {
+  surface_of(map, 0, canopy_height, min_cells, band_rows).1
 }

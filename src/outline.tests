@@ -1,5 +1,4 @@
-import ./gaps { find_gaps }
-import ./maps { Recipe, drawn, gap_places, places }
+import ./maps { Recipe, drawn, find_gaps, gap_places, places }
 
 fn first_outline(picture: Str) -> List<List<(Int, Int)>> {
   map = drawn(picture)

@@ -48,7 +48,7 @@ spec fn height_at(map: Grid, x: Int, y: Int) -> Int {
 // Tries the circle's rows from the middle outward, since a higher cell is most often close by.
 simd fn is_highest_within(map: Grid, column: Int, row: Int, reach: Int) -> Bool {
   require 0 <= column < map.frame.columns, 0 <= row < map.frame.rows, reach >= 0
-  require map.heights.size == map.frame.padded_size()
+  require map.heights.size >= map.frame.padded_size()
   claim result == every y in 0..map.frame.rows { is_row_clear(map, column, row, reach, y) }
 
   frame = map.frame
@@ -73,7 +73,7 @@ simd fn is_highest_within(map: Grid, column: Int, row: Int, reach: Int) -> Bool 
 
 inline fn has_higher_in_row(map: Grid, column: Int, row: Int, reach: Int, y: Int) -> Bool {
   require 0 <= column < map.frame.columns, 0 <= row < map.frame.rows, 0 <= y < map.frame.rows
-  require map.heights.size == map.frame.padded_size(), (y - row) * (y - row) <= reach
+  require map.heights.size >= map.frame.padded_size(), (y - row) * (y - row) <= reach
   claim result == not is_row_clear(map, column, row, reach, y)
 
   room = reach - (y - row) * (y - row)

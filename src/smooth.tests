@@ -1,4 +1,7 @@
-import ./maps { Recipe, drawn, map_by, places }
+import ./maps { Recipe, drawn, gap_places, map_by, places, surface_of }
+
+// With no canopy height, there are no gaps.
+fn smooth(map: Grid, passes: Size) -> Grid { surface_of(map, passes, 0, 0).0 }
 
 fn plain_smooth(map: Grid) -> Grid {
   map_by(map.frame.columns, map.frame.rows, map.frame.cell_size, (column, row) => {
@@ -46,4 +49,15 @@ test "a spike is spread over its neighbors" {
 
 test "a level canopy stays level at edges and holes" {
   expect smooth(drawn("333 3?3 33?"), 5) == drawn("333 3?3 33?")
+}
+
+test "a gap keeps its heights, whichever bands it's in" (recipe: Recipe, min_cells: u8, band: u8) {
+  map = recipe.map()
+  (surface, gaps) = surface_of(map, 1, 1500, min_cells % 30, Int(band % 5) + 1)
+  var expected = plain_smooth(map)
+  for (x, y) in gaps.flat_map(gap => gap_places(map.frame, gap)) {
+    expected.heights[map.frame.cell(x, y)] = map.at(x, y)
+  }
+
+  expect surface == expected
 }

@@ -1,0 +1,103 @@
+// The heights that trees are found in, which are smoothed outside the gaps. Smoothing would blur
+// the tall trees around a gap into it, so a gap is found in the measured heights, and keeps them.
+// That also keeps treetops and crowns out of it.
+//
+// Rows are added in the south and dropped in the north, so the whole map needn't be in memory.
+import parallel
+import ./backlog { Backlog }
+import ./gaps { Band, Gap, Joiner, Run }
+import ./grid { Frame, Grid, Height, Level, no_data }
+import ./smooth { smooth_into }
+
+pub data Rules { passes: Size, canopy_height: Level, min_gap_cells: i128, lists_missing: Bool }
+
+// `grid` holds the map's rows from `first_row` up to `end_row`, and has spare heights after those.
+pub type Surface {
+  frame: Frame,
+  rules: Rules,
+  joiner: Joiner,
+  pub readonly grid: Grid,
+  pub readonly first_row: Int = 0,
+  pub readonly end_row: Int = 0,
+  missing: List<Run> = [],
+}
+
+pub fn Surface.new(frame: Frame, rules: Rules) -> Surface {
+  joiner = Joiner(frame.stride(), rules.min_gap_cells)
+  Surface { frame, rules, joiner, grid: Grid { frame, heights: [] } }
+}
+
+// How many measured rows a row depends on, to its north and to its south.
+pub fn Surface.halo(self) -> Size { max(@rules.passes, 1) }
+
+// Adds the rows up to `end_row`. A core takes `band_rows` of them at once.
+pub fn Surface.extend(edit self, backlog: Backlog, end_row: Int, band_rows: Size) {
+  (frame, rules, halo, stride) = (@frame, @rules, @halo(), @frame.stride())
+  (old_end, offset) = (@end_row, @first_row * stride)
+  @make_room(end_row)
+
+  bands = (end_row - old_end).ceil_div(band_rows)
+  bounds =
+    List.filled_by(bands + 1, n => frame.cell(-1, min(old_end + n * band_rows, end_row)) - offset)
+  found = parallel.map_parts(edit @grid.heights, bounds, (number, edit out) => {
+    north = old_end + number * band_rows
+    south = north + out.size / stride
+    first = max(north - halo, 0)
+    grid = backlog.grid(first, min(south + halo, frame.rows))
+    band = Band { grid, north: north - first, south: south - first, offset: first * stride }
+    smooth_into(band.grid, rules.passes, band.north, edit out)
+    patches = band.patches(rules.canopy_height, rules.min_gap_cells, (run, heights) => {
+      out[run.start - frame.cell(-1, north)..][..heights.size].copy_from(heights)
+    })
+
+    (patches, if rules.lists_missing { band.missing_runs() } else { [] })
+  })
+
+  for (patches, missing) in take found {
+    @missing.extend(missing)
+    @joiner.add(patches, (run, heights) => {
+      @grid.heights[run.start - offset..run.end - offset].copy_from(heights)
+    })
+  }
+}
+
+fn Surface.make_room(edit self, end_row: Int) {
+  @end_row = end_row
+  @grid.frame = Frame { ..@frame, rows: end_row - @first_row }
+  (size, stride) = (@grid.frame.padded_size(), @frame.stride())
+  @grid.heights.grow_to(size, 0)
+  @grid.heights[..stride].fill(no_data)
+  @grid.heights[size - stride..size].fill(no_data)
+}
+
+// The rows before this one won't change.
+pub fn Surface.settled_rows(self) -> Int {
+  if @end_row < @frame.rows and @joiner.first_in_doubt() is some(cell) {
+    @frame.row_of(cell)
+  } else {
+    @end_row
+  }
+}
+
+// Drops the rows before `first_row`, which have to be settled.
+pub fn Surface.drop_before(edit self, first_row: Int) {
+  shift = (first_row - @first_row) * @frame.stride()
+  if shift <= 0 { return }
+
+  @first_row = first_row
+  @grid.frame = Frame { ..@frame, rows: @end_row - first_row }
+  end = @grid.frame.padded_size()
+  for at in @frame.stride()..end by shift {
+    size = min(shift, end - at)
+    @grid.heights[at..].edit_split(shift, (edit to, edit from) => {
+      to[..size].parallel_chunks(1 << 16, (start, edit chunk) => {
+        chunk.copy_from(from[start..start + chunk.size])
+      })
+    })
+  }
+}
+
+// Returns the gaps, and the runs of missing data if the rules list them.
+pub fn Surface.finish(take self) -> (List<Gap>, List<Run>) {
+  ((take @joiner).finish(), take @missing)
+}
