@@ -1,7 +1,6 @@
 import ./grid { no_data }
-import ./maps { Recipe, drawn, place_of, places }
+import ./maps { Recipe, drawn, find_tops, place_of, places }
 import ./plain { Place }
-import ./tops { find_tops }
 import ./window { Window }
 
 // The crowns, and the one that each cell belongs to when the whole map is a single plot.

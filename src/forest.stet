@@ -5,7 +5,7 @@ import ./gaps { Gap, Run }
 import ./grid { Frame, Level, in_micrometers }
 import ./strips { Strips }
 import ./surface { Rules, Surface }
-import ./tops { find_tops }
+import ./tops { Search }
 import ./window { Percent, Window }
 
 pub data Settings {
@@ -40,7 +40,8 @@ pub fn find_forest(backlog: Backlog, settings: Settings, strips: Strips) -> Fore
 
   surface.extend(backlog, frame.rows, max(16, 4 * settings.smoothing_passes))
   window = Window(settings.window_base, settings.window_slope, frame.cell_size)
-  tops = find_tops(surface.grid, window, settings.canopy_height)
+  tops =
+    Search { map: surface.grid, window, canopy_height: settings.canopy_height }.tops(0, frame.rows)
   canopy = Canopy {
     map: surface.grid,
     tops,

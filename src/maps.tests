@@ -6,6 +6,8 @@ import ./gaps { Gap }
 import ./grid { Cell, CellSize, Frame, Grid, Height, Level, Point, max_height, no_data }
 import ./strips { Strips }
 import ./surface
+import ./tops { Search, Top }
+import ./window { Window }
 
 pub fn map_by(columns: Size, rows: Size, cell_size: CellSize, at: fn(Int, Int) -> Int) -> Grid {
   frame = Frame { columns, rows, south_west: Point { x: 0.0, y: 0.0 }, cell_size }
@@ -109,4 +111,8 @@ pub fn find_gaps(
   band_rows: Size = 3,
 ) -> List<Gap> {
   surface_of(map, 0, canopy_height, min_cells, band_rows).1
+}
+
+pub fn find_tops(map: Grid, window: Window, canopy_height: Level) -> List<List<Top>> {
+  Search { map, window, canopy_height }.tops(0, map.frame.rows)
 }

@@ -1,35 +1,70 @@
 // Finds the peaks, which are the canopy cells that have no higher cell within their own window.
 //
-// A sliding maximum over a square that fits in every window rules out nearly all cells, 16 at a
+// A sliding maximum over a square that fits in every window rules out nearly all cells, 64 at a
 // time. Each cell that's left is then compared with its whole window, a vector at a time.
-import parallel
-import ./grid { Cell, Grid, Level }
-import ./sliding { SlidingSquare, find_at_maximum, has_higher }
+import masks
+import ./grid { Grid, Height, Level, no_data }
+import ./sliding { SlidingSquare, has_higher, max_half_side }
 import ./window { Window }
 
-// A larger square takes longer to slide, and rules out few more cells.
-const max_half_side = 8
+// Finds peaks a row at a time. Cells lower than `canopy_height` aren't canopy.
+pub type PeakFinder { window: Window, canopy_height: Level, square: SlidingSquare }
 
-// The rows that a core takes at once.
-const band_rows = 8
-
-// Returns the peaks in reading order. Cells lower than `canopy_height` aren't canopy.
-pub fn find_peaks(map: Grid, window: Window, canopy_height: Level) -> List<Cell> {
-  frame = map.frame
+pub fn PeakFinder.new(window: Window, canopy_height: Level) -> PeakFinder {
   half_side = min((window.reach(canopy_height) / 2).isqrt(), max_half_side)
-  bands = parallel.filled_by(frame.rows.ceil_div(band_rows), band => {
-    var square = SlidingSquare(frame.columns, half_side), peaks = List<Cell>()
-    for row in band * band_rows..min((band + 1) * band_rows, frame.rows) {
-      for column in find_at_maximum(map.row(row), square.slide(map, row), i16(canopy_height)) {
-        reach = window.reach(map.at(column, row))
-        if is_highest_within(map, column, row, reach) { peaks.push(frame.cell(column, row)) }
-      }
+  PeakFinder { window, canopy_height, square: SlidingSquare(half_side) }
+}
+
+// Sets `columns` to the row's peaks, from west to east.
+pub simd fn PeakFinder.find(edit self, map: Grid, row: Int, edit columns: List<Int>) {
+  @square.find_highest(map, row, i16(@canopy_height), edit columns)
+  var count = 0
+  for index in 0..columns.size {
+    column = columns[index]
+    columns[count] = column
+    count += Int(is_peak(map, column, row, @window.reach(map.at(column, row))))
+  }
+
+  columns.truncate(count)
+}
+
+// Most windows end within this many cells of their center, and most higher cells are that close.
+const near = 4
+
+// Whether no cell within `reach` of this one is higher.
+pub inline fn is_peak(map: Grid, column: Int, row: Int, reach: Int) -> Bool {
+  require 0 <= column < map.frame.columns, 0 <= row < map.frame.rows, reach >= 0
+  require map.heights.size >= map.frame.padded_size()
+  tested claim result == every y in 0..map.frame.rows { is_row_clear(map, column, row, reach, y) }
+
+  if not (8 <= column < map.frame.columns - 8 and near <= row < map.frame.rows - near) {
+    return is_highest_within(map, column, row, reach)
+  }
+
+  is_clear = is_highest_nearby(map, column, row, i16(min(reach, 1000)))
+  if (reach >= (near + 1) * (near + 1)) & is_clear {
+    return is_highest_within(map, column, row, reach)
+  }
+
+  is_clear
+}
+
+const squares: [i16; 16] = [64, 49, 36, 25, 16, 9, 4, 1, 0, 1, 4, 9, 16, 25, 36, 49]
+
+// Looks at the window's part of the nearest nine rows and 16 columns, without a branch.
+inline fn is_highest_nearby(map: Grid, column: Int, row: Int, reach: i16) -> Bool {
+  var highest = [no_data; 16]
+  for dy in 0..=near {
+    north = map.heights[map.frame.cell(column - 8, row - dy)..][..16]
+    south = map.heights[map.frame.cell(column - 8, row + dy)..][..16]
+    for k in 0..16 {
+      is_inside = squares[k] + i16(dy * dy) <= reach
+      highest[k] = if is_inside { max(highest[k], max(north[k], south[k])) } else { highest[k] }
     }
+  }
 
-    peaks
-  })
-
-  bands.flatten()
+  height: Height = map.at(column, row)
+  masks.bitmask_x16(k => highest[k] > height) == 0
 }
 
 // No cell of row y is both inside the circle and higher than the cell at its center.

@@ -1,9 +1,15 @@
-import ./maps { Recipe, drawn, map_by, place_of }
+import ./maps { Recipe, drawn, map_by }
 import ./plain
 import ./window { Percent }
 
 fn peak_places(map: Grid, window: Window, canopy_height: Level = 500) -> List<(Int, Int)> {
-  find_peaks(map, window, canopy_height).map(cell => place_of(map.frame, cell))
+  var finder = PeakFinder(window, canopy_height), columns = List<Int>(), found = List<(Int, Int)>()
+  for row in 0..map.frame.rows {
+    finder.find(map, row, edit columns)
+    found.append(columns.map(column => (column, row)))
+  }
+
+  found
 }
 
 test "the peaks match a plain search" (recipe: Recipe, base: Level, slope: Percent, lowest: Level) {
@@ -45,4 +51,15 @@ test "a window doesn't wrap around to the next row" {
 test "open ground and missing data have no peaks" {
   expect peak_places(drawn("000 ??? 0?0"), Window(100, 10, 1.0)) == []
   expect peak_places(drawn("??"), Window(0, 0, 1.0), 0) == []
+}
+
+test "a window is a circle far from the map's edges too" {
+  reach = each(2, 4, 13, 24, 25, 26, 50)
+  var map = map_by(19, 19, 1.0, (_, _) => 1000)
+  for (x, y) in maps.places(map.frame) {
+    map.heights[map.frame.cell(x, y)] = 1001
+    is_outside = (x - 9).pow(2) + (y - 9).pow(2) > reach
+    expect is_peak(map, 9, 9, reach) == (is_outside or (x, y) == (9, 9))
+    map.heights[map.frame.cell(x, y)] = 1000
+  }
 }

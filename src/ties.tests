@@ -2,9 +2,8 @@ import random
 import ./crowns { Canopy }
 import ./flood { Flood }
 import ./grid { Grid }
-import ./maps { Recipe, map_by }
+import ./maps { Recipe, find_tops, map_by }
 import ./plot { Plot, Seed, Tile }
-import ./tops { find_tops }
 import ./window { Percent, Window }
 
 fn plot_of(map: Grid, area: Tile, base: u8, floor_percent: Percent) -> Plot {

@@ -2,57 +2,148 @@
 //
 // A flat is all the cells of one height that touch, at a side or a corner. A flat that has any
 // peaks gets one treetop: the peak that's nearest its middle, or the first of those that tie.
+import parallel
 import ./grid { Cell, Frame, Grid, Level }
-import ./peaks { find_peaks }
+import ./peaks { PeakFinder, is_peak }
 import ./window { Window }
-
-type Mark = unmarked | peak | visited
 
 pub data Top { column: Int, height: Level }
 
-// Returns each row's treetops, from west to east.
-pub fn find_tops(map: Grid, window: Window, canopy_height: Level) -> List<List<Top>> {
-  steps = map.frame.neighbor_steps()
-  var tops = List<Cell>(), flat_peaks = List<Cell>()
-  for peak in find_peaks(map, window, canopy_height) {
-    is_flat = steps.any(step => map.heights[peak + step] == map.heights[peak])
-    if is_flat { flat_peaks.push(peak) } else { tops.push(peak) }
+pub data Search { map: read Grid, window: Window, canopy_height: Level }
+
+// The rows that a core takes at once have about this many cells.
+const band_cells = 1 << 18
+
+// A core settles a flat of up to this many cells by itself. Larger ones may cross many bands.
+const small_flat = 8
+
+// Returns the treetops of each of the rows `north..south`, from west to east.
+pub fn Search.tops(self, north: Int, south: Int) -> List<List<Top>> {
+  band_rows = band_cells.ceil_div(@map.frame.stride())
+  bands = parallel.filled_by((south - north).ceil_div(band_rows), band => {
+    first = north + band * band_rows
+    @search_band(first, min(first + band_rows, south))
+  })
+
+  var by_row = List<List<Top>>(), flat_peaks = List<List<Cell>>()
+  for band in take bands {
+    by_row.append(take band.tops)
+    if not band.flat_peaks.is_empty() { flat_peaks.push(take band.flat_peaks) }
   }
 
-  var marks = List.filled(map.heights.size, Mark.unmarked)
-  for peak in flat_peaks { marks[peak] = :peak }
-  for peak in flat_peaks {
-    if marks[peak] is :peak { tops.push(top_of_flat(map, peak, edit marks)) }
-  }
+  if flat_peaks.is_empty() { return by_row }
 
-  var by_row = List.filled(map.frame.rows, List<Top>())
-  for cell in tops.sorted() {
-    (column, row) = map.frame.place_of(cell)
-    by_row[row].push(Top { column, height: map.heights[cell] })
-  }
-
-  by_row
-}
-
-// Visits the whole flat that has `first_peak`, and returns its treetop.
-fn top_of_flat(map: Grid, first_peak: Cell, edit marks: [Mark]) -> Cell {
-  var flat_peaks = [first_peak].list(), waiting = Deque<Cell>(), middle = Middle {}
-  waiting.push_back(first_peak)
-  marks[first_peak] = :visited
-  while waiting.pop_front() is some(cell) {
-    middle.add(map.frame, cell)
-    for step in map.frame.neighbor_steps() {
-      next = cell + step
-      if map.heights[next] != map.heights[cell] or marks[next] is :visited { continue }
-      if marks[next] is :peak { flat_peaks.push(next) }
-      marks[next] = :visited
-      waiting.push_back(next)
+  var visited = Marks(@map.frame), changed_rows = Set<Int>()
+  for peaks in flat_peaks {
+    for peak in peaks {
+      if visited.has(peak) { continue }
+      top = @top_of(@large_flat(peak, edit visited), peak)
+      (column, row) = @map.frame.place_of(top)
+      if north <= row < south {
+        by_row[row - north].push(Top { column, height: @map.heights[top] })
+        _ = changed_rows.add(row)
+      }
     }
   }
 
-  flat_peaks.min_by(peak => (middle.remoteness(map.frame, peak), peak))
-    else panic("the flat has its first peak")
+  for row in changed_rows { by_row[row - north].sort_by(top => top.column) }
+  by_row
 }
+
+// `flat_peaks` has at least one peak of each large flat that has any in the band.
+data BandTops { tops: List<List<Top>> = [], flat_peaks: List<Cell> = [] }
+
+fn Search.search_band(self, north: Int, south: Int) -> BandTops {
+  (map, steps) = (@map, @map.frame.neighbor_steps())
+  var finder = PeakFinder(@window, @canopy_height), columns = List<Int>()
+  var band = BandTops {}, flat = List<Cell>()
+  for row in north..south {
+    finder.find(map, row, edit columns)
+    var tops = List<Top>(), beside_large_flat = -1
+    tops.reserve_exact(min(columns.size, 1024))
+    for column in columns {
+      peak = map.frame.cell(column, row)
+      height = map.heights[peak]
+      var level_neighbors = 0
+      for step in steps { level_neighbors += Int(map.heights[peak + step] == height) }
+      if level_neighbors == 0 {
+        tops.push(Top { column, height })
+      } else if column == beside_large_flat {
+        beside_large_flat += 1  // Two peaks side by side are level.
+      } else if @list_small_flat(peak, edit flat) {
+        if @top_of(flat, peak) == peak { tops.push(Top { column, height }) }
+      } else {
+        band.flat_peaks.push(peak)
+        beside_large_flat = column + 1
+      }
+    }
+
+    band.tops.push(tops)
+  }
+
+  band
+}
+
+// Lists the cells of the peak's flat, or returns false if it's large.
+fn Search.list_small_flat(self, peak: Cell, edit flat: List<Cell>) -> Bool {
+  flat.clear()
+  flat.push(peak)
+  var done = 0
+  while flat.get(done) is some(cell) {
+    for step in @map.frame.neighbor_steps() {
+      if @map.heights[cell + step] == @map.heights[peak] { _ = flat.push_unique(cell + step) }
+    }
+
+    if flat.size > small_flat { return false }
+    done += 1
+  }
+
+  true
+}
+
+// Lists the cells of the peak's flat, and marks them.
+fn Search.large_flat(self, peak: Cell, edit visited: Marks) -> List<Cell> {
+  var flat = [peak].list(), done = 0
+  visited.add(peak)
+  while flat.get(done) is some(cell) {
+    for step in @map.frame.neighbor_steps() {
+      if @map.heights[cell + step] == @map.heights[peak] and not visited.has(cell + step) {
+        visited.add(cell + step)
+        flat.push(cell + step)
+      }
+    }
+
+    done += 1
+  }
+
+  flat
+}
+
+// Returns the treetop of a flat, given any of its peaks.
+fn Search.top_of(self, flat: [Cell], known_peak: Cell) -> Cell {
+  (frame, reach) = (@map.frame, @window.reach(@map.heights[known_peak]))
+  var middle = Middle {}
+  for cell in flat { middle.add(frame, cell) }
+
+  var best = (middle.remoteness(frame, known_peak), known_peak)
+  for cell in flat {
+    rank = (middle.remoteness(frame, cell), cell)
+    (column, row) = frame.place_of(cell)
+    if rank < best and is_peak(@map, column, row, reach) { best = rank }
+  }
+
+  best.1
+}
+
+// A bit for each cell.
+type Marks { words: List<u64> }
+
+fn Marks.new(frame: Frame) -> Marks {
+  Marks { words: List.filled(frame.padded_size() / 64 + 1, u64(0)) }
+}
+
+fn Marks.has(self, cell: Size) -> Bool { (@words[cell / 64] >> (cell % 64)) & 1 == 1 }
+fn Marks.add(edit self, cell: Size) { @words[cell / 64] |= u64(1) << (cell % 64) }
 
 // The mean position of some cells. It's kept as sums, so that ties are exact.
 type Middle { count: i128 = 0, column_sum: i128 = 0, row_sum: i128 = 0 }

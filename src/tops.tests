@@ -1,4 +1,4 @@
-import ./maps { Recipe, drawn }
+import ./maps { Recipe, drawn, find_tops }
 import ./plain { Place }
 
 fn top_places(map: Grid, window: Window = Window(100, 0, 1.0)) -> List<Place> {
