@@ -132,6 +132,8 @@ pub fn Body.count(edit self, piece: Piece) {
   }
 }
 
+pub fn Body.restart(edit self) { @arrived = 0 }
+
 pub fn Body.finish(self) {
   if @arrived < @expected() { fail Problem.too_few_heights }
 }

@@ -24,6 +24,13 @@ pub fn Backlog.add(edit self, take pieces: List<List<Height>>) {
 // The number of whole rows that have arrived.
 pub fn Backlog.rows(self) -> Int { @count / @frame.columns }
 
+// Drops the pieces that end before this row.
+pub fn Backlog.drop_before(edit self, row: Int) {
+  count = @ends.partition_point(end => end <= max(row, 0) * @frame.columns)
+  @pieces.remove_range(0, count)
+  @ends.remove_range(0, count)
+}
+
 // Copies the rows `north..south` into a grid of their own.
 pub fn Backlog.grid(self, north: Int, south: Int) -> Grid {
   frame = Frame { ..@frame, rows: south - north }

@@ -2,7 +2,7 @@
 // in a core's cache and run side by side.
 import parallel
 import ./flood { Flood }
-import ./grid { Cell, Grid, Height, Level }
+import ./grid { Cell, Grid, Height, Level, TooFewRows }
 import ./plot { Extent, Plot, Seed, Tile }
 import ./sweep { Field }
 import ./ties { TooManyTies, settle_ties }
@@ -25,6 +25,9 @@ pub data Canopy {
   tops: [List<Top>],  // There's a list for each row.
   lowest: Level,
   floor_percent: Percent,
+  bounds: Tile,  // Plots stay inside this.
+  is_whole_map: Bool = true,
+  first_row: Int = 0,  // The row of the whole map that the grid starts with.
 }
 
 // These only affect the speed. A plot reaches `margin` cells beyond the tops that it's for.
@@ -36,24 +39,31 @@ pub data Wanted { number: Int, column: Int, row: Int }
 
 data Outcome { crowns: List<Crown> = [], cut_off: List<Wanted> = [] }
 
-// Returns the crowns of the tops that are wanted, in reading order.
+// Returns the crowns of the wanted tops in the rows `north..south`, in reading order. It fails with
+// `TooFewRows` if one of them depends on a part of the map that's out of bounds.
 pub fn Canopy.grow(
   self,
-  first_tiling: Tiling,
+  north: Int,
+  south: Int,
+  first_number: Int,
+  tiling: Tiling,
   is_wanted: pure fn(Int, Int) -> Bool,
 ) -> List<Crown> {
-  (frame, tiling) = (@map.frame, first_tiling)
-  var first_numbers = [1].list()
-  for row in 0..frame.rows { first_numbers.push(first_numbers[row] + @tops[row].size) }
+  var first_numbers = [first_number].list()
+  for index, tops in @tops[north..south] { first_numbers.push(first_numbers[index] + tops.size) }
 
-  across = frame.columns.ceil_div(tiling.columns)
-  var outcomes = parallel.filled_by(across * frame.rows.ceil_div(tiling.rows), tile => {
-    (west, north) = (tile % across * tiling.columns, tile / across * tiling.rows)
+  across = @map.frame.columns.ceil_div(tiling.columns)
+  var outcomes = parallel.filled_by(across * (south - north).ceil_div(tiling.rows), tile => {
+    (west, first_row) = (tile % across * tiling.columns, north + tile / across * tiling.rows)
     var wanted = List<Wanted>()
-    for row in north..min(north + tiling.rows, frame.rows) {
+    for row in first_row..min(first_row + tiling.rows, south) {
       @each_top(row, west, west + tiling.columns, (index, top) => {
         if is_wanted(top.column, row) {
-          wanted.push(Wanted { number: first_numbers[row] + index, column: top.column, row })
+          wanted.push(Wanted {
+            number: first_numbers[row - north] + index,
+            column: top.column,
+            row,
+          })
         }
       })
     }
@@ -64,6 +74,7 @@ pub fn Canopy.grow(
   // A long slope or a wide flat needs a larger plot. One that covers the whole map can't fail.
   var cut_off = outcomes.flat_map(outcome => outcome.cut_off), margin = tiling.margin
   while not cut_off.is_empty() {
+    if margin >= @bounds.south and not @is_whole_map { fail TooFewRows {} }
     margin *= 2
     cut_off.sort_by_int(wanted => wanted.number)
     side = 4 * margin
@@ -73,7 +84,7 @@ pub fn Canopy.grow(
     outcomes.append(more)
   }
 
-  in_order(outcomes, 1, first_numbers[frame.rows] - 1)
+  in_order(outcomes, first_number, first_numbers[south - north] - first_number)
 }
 
 // Visits the row's tops from column `west` up to `east`, with their positions in its list.
@@ -108,7 +119,7 @@ fn Canopy.grow_together(self, wanted: [Wanted], margin: Size) -> Outcome {
     tile.south = top.row + 1
   }
 
-  plot = @plot(tile.widened(margin, Tile.whole(@map.frame)), wanted)
+  plot = @plot(tile.widened(margin, @bounds), wanted)
   var outcome = Outcome {}, done = 0
   extents = swept(@map, plot, margin) else Flood(@map, plot).measure(@map, plot)
   for index, extent in extents {
@@ -136,7 +147,7 @@ fn swept(map: Grid, plot: Plot, margin: Size) -> List<Extent>? {
 fn Canopy.crown(self, top: Wanted, extent: Extent) -> Crown {
   Crown {
     number: top.number,
-    top: @map.frame.cell(top.column, top.row),
+    top: @map.frame.cell(top.column, @first_row + top.row),
     cell_count: extent.cell_count,
     height: @map.at(top.column, top.row),
     is_at_edge: extent.is_at_edge,

@@ -8,9 +8,9 @@ data Grown { tops: List<List<Top>>, crowns: List<Crown>, whole: Flood }
 
 fn grow(map: Grid, floor_percent: Percent, base: Level = 100, tile_side: Size = 6) -> Grown {
   tops = find_tops(map, Window(base, 0, map.frame.cell_size), 500)
-  canopy = Canopy { map, tops, lowest: 500, floor_percent }
+  canopy = Canopy { map, tops, lowest: 500, floor_percent, bounds: Tile.whole(map.frame) }
   tiling = Tiling { columns: tile_side, rows: tile_side, margin: tile_side.ceil_div(2) }
-  crowns = canopy.grow(tiling, (_, _) => true)
+  crowns = canopy.grow(0, map.frame.rows, 1, tiling, (_, _) => true)
   whole = Flood(map, canopy.plot(Tile.whole(map.frame), []))
   Grown { tops, crowns, whole }
 }
@@ -121,7 +121,14 @@ test "a cell that the stranger doesn't get has the owner that it has in the whol
   (x, y) = places(map.frame)[Int(corner) % (map.frame.columns * map.frame.rows)]
   area =
     Tile { west: x, east: x + 1, north: y, south: y + 1 }.widened(side % 7, Tile.whole(map.frame))
-  plot = Canopy { map, tops: grown.tops, lowest: 500, floor_percent: 30 }.plot(area, [])
+  plot = Canopy {
+    map,
+    tops: grown.tops,
+    lowest: 500,
+    floor_percent: 30,
+    bounds: Tile.whole(map.frame),
+  }.plot(area, [])
+
   flood = Flood(map, plot)
   for row in area.north..area.south {
     for column in area.west..area.east {
@@ -136,9 +143,19 @@ test "a cell that the stranger doesn't get has the owner that it has in the whol
 test "a crown is the same whichever others are wanted" (recipe: Recipe, choice: u64) {
   map = recipe.map()
   grown = grow(map, 30)
-  canopy = Canopy { map, tops: grown.tops, lowest: 500, floor_percent: 30 }
+  canopy = Canopy {
+    map,
+    tops: grown.tops,
+    lowest: 500,
+    floor_percent: 30,
+    bounds: Tile.whole(map.frame),
+  }
+
   tiling = Tiling { columns: 20, rows: 9, margin: 2 }
   expect canopy.grow(
+    0,
+    map.frame.rows,
+    1,
     tiling,
     (column, row) => (choice >> (map.frame.cell(column, row) % 64)) & 1 == 1,
   ) == grown.crowns.filter(crown => (choice >> (crown.top % 64)) & 1 == 1)

@@ -1,11 +1,16 @@
 // Runs the steps that turn a map of heights into trees and gaps.
+//
+// The steps follow each other southward, a strip of rows at a time, and the rows behind them are
+// dropped. If a flat or a crown turns out to need rows that aren't there, the scan fails with
+// `TooFewRows`, and has to start again with more.
 import ./backlog { Backlog }
 import ./crowns { Canopy, Crown, Tiling }
 import ./gaps { Gap, Run }
-import ./grid { Frame, Level, in_micrometers }
+import ./grid { Frame, Height, Level, in_micrometers }
+import ./plot { Tile }
 import ./strips { Strips }
 import ./surface { Rules, Surface }
-import ./tops { Search }
+import ./tops { Search, Top, rows_around }
 import ./window { Percent, Window }
 
 pub data Settings {
@@ -29,48 +34,157 @@ pub data Forest {
   missing: List<Run>,
 }
 
-pub fn find_forest(backlog: Backlog, settings: Settings, strips: Strips) -> Forest {
-  frame = strips.frame
-  var surface = Surface(frame, Rules {
-    passes: settings.smoothing_passes,
-    canopy_height: settings.canopy_height,
-    min_gap_cells: cells_to_cover(frame, settings.min_gap_area),
-    lists_missing: true,
-  })
+// How a scan divides its work, which changes no answer. `spare_rows` are kept for crowns on each
+// side of a strip.
+pub data Pace { band_rows: Size, strip_rows: Size, spare_rows: Size, tiling: Tiling }
+  where band_rows >= 1 and strip_rows >= 1 and spare_rows >= 1
 
-  surface.extend(backlog, frame.rows, max(16, 4 * settings.smoothing_passes))
-  window = Window(settings.window_base, settings.window_slope, frame.cell_size)
-  tops =
-    Search { map: surface.grid, window, canopy_height: settings.canopy_height }.tops(0, frame.rows)
-  canopy = Canopy {
-    map: surface.grid,
-    tops,
-    lowest: settings.canopy_height,
-    floor_percent: settings.crown_floor,
-  }
+pub fn Pace.new(frame: Frame, settings: Settings) -> Pace {
+  // A band fits in a core's cache, unless the rows that smoothing needs around it would outweigh
+  // it.
+  passes = min(settings.smoothing_passes, frame.rows)
+  band_rows = min(max((1 << 18).ceil_div(frame.stride()), max(16, 4 * passes)), frame.rows)
 
-  trees = canopy.grow(
-    tiling_for(frame),
-    (column, row) => strips.lines.is_empty() or strips.has(column, row),
-  )
-  (gaps, missing) = surface.finish()
-  Forest {
-    frame,
-    tree_count: tops.sum(row => Int(row.size)),
-    tall_count: tops.sum(row => row.count(top => top.height >= settings.tall_height)),
-    trees,
-    gaps,
-    missing,
+  // A crown seldom depends on anything that's more than 24 m from its top.
+  margin = (24.0 / frame.cell_size).to_int_clamped(8, 128)
+  Pace {
+    band_rows,
+    strip_rows: min(16 * band_rows, frame.rows),
+    spare_rows: max(3 * margin, 64),
+    tiling: Tiling { columns: 512, rows: 512, margin },
   }
 }
 
-// A crown seldom depends on anything that's more than 24 m from its top.
-fn tiling_for(frame: Frame) -> Tiling {
-  margin = (24.0 / frame.cell_size).to_int_clamped(8, 128)
-  Tiling { columns: 512, rows: 512, margin }
+// With as many spare rows as the map has, a scan can't fail.
+pub fn Pace.with_spare_rows(self, rows: Int, frame: Frame) -> Pace {
+  Pace { ..self, spare_rows: min(rows, frame.rows) }
+}
+
+// Each step has finished the rows before its own count. `tops` has those of the surface's rows.
+pub type Scan {
+  settings: Settings,
+  pace: Pace,
+  window: Window,
+  backlog: Backlog,
+  surface: Surface,
+  tops: List<List<Top>> = [],
+  searched_rows: Int = 0,
+  grown_rows: Int = 0,
+  tree_count: Int = 0,
+  tall_count: Int = 0,
+  trees: List<Crown> = [],
+}
+
+pub fn Scan.new(strips: Strips, settings: Settings, pace: Pace) -> Scan {
+  frame = strips.frame
+  rules = Rules {
+    passes: settings.smoothing_passes,
+    canopy_height: settings.canopy_height,
+    min_gap_cells: cells_to_cover(frame, settings.min_gap_area),
+    lists_missing: not strips.lines.is_empty(),
+  }
+
+  window = Window(settings.window_base, settings.window_slope, frame.cell_size)
+  Scan { settings, pace, window, backlog: Backlog(frame), surface: Surface(frame, rules) }
 }
 
 fn cells_to_cover(frame: Frame, square_meters: Size) -> i128 {
   side: i128 = in_micrometers(frame.cell_size)
   (i128(square_meters) * 1_000_000_000_000 + side * side - 1) / (side * side)
+}
+
+// Takes the map's next heights, and works through each strip that's now whole.
+pub fn Scan.add(edit self, take pieces: List<List<Height>>, edit strips: Strips) {
+  @backlog.add(pieces)
+  rows = strips.frame.rows
+  while @surface.end_row < rows {
+    end_row = min(@surface.end_row + @pace.strip_rows, rows)
+    if @backlog.rows() < min(end_row + @surface.halo(), rows) { return }
+
+    @surface.extend(@backlog, end_row, @pace.band_rows)
+    @backlog.drop_before(end_row - @surface.halo())
+    @find_tops(rows)
+    @grow_crowns(edit strips)
+    @drop_rows()
+  }
+}
+
+// The rows that are kept around those that are searched for tops.
+fn Scan.search_margin(self) -> Int { rows_around(@window) + @pace.spare_rows / 4 }
+
+fn Scan.find_tops(edit self, rows: Int) {
+  (first_row, settled) = (@surface.first_row, @surface.settled_rows())
+  end_row = if settled == rows { rows } else { settled - @search_margin() }
+  if end_row <= @searched_rows or (end_row < rows and @pace.spare_rows >= rows) { return }
+
+  search = Search {
+    map: @surface.grid,
+    window: @window,
+    canopy_height: @settings.canopy_height,
+    north_limit: if first_row == 0 { none } else { 0 },
+    south_limit: if settled == rows { none } else { settled - first_row },
+  }
+
+  @tops.append(search.tops(@searched_rows - first_row, end_row - first_row))
+  @searched_rows = end_row
+}
+
+fn Scan.grow_crowns(edit self, edit strips: Strips) {
+  (frame, first_row) = (strips.frame, @surface.first_row)
+  end_row = if @searched_rows == frame.rows {
+    frame.rows
+  } else {
+    @searched_rows - @pace.spare_rows
+  }
+
+  if end_row <= @grown_rows { return }
+
+  // A plot's rim has to be on the grid, which only has a true border where the map ends.
+  canopy = Canopy {
+    map: @surface.grid,
+    tops: @tops,
+    lowest: @settings.canopy_height,
+    floor_percent: @settings.crown_floor,
+    bounds: Tile { west: 0, east: frame.columns, north: min(first_row, 1), south: @tops.size },
+    is_whole_map: first_row == 0 and @searched_rows == frame.rows,
+    first_row,
+  }
+
+  (north, south) = (@grown_rows - first_row, end_row - first_row)
+  if not strips.lines.is_empty() { strips.cover(end_row) }
+  @trees.extend(canopy.grow(north, south, @tree_count + 1, @pace.tiling, (column, row) => {
+    strips.lines.is_empty() or strips.has(column, first_row + row)
+  }))
+
+  for tops in @tops[north..south] {
+    @tree_count += tops.size
+    @tall_count += tops.count(top => top.height >= @settings.tall_height)
+  }
+
+  @grown_rows = end_row
+}
+
+fn Scan.drop_rows(edit self) {
+  first_row = min(@grown_rows - @pace.spare_rows, @searched_rows - @search_margin())
+  count = first_row - @surface.first_row
+
+  // The rows that stay have to be moved, so it isn't worth dropping just a few.
+  if 4 * count < @surface.end_row - first_row or @surface.end_row == @backlog.frame.rows { return }
+  @tops.remove_range(0, count)
+  @surface.drop_before(first_row)
+}
+
+// All the map's heights have to have been added.
+pub fn Scan.finish(take self) -> Forest {
+  require @grown_rows == @backlog.frame.rows
+
+  (gaps, missing) = (take @surface).finish()
+  Forest {
+    frame: @backlog.frame,
+    tree_count: @tree_count,
+    tall_count: @tall_count,
+    trees: take @trees,
+    gaps,
+    missing,
+  }
 }

@@ -75,3 +75,6 @@ pub fn Grid.at(self, column: Int, row: Int) -> Height { @heights[@frame.cell(col
 pub fn Grid.row(self, row: Int) -> [Height] {
   @heights[@frame.cell(0, row)..@frame.cell(@frame.columns, row)]
 }
+
+// A grid has only some of the map's rows, and an answer depends on one that it doesn't have.
+pub data TooFewRows {}

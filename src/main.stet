@@ -5,10 +5,9 @@ import cli
 import io
 import system
 import ./ascii_grid
-import ./backlog { Backlog }
 import ./csv_report
-import ./forest { Settings, find_forest }
-import ./grid { Frame }
+import ./forest { Forest, Pace, Scan, Settings }
+import ./grid { Frame, TooFewRows }
 import ./lines { Line, parse_lines }
 import ./map_reader { MapReader }
 import ./strips { Strips }
@@ -66,11 +65,24 @@ fn Options.settings(self) -> Settings {
 // A file could be read, but what it holds is wrong.
 type BadInput { file: Text, reason: Text }
 
-fn read_grid(file: cli.FileOrDash) -> Backlog {
-  var reader = MapReader.open(file.path())
-  var backlog = Backlog(reader.frame())
-  while reader.next() is some(pieces) { backlog.add(pieces) }
-  backlog
+fn read_forest(edit reader: MapReader, edit strips: Strips, settings: Settings) -> Forest {
+  frame = reader.frame()
+  var pace = Pace(frame, settings)
+  if not reader.can_rewind() { pace = pace.with_spare_rows(frame.rows, frame) }
+  loop {
+    var scan = Scan(strips, settings, pace)
+    _ = add_heights(edit reader, edit scan, edit strips) catch TooFewRows(_) {
+      reader.rewind()
+      pace = pace.with_spare_rows(16 * pace.spare_rows, frame)
+      continue
+    }
+
+    return scan.finish()
+  }
+}
+
+fn add_heights(edit reader: MapReader, edit scan: Scan, edit strips: Strips) {
+  while reader.next() is some(pieces) { scan.add(pieces, edit strips) }
 }
 
 fn read_lines(file: cli.File) -> List<Line> {
@@ -78,18 +90,22 @@ fn read_lines(file: cli.File) -> List<Line> {
   parse_lines(bytes) catch e { fail BadInput { file: file.text(), reason: "{e}" } }
 }
 
+fn survey_map(options: Options, take lines: List<Line>) -> (Forest, List<Survey>) {
+  var reader = MapReader.open(options.heights.path())
+  var strips = Strips(reader.frame(), lines, F64(options.distance.units) / 100.0)
+  forest = read_forest(edit reader, edit strips, options.settings())
+  surveys = survey_lines(forest, strips)
+  (forest, surveys)
+}
+
 fn run(options: Options) {
   // The lines come first, so that a mistake in them shows before a long wait for the map.
   lines = if options.lines is some(file) { read_lines(file) } else { [] }
-  map = read_grid(options.heights) catch ascii_grid.Problem(problem) {
+  (forest, surveys) = survey_map(options, lines) catch ascii_grid.Problem(problem) {
     fail BadInput { file: options.heights.text(), reason: problem.message() }
   }
 
-  var strips = Strips(map.frame, lines, F64(options.distance.units) / 100.0)
-  strips.cover(map.frame.rows)
-  forest = find_forest(map, options.settings(), strips)
-  surveys = survey_lines(forest, strips)
-  if options.format is :csv { print_warnings(map.frame, surveys) }
+  if options.format is :csv { print_warnings(forest.frame, surveys) }
 
   // Its own writer can't be called beside a parallel loop, but it still fails if output was lost.
   tall = options.tall.units

@@ -44,6 +44,19 @@ fn read_header(edit reader: io.Reader) -> (Body, Size) {
 
 pub fn MapReader.frame(self) -> Frame { @body.frame }
 
+// A pipe can't be read again.
+pub fn MapReader.can_rewind(self) -> Bool { @input is :file(_) }
+
+pub fn MapReader.rewind(edit self) {
+  if edit @input is :file(region) {
+    region.at = region.start
+  } else {
+    panic("only a file is rewound")
+  }
+
+  @body.restart()
+}
+
 // Returns the next heights in reading order, or none once the whole map has been read.
 pub fn MapReader.next(edit self) -> List<List<Height>>? {
   pieces = match edit @input {

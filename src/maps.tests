@@ -1,9 +1,10 @@
 // Maps for the other modules' tests.
 import random
 import ./backlog { Backlog }
-import ./forest { Forest, Settings, find_forest }
+import ./forest { Forest, Pace, Scan, Settings }
 import ./gaps { Gap }
 import ./grid { Cell, CellSize, Frame, Grid, Height, Level, Point, max_height, no_data }
+import ./lines { Line }
 import ./strips { Strips }
 import ./surface
 import ./tops { Search, Top }
@@ -79,9 +80,28 @@ pub const usual_settings = Settings {
   min_gap_area: 1,
 }
 
-// Every tree and gap on the map.
-pub fn forest_of(map: Grid, settings: Settings) -> Forest {
-  find_forest(backlog_of(map), settings, Strips(map.frame, [], 1.0))
+// Scans the map a row at a time. With no lines, it finds every tree.
+pub fn scan(
+  map: Grid,
+  settings: Settings,
+  pace: Pace,
+  lines: [Line] = [],
+  distance: F64 = 1.0,
+) -> Forest {
+  var strips = Strips(map.frame, lines.list(), distance)
+  var scanning = Scan(strips, settings, pace)
+  for row in 0..map.frame.rows { scanning.add([map.row(row).list()], edit strips) }
+  scanning.finish()
+}
+
+pub fn forest_of(map: Grid, settings: Settings, lines: [Line] = [], distance: F64 = 1.0) -> Forest {
+  scan(
+    map,
+    settings,
+    Pace(map.frame, settings).with_spare_rows(map.frame.rows, map.frame),
+    lines,
+    distance,
+  )
 }
 
 pub fn backlog_of(map: Grid) -> Backlog {

@@ -1,19 +1,32 @@
 import random
 import ./forest { Settings }
-import ./grid { no_data }
+import ./grid { Grid, no_data }
 import ./lines { Line }
 import ./maps { Recipe, drawn, forest_of, gap_places, place_of, places, usual_settings }
 
-fn survey_all(forest: Forest, lines: [Line], distance: F64) -> List<Survey> {
-  var strips = Strips(forest.frame, lines.list(), distance)
-  for rows in 1..=forest.frame.rows { strips.cover(rows) }
-  survey_lines(forest, strips)
+// The forest has every tree on the map, and so shows that the survey leaves out the far ones.
+fn survey_all(
+  map: Grid,
+  settings: Settings,
+  lines: [Line],
+  distance: F64,
+) -> (Forest, List<Survey>) {
+  var strips = Strips(map.frame, lines.list(), distance)
+  for rows in 1..=map.frame.rows { strips.cover(rows) }
+  near = forest_of(map, settings, lines, distance)
+  forest = Forest { ..near, trees: forest_of(map, settings).trees }
+  surveys = survey_lines(forest, strips)
+
+  // A scan for these lines keeps just the trees that they list.
+  listed = Set.of(surveys.flat_map(survey => survey.trees.map(found => found.tree)))
+  expect near.trees == listed.keys().sorted().map(index => forest.trees[index])
+  (forest, surveys)
 }
 
 fn survey_of(picture: Str, points: [(F64, F64)], distance: F64) -> Survey {
-  forest =
-    forest_of(drawn(picture), Settings { ..usual_settings, smoothing_passes: 0, window_slope: 0 })
-  survey_all(forest, [Line("a", points.map(((x, y)) => Point { x, y }))], distance)[0]
+  settings = Settings { ..usual_settings, smoothing_passes: 0, window_slope: 0 }
+  line = Line("a", points.map(((x, y)) => Point { x, y }))
+  survey_all(drawn(picture), settings, [line], distance).1[0]
 }
 
 test "trees are listed in walking order, out to exactly the distance" {
@@ -80,11 +93,12 @@ fn any_line(edit rng: random.Rng, cell_size: F64) -> Line {
 test "a survey matches a plain look at every tree and cell" (recipe: Recipe, seed: u32) {
   map = recipe.map()
   frame = map.frame
-  forest = forest_of(map, Settings { ..usual_settings, window_base: 0, window_slope: 0 })
+  settings = Settings { ..usual_settings, window_base: 0, window_slope: 0 }
   var rng = random.new(seed)
   line = any_line(edit rng, frame.cell_size)
   distance = 6.0 * frame.cell_size * rng.float()
-  survey = survey_all(forest, [line], distance)[0]
+  (forest, surveys) = survey_all(map, settings, [line], distance)
+  survey = surveys[0]
 
   for index, tree in forest.trees {
     offset = plain_offset(frame, line, place_of(frame, tree.top))
@@ -155,10 +169,11 @@ test "long lines across several blocks have exactly the plain positions" (seed: 
   var rng = random.new(seed)
   patches = List.filled_by(144, _ => [no_data, 0, 0, 900, 2000][rng.below(5)])
   map = maps.map_by(70, 70, 1.0, (column, row) => patches[row / 6 * 12 + column / 6])
-  forest = forest_of(map, Settings { ..usual_settings, smoothing_passes: 0 })
+  settings = Settings { ..usual_settings, smoothing_passes: 0 }
   (lines, distance) =
     (List.filled_by(2, _ => lattice_line(edit rng)), F64(rng.between(1, 30)) / 2.0)
-  for index, survey in survey_all(forest, lines, distance) {
+  (forest, surveys) = survey_all(map, settings, lines, distance)
+  for index, survey in surveys {
     positions = plain_positions(map.frame, lines[index], distance)
     var trees = List<NearTree>()
     for tree, crown in forest.trees {

@@ -8,7 +8,8 @@ import ./window { Percent, Window }
 
 fn plot_of(map: Grid, area: Tile, base: u8, floor_percent: Percent) -> Plot {
   tops = find_tops(map, Window(2 * Int(base), 0, 1.0), 500)
-  var plot = Canopy { map, tops, lowest: 500, floor_percent }.plot(area, [])
+  var plot =
+    Canopy { map, tops, lowest: 500, floor_percent, bounds: Tile.whole(map.frame) }.plot(area, [])
   for edit seed in plot.seeds { seed.is_wanted = true }
   plot
 }

@@ -3,13 +3,29 @@
 // A flat is all the cells of one height that touch, at a side or a corner. A flat that has any
 // peaks gets one treetop: the peak that's nearest its middle, or the first of those that tie.
 import parallel
-import ./grid { Cell, Frame, Grid, Level }
+import ./grid { Cell, Frame, Grid, Level, TooFewRows, max_height }
 import ./peaks { PeakFinder, is_peak }
 import ./window { Window }
 
 pub data Top { column: Int, height: Level }
 
-pub data Search { map: read Grid, window: Window, canopy_height: Level }
+// If the map goes on to the north or the south, the search may only look from row `north_limit`, or
+// up to `south_limit`. It fails with `TooFewRows` if a large flat leads it beyond those.
+pub data Search {
+  map: read Grid,
+  window: Window,
+  canopy_height: Level,
+  north_limit: Int? = none,
+  south_limit: Int? = none,
+}
+
+fn Search.can_see(self, row: Int, radius: Int) -> Bool {
+  row - radius >= (@north_limit else Int.min_value())
+    and row + radius < (@south_limit else Int.max_value())
+}
+
+// How far from a row the search for its tops has to see, apart from large flats.
+pub fn rows_around(window: Window) -> Int { window.reach(max_height).isqrt() + small_flat }
 
 // The rows that a core takes at once have about this many cells.
 const band_cells = 1 << 18
@@ -19,6 +35,8 @@ const small_flat = 8
 
 // Returns the treetops of each of the rows `north..south`, from west to east.
 pub fn Search.tops(self, north: Int, south: Int) -> List<List<Top>> {
+  require @can_see(north, rows_around(@window)), @can_see(south - 1, rows_around(@window))
+
   band_rows = band_cells.ceil_div(@map.frame.stride())
   bands = parallel.filled_by((south - north).ceil_div(band_rows), band => {
     first = north + band * band_rows
@@ -106,6 +124,7 @@ fn Search.large_flat(self, peak: Cell, edit visited: Marks) -> List<Cell> {
   var flat = [peak].list(), done = 0
   visited.add(peak)
   while flat.get(done) is some(cell) {
+    if not @can_see(@map.frame.row_of(cell), 1) { fail TooFewRows {} }
     for step in @map.frame.neighbor_steps() {
       if @map.heights[cell + step] == @map.heights[peak] and not visited.has(cell + step) {
         visited.add(cell + step)
@@ -129,7 +148,9 @@ fn Search.top_of(self, flat: [Cell], known_peak: Cell) -> Cell {
   for cell in flat {
     rank = (middle.remoteness(frame, cell), cell)
     (column, row) = frame.place_of(cell)
-    if rank < best and is_peak(@map, column, row, reach) { best = rank }
+    if rank >= best { continue }
+    if not @can_see(row, reach.isqrt()) { fail TooFewRows {} }
+    if is_peak(@map, column, row, reach) { best = rank }
   }
 
   best.1

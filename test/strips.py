@@ -1,0 +1,45 @@
+#!/usr/bin/env python3
+"""Checks that a file, which is scanned in strips, gives what the same map does whole from a pipe."""
+import os
+import random
+import subprocess
+
+COLUMNS, ROWS = 4000, 2400  # This is three strips.
+HEADER = f"ncols {COLUMNS}\nnrows {ROWS}\nxllcorner 0\nyllcorner 0\ncellsize 1\n"
+
+
+def rough_rows(word):
+    """Returns rows of domes and gaps, in a pattern whose size doesn't divide a strip's."""
+    rng = random.Random(1)
+
+    def height(x, y):
+        if x < 7 and y % 53 < 9:
+            return 1 + rng.random()
+        return 30 - ((x % 13 - 6) ** 2 + (y % 11 - 5) ** 2) / 6 + rng.gauss(0, 0.5)
+
+    pattern = [[word(height(x, y)) for x in range(200)] for y in range(317)]
+    return [pattern[y % 317] * (COLUMNS // 200) for y in range(ROWS)]
+
+
+def report(rows, *options):
+    text = (HEADER + "".join(" ".join(row) + "\n" for row in rows)).encode()
+    with open("map.asc", "wb") as file:
+        file.write(text)
+    run = lambda name, **more: subprocess.check_output([os.environ["PROGRAM"], name, *options], **more)
+    from_file = run("map.asc")
+    assert from_file == run("-", input=text), options
+    return from_file.decode()
+
+
+with open("lines.csv", "w") as file:
+    file.write("line,x,y\n" + "".join(f"A,{n * 7 + n % 3},{n * 4}\n" for n in range(600)))
+
+rows = rough_rows(lambda height: f"{height:.2f}")
+assert report(rows, "--format", "csv").count("POLYGON") > 900
+assert "Line A" in report(rows, "lines.csv")
+
+# A ridge that falls from north to south is one crown. It's longer than the rows that are kept, so
+# the file has to be read again.
+for y, row in enumerate(rows):
+    row[100:103] = ["0", f"{90 - y / 100:.2f}", "0"]
+assert f",90.00,{ROWS}.00,true,true," in report(rows, "--format", "csv", "--smooth", "0")
