@@ -12,6 +12,8 @@ pub type HalfSide = Int where 0 <= it <= max_half_side
 // A row is taken in parts of this many columns, whose maximums stay in the fastest cache.
 const part_size = 2048
 
+const rows_ahead = 5
+
 // Slides a square along a map's rows. It reaches `half_side` cells each way from its middle.
 pub type SlidingSquare {
   half_side: HalfSide,
@@ -72,6 +74,11 @@ inline fn SlidingSquare.find_in_part(
   heights = map.row(row)[west..east]
   var count = 0
   for at in 0..heights.size by 64 {
+    // The rows that the peaks' windows need next would otherwise come from memory one by one.
+    for half_vector in [0, 32] {
+      map.heights.prefetch(map.frame.cell(west + at + half_vector, row + rows_ahead))
+    }
+
     var highest: u64 = 0
     if at + 64 <= heights.size {
       near = @by_column[at..at + 64 + 2 * half]

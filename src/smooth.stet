@@ -36,71 +36,70 @@ const lanes = 32
 
 simd fn smooth_once(map: Grid, first_row: Int, edit out: [Height]) {
   simd512.enable()
-  (stride, columns) = (map.frame.stride(), map.frame.columns)
+  stride = map.frame.stride()
   for line in 0..out.size / stride {
     rows = map.heights[map.frame.cell(-1, first_row + line - 1)..]
     (north, row, south) = (rows[..stride], rows[stride..2 * stride], rows[2 * stride..3 * stride])
     edit smoothed = out[line * stride..(line + 1) * stride]
     (smoothed[0], smoothed[stride - 1]) = (no_data, no_data)
-    if columns < lanes {
-      for x in 0..columns { smoothed[x + 1] = mean_around(north, row, south, x, true) }
-    } else {
-      smooth_row(north, row, south, edit smoothed[1..stride - 1])
-    }
+    smooth_row(north, row, south, edit smoothed[1..stride - 1])
   }
 }
 
 // The three rows include their border cells, and `out` doesn't.
 inline fn smooth_row(north: [Height], row: [Height], south: [Height], edit out: [Height]) {
   require north.size == out.size + 2, row.size == out.size + 2, south.size == out.size + 2
-  require out.size >= lanes
+
+  if out.size < lanes {
+    for x in 0..out.size { out[x] = mean_around(north, row, south, x) }
+    return
+  }
 
   // The last vector overlaps the one before it.
   for next in 0..out.size by lanes {
     at = min(next, out.size - lanes)
     var means = [no_data; lanes]
-    for k in 0..lanes { means[k] = mean_around(north, row, south, at + k, false) }
-    holes =
-      masks.bitmask_x32(k => (signs(north, at + k) | signs(row, at + k) | signs(south, at + k)) < 0)
-    if holes != 0 {
-      for k in 0..lanes { means[k] = mean_around(north, row, south, at + k, true) }
+    if masks.bitmask_x32(
+      k => (bits(north, at + k) | bits(row, at + k) | bits(south, at + k)) >= small_limit
+    ) == 0 {
+      for k in 0..lanes { means[k] = small_mean_around(north, row, south, at + k) }
+    } else if masks.bitmask_x32(k => row[at + k + 1] != no_data) != 0 {
+      for k in 0..lanes { means[k] = mean_around(north, row, south, at + k) }
     }
 
     for k in 0..lanes { out[at + k] = means[k] }
+    out.prefetch(at + 16 * lanes)
   }
 }
 
-// This is negative if any of the three cells from `x` on has no data.
-inline fn signs(row: [Height], x: Int) -> Height { row[x] | row[x + 1] | row[x + 2] }
-
-// The mean around `row[x + 1]`. The whole sum needs 19 bits, but 16-bit lanes are twice as fast. So
-// it's kept modulo 2^16, and a rough mean, made by halving, supplies the rest.
-inline fn mean_around(
-  north: [Height],
-  row: [Height],
-  south: [Height],
-  x: Int,
-  may_have_holes: Bool,
-) -> Height {
+// The mean around `row[x + 1]`.
+inline fn mean_around(north: [Height], row: [Height], south: [Height], x: Int) -> Height {
   middle = row[x + 1]
-  (north_sum, north_mean) = weigh(north, x, middle, may_have_holes)
-  (row_sum, row_mean) = weigh(row, x, middle, may_have_holes)
-  (south_sum, south_mean) = weigh(south, x, middle, may_have_holes)
-  rough = halfway(halfway(north_mean, south_mean), row_mean)
-  error = i16.wrap(north_sum +% south_sum +% 2 *% row_sum +% 8 -% 16 *% rough) >> 4
-  if may_have_holes & (middle == no_data) { no_data } else { i16.wrap(rough) +% error }
+  sum = weigh(north, x, middle) + 2 * weigh(row, x, middle) + weigh(south, x, middle)
+  if middle == no_data { no_data } else { i16((sum + 8) >> 4) }
 }
 
-// Returns a weighted sum of three cells modulo 2^16, and their weighted mean to within 1.
-inline fn weigh(row: [Height], x: Int, middle: Height, may_have_holes: Bool) -> (u16, u16) {
-  west = known_or(row[x], middle, may_have_holes)
-  center = known_or(row[x + 1], middle, may_have_holes)
-  east = known_or(row[x + 2], middle, may_have_holes)
-  (west +% east +% 2 *% center, halfway(halfway(west, east), center))
+inline fn weigh(row: [Height], x: Int, middle: Height) -> i32 {
+  known_or(row[x], middle) + 2 * known_or(row[x + 1], middle) + known_or(row[x + 2], middle)
 }
 
-inline fn known_or(height: Height, middle: Height, may_have_holes: Bool) -> u16 {
-  u16.wrap(if may_have_holes & (height == no_data) { middle } else { height })
+inline fn known_or(height: Height, middle: Height) -> i32 {
+  if height == no_data { middle } else { height }
 }
 
-inline fn halfway(a: u16, b: u16) -> u16 { u16((u32(a) + u32(b) + 1) >> 1) }
+// Nearly all heights are below 81.92 m, and then half of a sum fits in a lane of 16 bits.
+const small_limit = 1 << 13
+
+// The bits of the three cells from `x` on. A cell with no data has them all.
+inline fn bits(row: [Height], x: Int) -> u16 { u16.wrap(row[x] | row[x + 1] | row[x + 2]) }
+
+// The same as `mean_around`, if all nine heights are small.
+inline fn small_mean_around(north: [Height], row: [Height], south: [Height], x: Int) -> Height {
+  (outer, inner) = (small_sum(north, x) +% small_sum(south, x), small_sum(row, x))
+  half = u16((u32(outer) + u32(inner +% inner +% 7) + 1) >> 1)
+  i16(half >> 3)
+}
+
+inline fn small_sum(row: [Height], x: Int) -> u16 {
+  u16.wrap((row[x] +% row[x + 1]) +% (row[x + 1] +% row[x + 2]))
+}

@@ -1,3 +1,4 @@
+import random
 import ./maps { Recipe, drawn, gap_places, map_by, places, surface_of }
 
 // With no canopy height, there are no gaps.
@@ -60,4 +61,21 @@ test "a gap keeps its heights, whichever bands it's in" (recipe: Recipe, min_cel
   }
 
   expect surface == expected
+}
+
+test "the largest heights that fit in narrow lanes don't overflow them" {
+  highest = each(small_limit - 1, small_limit)
+  map = map_by(100, 4, 1.0, (column, row) => highest - Int((column * row) % 7 == 1))
+  expect smooth(map, 1) == plain_smooth(map)
+}
+
+test "wide rows match a plain mean too" (seed: u32) {
+  var rng = random.new(seed)
+  map = map_by(rng.between(64, 130), 3, 1.0, (_, _) => if rng.chance(0.003) {
+    no_data
+  } else {
+    rng.below(8200)
+  })
+
+  expect smooth(map, 1) == plain_smooth(map)
 }

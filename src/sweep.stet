@@ -12,8 +12,9 @@ import ./plot { Extent, Plot, Tile }
 
 pub const lanes = 32
 
-// A row has at most 64 vectors, so that a u64 has a bit for each.
-const max_columns = 64 * lanes
+// A u64 has a bit for each of a row's vectors, and for one more on each side.
+const max_columns = 62 * lanes
+type Stride = Int where 2 * lanes <= it <= max_columns + lanes
 
 // The stranger is 0, and the crowns follow in the order of their floors. So the owners that can
 // take a cell are those below some limit, and testing a neighbor takes one comparison.
@@ -28,13 +29,18 @@ pub const fixed: Owner = 0
 // row before. Only the active vectors are grown, and the stranger has the others.
 pub data Field {
   area: Tile,
-  stride: Size,
+  stride: Stride,
   heights: List<Height>,
   limits: List<Owner>,
   owners: List<Owner>,
   active: List<u64>,  // This has an item for each row, and for the rim's two.
   seed_owners: List<Owner>,
   nobody: Owner,  // This is no lower than any limit.
+} where heights.size == owners.size and limits.size == owners.size
+
+// Whether the `count` cells from `at` on have all their neighbors in the field.
+pub inline fn Field.is_inner(self, at: Int, count: Int) -> Bool {
+  @stride < at and at < @owners.size - @stride - count
 }
 
 pub fn Field.index(self, column: Int, row: Int) -> Int {
@@ -131,6 +137,9 @@ simd fn Field.load(edit self, map: Grid, limit_by_height: [i32]) {
       map.heights[map.frame.cell(west, row)..map.frame.cell(east, row)]
     )
 
+    // The map's rows are far apart, so the processor wouldn't fetch the next ones by itself.
+    for column in west..east by lanes { map.heights.prefetch(map.frame.cell(column, row + 2)) }
+
     each_vector(@active[line], @index(area.west, row), at => {
       heights = @heights[at..at + lanes]
       var limits = [fixed; lanes]
@@ -168,27 +177,37 @@ inline fn put(edit cells: [i16], at: Int, vector: [i16; lanes]) {
 }
 
 // Visits each of the eight vectors that are one cell away from the one at `at`, in reading order.
-inline fn Field.each_neighbor(self, at: Int, visit: fn([Height], [Owner])) {
-  for line in 0..3 {
-    start = at + (line - 1) * @stride - 1
-    (heights, owners) = (@heights[start..start + lanes + 2], @owners[start..start + lanes + 2])
-    visit(heights[0..lanes], owners[0..lanes])
-    if line != 1 { visit(heights[1..lanes + 1], owners[1..lanes + 1]) }
-    visit(heights[2..lanes + 2], owners[2..lanes + 2])
+// If `lines` is 1, it stops after the three to the north.
+inline fn Field.each_neighbor(self, at: Int, lines: Int, visit: fn([Height], [Owner])) {
+  require @is_inner(at, lanes)
+
+  @visit_three(at - @stride, true, visit)
+  if lines > 1 {
+    @visit_three(at, false, visit)
+    @visit_three(at + @stride, true, visit)
   }
 }
 
+inline fn Field.visit_three(self, at: Int, has_middle: Bool, visit: fn([Height], [Owner])) {
+  require 1 <= at < @owners.size - lanes
+
+  visit(@heights[at - 1..at + lanes - 1], @owners[at - 1..at + lanes - 1])
+  if has_middle { visit(@heights[at..at + lanes], @owners[at..at + lanes]) }
+  visit(@heights[at + 1..at + lanes + 1], @owners[at + 1..at + lanes + 1])
+}
+
 // Each cell's first highest neighbor that's above it and can take it gives it its owner.
-inline fn Field.next_owners(self, at: Int) -> [Owner; lanes] {
-  (own_heights, limits, old_owners) =
-    (@heights[at..at + lanes], @limits[at..at + lanes], @owners[at..at + lanes])
+inline fn Field.next_owners(self, at: Int, lines: Int) -> [Owner; lanes] {
+  require @is_inner(at, lanes)
+
+  limits = @limits[at..at + lanes]
   var best = [Height(0); lanes], next = [stranger; lanes]
   for k in 0..lanes {
-    best[k] = own_heights[k]
-    next[k] = if limits[k] == fixed { old_owners[k] } else { @nobody }
+    best[k] = @heights[at + k]
+    next[k] = if limits[k] == fixed { @owners[at + k] } else { @nobody }
   }
 
-  @each_neighbor(at, (heights, owners) => {
+  @each_neighbor(at, lines, (heights, owners) => {
     for k in 0..lanes {
       is_better = (owners[k] < limits[k]) & (heights[k] > best[k])
       best[k] = if is_better { heights[k] } else { best[k] }
@@ -206,7 +225,10 @@ const max_passes = 40
 pub simd fn Field.sweep(edit self) -> Bool {
   simd512.enable()
   rows = @active.size - 2
-  var stale = copy @active, is_southward = true
+
+  // At first there's little to the south of a cell, so the first sweep doesn't look there.
+  for line in 1..=rows { _ = @sweep_row(line, @active[line], 1) }
+  var stale = copy @active, is_southward = false
   var budget = max_passes * (rows + @active.sum(row => row.count_ones()))
   loop {
     var any_changed: u64 = 0
@@ -216,7 +238,7 @@ pub simd fn Field.sweep(edit self) -> Bool {
       if chosen == 0 { continue }
 
       budget -= chosen.count_ones()
-      changed = @sweep_row(line, chosen)
+      changed = @sweep_row(line, chosen, 3)
       for near in line - 1..=line + 1 { stale[near] |= changed }
       any_changed |= changed
     }
@@ -229,26 +251,30 @@ pub simd fn Field.sweep(edit self) -> Bool {
 }
 
 // Returns the vectors that have a changed cell in them or beside them.
-inline fn Field.sweep_row(edit self, line: Int, chosen: u64) -> u64 {
+inline fn Field.sweep_row(edit self, line: Int, chosen: u64, lines: Int) -> u64 {
   // Each vector is stored only after the next is loaded, since a load that overlaps a recent store
   // has to wait for it. The first store goes to the spare cells at the field's end.
   var held = [stranger; lanes], held_at = @owners.size - lanes, changed: u64 = 0, rest = chosen
+  row_start = line * @stride + lanes
   while rest != 0 {
-    at = line * @stride + lanes * (masks.first_set_bit(rest) + 1)
-    (old_owners, next) = (@owners[at..at + lanes], @next_owners(at))
-    cells = masks.bitmask_x32(k => next[k] != old_owners[k])
+    vector = masks.first_set_bit(rest)
+    at = row_start + lanes * vector
+    next = @next_owners(at, lines)
+    cells = masks.bitmask_x32(k => next[k] != @owners[at + k])
     put(edit @owners, held_at, held)
     (held, held_at) = (next, at)
 
-    vector = rest & (0 -% rest)
-    changed |= (vector *% u64(cells != 0))
-      | ((vector >> 1) *% u64(cells & 1))
-      | ((vector <<% 1) *% u64(cells >> 31))
-    rest ^= vector
+    changed |= with_sides(cells, vector)
+    rest = masks.clear_first_set_bit(rest)
   }
 
   put(edit @owners, held_at, held)
-  changed
+  changed >> 1
+}
+
+// Given some of a vector's cells, sets bit n + 1 for each vector n that has one in it or beside it.
+inline fn with_sides(cells: u32, vector: Int) -> u64 {
+  (u64(cells & 1) + 2 * u64(cells != 0) + 4 * u64(cells >> 31)) <<% vector
 }
 
 // Lists the cells that another crown could take from a neighbor as high as their own crown's, and
@@ -262,7 +288,7 @@ pub simd fn Field.tied_cells(self) -> List<Int> {
       own_heights = @heights[at..at + lanes]
       var best = [Height(0); lanes], best_rival = [no_data - 1; lanes]
       for k in 0..lanes { best[k] = own_heights[k] }
-      @each_neighbor(at, (heights, owners) => {
+      @each_neighbor(at, 3, (heights, owners) => {
         for k in 0..lanes {
           can_take = owners[k] < limits[k]
           best[k] = if can_take { max(best[k], heights[k]) } else { best[k] }
@@ -312,14 +338,32 @@ simd fn Field.count_cells(self) -> List<Int> {
   counts
 }
 
+// Has a bit for each of the row's vectors that has one of the stranger's cells in it or beside it.
+inline fn Field.beside_stranger(self, line: Int) -> u64 {
+  (chosen, row_start) = (@active[line], line * @stride + lanes)
+  var found = ~(chosen & (chosen <<% 1) & (chosen >> 1)), rest = chosen
+  while rest != 0 {
+    vector = masks.first_set_bit(rest)
+    owners = @owners[row_start + lanes * vector..][..lanes]
+    found |= with_sides(masks.bitmask_x32(k => owners[k] == stranger), vector) >> 1
+    rest = masks.clear_first_set_bit(rest)
+  }
+
+  found
+}
+
 // A cell with no data counts as the stranger's, so one search finds both.
 simd fn Field.meet_stranger(self, floors: [Level], edit extents: [Extent]) {
   simd512.enable()
   steps = @neighbor_steps()
-  for line, chosen in @active {
+  var above = u64.max_value(), level = @beside_stranger(1)
+  for line in 1..@active.size - 1 {
+    below = @beside_stranger(line + 1)
+    chosen = @active[line] & (above | level | below)
+    (above, level) = (level, below)
     each_vector(chosen, line * @stride + lanes, at => {
       var least = [@nobody; lanes]
-      @each_neighbor(at, (_, owners) => {
+      @each_neighbor(at, 3, (_, owners) => {
         for k in 0..lanes { least[k] = min(least[k], owners[k]) }
       })
 

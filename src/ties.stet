@@ -16,18 +16,17 @@ const max_depth = 100
 data Entry { cell: Int, next: Int }
 
 type Ties {
-  steps: [Int; 8],
   first_entries: List<i32>,  // There's one for each height.
   entries: List<Entry> = [Entry { cell: 0, next: 0 }],
-  parents: List<u8>,  // This is 0 if the parent isn't known yet, or else 1 + its place in `steps`.
+  // This is 0 if the parent isn't known yet, or else 1 + its place among the neighbors.
+  parents: List<u8>,
   budget: Int,
 }
 
-pub fn settle_ties(edit field: Field) {
+pub simd fn settle_ties(edit field: Field) {
   tied = field.tied_cells()
   highest = tied.map(cell => field.heights[cell]).max() else return
   var ties = Ties {
-    steps: field.neighbor_steps(),
     first_entries: List.filled(highest + 1, i32(0)),
     parents: List.filled(field.owners.size, u8(0)),
     budget: 1000 + field.owners.size / 4,
@@ -65,9 +64,9 @@ inline fn Ties.enqueue(edit self, field: Field, cell: Int) {
 }
 
 // A bit for each neighbor that passes the test. Which do is hard to predict, so there's no branch.
-inline fn Ties.neighbors(self, cell: Int, test: fn(Int) -> Bool) -> u64 {
+inline fn neighbors(field: Field, cell: Int, test: fn(Int) -> Bool) -> u64 {
   var found: u64 = 0
-  for k in 0..8 { found |= u64(test(cell + @steps[k])) << k }
+  for k, step in field.neighbor_steps() { found |= u64(test(cell + step)) << k }
   found
 }
 
@@ -79,32 +78,58 @@ inline fn each_of<E>(steps: [Int; 8], cell: Int, neighbors: u64, visit: fn(Int) 
   }
 }
 
-// The highest neighbors that are above the cell and can take it.
-fn Ties.takers(self, field: Field, cell: Int) -> u64 {
-  limit = field.limits[cell]
-  var offers = [0; 8], best: Int = field.heights[cell] + 1
+// The values of a cell's neighbors, as one vector.
+inline fn around(field: Field, cell: Int, values: [i16]) -> [i16; 8] {
+  require field.is_inner(cell, 1), values.size == field.owners.size
+
+  (north, south) = (cell - field.stride, cell + field.stride)
+  [
+    values[north - 1],
+    values[north],
+    values[north + 1],
+    values[cell - 1],
+    values[cell + 1],
+    values[south - 1],
+    values[south],
+    values[south + 1],
+  ]
+}
+
+inline fn bits_where(test: fn(Int) -> Bool) -> u64 {
+  var found: u8 = 0
   for k in 0..8 {
-    neighbor = cell + @steps[k]
-    offers[k] = Int(field.heights[neighbor]) * Int(field.owners[neighbor] < limit)
-    best = max(best, offers[k])
+    found |= if test(k) { u8(1) << k } else { 0 }
   }
 
-  var found: u64 = 0
-  for k in 0..8 { found |= u64(offers[k] == best) << k }
   found
 }
 
+// The highest neighbors that are above the cell and can take it.
+inline fn takers(field: Field, cell: Int) -> u64 {
+  require field.is_inner(cell, 1)
+
+  (heights, owners) = (around(field, cell, field.heights), around(field, cell, field.owners))
+  (height, limit) = (field.heights[cell], field.limits[cell])
+  var offers = [i16(0); 8], best = height
+  for k in 0..8 {
+    offers[k] = if (owners[k] < limit) & (heights[k] > height) { heights[k] } else { -1 }
+  }
+
+  for k in 0..8 { best = max(best, offers[k]) }
+  bits_where(k => offers[k] == best)
+}
+
 // Adds to `free` any cells that a level neighbor might now take.
-fn Ties.settle_from_above(edit self, edit field: Field, cell: Int, edit free: List<Int>) {
+inline fn Ties.settle_from_above(edit self, edit field: Field, cell: Int, edit free: List<Int>) {
   @spend(1)
-  (takers, old_owner, steps) = (@takers(field, cell), field.owners[cell], @steps)
+  (rivals, old_owner, steps) = (takers(field, cell), field.owners[cell], field.neighbor_steps())
   var owner = field.nobody
-  if takers == 0 {
+  if rivals == 0 {
     free.push(cell)
   } else {
-    owner = field.owners[cell + steps[masks.first_set_bit(takers)]]
+    owner = field.owners[cell + steps[masks.first_set_bit(rivals)]]
     var is_contested = false
-    each_of(steps, cell, takers, taker => {
+    each_of(steps, cell, rivals, taker => {
       is_contested = is_contested or field.owners[taker] != owner
     })
 
@@ -114,34 +139,37 @@ fn Ties.settle_from_above(edit self, edit field: Field, cell: Int, edit free: Li
   if owner == old_owner { return }
   @give(edit field, cell, owner)
   if old_owner == field.nobody {
-    each_of(steps, cell, @level_with(field, cell), neighbor => free.push(neighbor))
+    each_of(steps, cell, level_with(field, cell), neighbor => free.push(neighbor))
   }
 }
 
-inline fn Ties.level_with(self, field: Field, cell: Int) -> u64 {
-  @neighbors(cell, neighbor => field.heights[neighbor] == field.heights[cell])
+inline fn level_with(field: Field, cell: Int) -> u64 {
+  require field.is_inner(cell, 1)
+
+  heights = around(field, cell, field.heights)
+  bits_where(k => heights[k] == field.heights[cell])
 }
 
 // Changes a cell's owner, and queues the lower neighbors that might follow it.
-fn Ties.give(edit self, edit field: Field, cell: Int, owner: Owner) {
-  (height, steps) = (field.heights[cell], @steps)
-  first_owner = min(owner, replace(edit field.owners[cell], owner))
-  followers = @neighbors(cell, neighbor => {
-    (field.heights[neighbor] < height)
-      & (field.owners[neighbor] != owner)
-      & (first_owner < field.limits[neighbor])
-  })
+simd fn Ties.give(edit self, edit field: Field, cell: Int, owner: Owner) {
+  require field.is_inner(cell, 1)
 
-  each_of(steps, cell, followers, neighbor => @enqueue(field, neighbor))
+  (height, first_owner) = (field.heights[cell], min(owner, field.owners[cell]))
+  (heights, owners) = (around(field, cell, field.heights), around(field, cell, field.owners))
+  limits = around(field, cell, field.limits)
+  followers =
+    bits_where(k => (heights[k] < height) & (owners[k] != owner) & (first_owner < limits[k]))
+  field.owners[cell] = owner
+  each_of(field.neighbor_steps(), cell, followers, neighbor => @enqueue(field, neighbor))
 }
 
 // If `start` is free and has a level neighbor that isn't, this shares out all the free cells that
 // are level with it and joined to it. `turns` is scratch space.
-fn Ties.share_flat(edit self, edit field: Field, start: Int, edit turns: List<Int>) {
-  (nobody, in_flat, steps) = (field.nobody, field.nobody + 1, @steps)
+simd fn Ties.share_flat(edit self, edit field: Field, start: Int, edit turns: List<Int>) {
+  (nobody, in_flat, steps) = (field.nobody, field.nobody + 1, field.neighbor_steps())
   if field.owners[start] != nobody { return }
   var has_owned_neighbor = false
-  each_of(steps, start, @level_with(field, start), neighbor => {
+  each_of(steps, start, level_with(field, start), neighbor => {
     has_owned_neighbor = has_owned_neighbor or field.owners[neighbor] != nobody
   })
 
@@ -153,7 +181,7 @@ fn Ties.share_flat(edit self, edit field: Field, start: Int, edit turns: List<In
   turns.clear()
   while waiting.pop() is some(cell) {
     @spend(1 + turns.size / 8)
-    each_of(steps, cell, @level_with(field, cell), neighbor => {
+    each_of(steps, cell, level_with(field, cell), neighbor => {
       if field.owners[neighbor] == nobody {
         field.owners[neighbor] = in_flat
         waiting.push(neighbor)
@@ -171,7 +199,7 @@ fn Ties.share_flat(edit self, edit field: Field, start: Int, edit turns: List<In
     turn += 1
 
     // A taker on the rim has neighbors that aren't in the field.
-    var marked = @neighbors(taker, neighbor => field.owners.get(neighbor) == in_flat)
+    var marked = neighbors(field, taker, neighbor => field.owners.get(neighbor) == in_flat)
     while marked != 0 {
       k = masks.first_set_bit(marked)
       @give(edit field, taker + steps[k], field.owners[taker])
@@ -184,20 +212,21 @@ fn Ties.share_flat(edit self, edit field: Field, start: Int, edit turns: List<In
 
 // The cell has to be owned, and not fixed.
 fn Ties.parent(edit self, field: Field, cell: Int, depth: Int) -> Int {
+  steps = field.neighbor_steps()
   if @parents[cell] == 0 {
     if depth > max_depth { fail TooManyTies {} }
-    var rest = @takers(field, cell), first = masks.first_set_bit(rest)
+    var rest = takers(field, cell), first = masks.first_set_bit(rest)
     rest = masks.clear_first_set_bit(rest)
     while rest != 0 {
       k = masks.first_set_bit(rest)
-      if @goes_before(field, cell + @steps[k], cell + @steps[first], depth + 1) { first = k }
+      if @goes_before(field, cell + steps[k], cell + steps[first], depth + 1) { first = k }
       rest = masks.clear_first_set_bit(rest)
     }
 
     @parents[cell] = u8(first + 1)
   }
 
-  cell + @steps[@parents[cell] - 1]
+  cell + steps[@parents[cell] - 1]
 }
 
 // Whether the first of two owned cells has its turn before the second.
