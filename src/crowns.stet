@@ -35,7 +35,7 @@ pub data Tiling { columns: Size, rows: Size, margin: Size }
   where columns >= 1 and rows >= 1 and margin >= 1
 
 // A crown that's still to be measured.
-pub data Wanted { number: Int, column: Int, row: Int }
+pub data Wanted { number: Int, column: Int, row: Int, height: Level }
 
 data Outcome { crowns: List<Crown> = [], cut_off: List<Wanted> = [] }
 
@@ -47,23 +47,30 @@ pub fn Canopy.grow(
   south: Int,
   first_number: Int,
   tiling: Tiling,
+  may_be_wanted: pure fn(Tile) -> Bool,
   is_wanted: pure fn(Int, Int) -> Bool,
 ) -> List<Crown> {
   var first_numbers = [first_number].list()
   for index, tops in @tops[north..south] { first_numbers.push(first_numbers[index] + tops.size) }
 
   across = @map.frame.columns.ceil_div(tiling.columns)
-  var outcomes = parallel.filled_by(across * (south - north).ceil_div(tiling.rows), tile => {
-    (west, first_row) = (tile % across * tiling.columns, north + tile / across * tiling.rows)
+  down = (south - north).ceil_div(tiling.rows)
+  var outcomes = parallel.filled_by(across * down, number => {
+    (column, line) = (number % across, number / across)
+    tile = Tile {
+      west: column * tiling.columns,
+      east: min((column + 1) * tiling.columns, @map.frame.columns),
+      north: north + (south - north) * line / down,
+      south: north + (south - north) * (line + 1) / down,
+    }
+
+    if not may_be_wanted(tile) { return Outcome {} }
     var wanted = List<Wanted>()
-    for row in first_row..min(first_row + tiling.rows, south) {
-      @each_top(row, west, west + tiling.columns, (index, top) => {
+    for row in tile.north..tile.south {
+      @each_top(row, tile.west, tile.east, (index, top) => {
         if is_wanted(top.column, row) {
-          wanted.push(Wanted {
-            number: first_numbers[row - north] + index,
-            column: top.column,
-            row,
-          })
+          first = first_numbers[row - north]
+          wanted.push(Wanted { number: first + index, column: top.column, row, height: top.height })
         }
       })
     }
@@ -89,8 +96,20 @@ pub fn Canopy.grow(
 
 // Visits the row's tops from column `west` up to `east`, with their positions in its list.
 inline fn Canopy.each_top(self, row: Int, west: Int, east: Int, visit: fn(Int, Top)) {
+  // Tops are spread evenly enough to guess where these start, which saves most of a search's trips
+  // to memory. Callers go row by row, so a later row's can be fetched now.
+  share = F64(west) / F64(@map.frame.columns)
+  if @tops.get(row + 4) is some(later) {
+    guess = (share * F64(later.size)).to_int_clamped(0, later.size)
+    for step in [-8, -4, 0, 4, 8] { later.prefetch(guess + step) }
+  }
+
   tops = @tops[row]
-  for index in tops.partition_point(top => top.column < west)..tops.size {
+  guess = (share * F64(tops.size)).to_int_clamped(0, tops.size)
+  var (low, high) = (max(guess - 8, 0), min(guess + 8, tops.size))
+  if low > 0 and tops[low].column >= west { low = 0 }
+  if high < tops.size and tops[high].column < west { high = tops.size }
+  for index in low + tops[low..high].partition_point(top => top.column < west)..tops.size {
     if tops[index].column >= east { break }
     visit(index, tops[index])
   }
@@ -149,7 +168,7 @@ fn Canopy.crown(self, top: Wanted, extent: Extent) -> Crown {
     number: top.number,
     top: @map.frame.cell(top.column, @first_row + top.row),
     cell_count: extent.cell_count,
-    height: @map.at(top.column, top.row),
+    height: i16(top.height),
     is_at_edge: extent.is_at_edge,
   }
 }

@@ -10,7 +10,7 @@ fn grow(map: Grid, floor_percent: Percent, base: Level = 100, tile_side: Size = 
   tops = find_tops(map, Window(base, 0, map.frame.cell_size), 500)
   canopy = Canopy { map, tops, lowest: 500, floor_percent, bounds: Tile.whole(map.frame) }
   tiling = Tiling { columns: tile_side, rows: tile_side, margin: tile_side.ceil_div(2) }
-  crowns = canopy.grow(0, map.frame.rows, 1, tiling, (_, _) => true)
+  crowns = canopy.grow(0, map.frame.rows, 1, tiling, _ => true, (_, _) => true)
   whole = Flood(map, canopy.plot(Tile.whole(map.frame), []))
   Grown { tops, crowns, whole }
 }
@@ -157,6 +157,7 @@ test "a crown is the same whichever others are wanted" (recipe: Recipe, choice: 
     map.frame.rows,
     1,
     tiling,
+    _ => true,
     (column, row) => (choice >> (map.frame.cell(column, row) % 64)) & 1 == 1,
   ) == grown.crowns.filter(crown => (choice >> (crown.top % 64)) & 1 == 1)
 }

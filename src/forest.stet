@@ -151,10 +151,19 @@ fn Scan.grow_crowns(edit self, edit strips: Strips) {
   }
 
   (north, south) = (@grown_rows - first_row, end_row - first_row)
-  if not strips.lines.is_empty() { strips.cover(end_row) }
-  @trees.extend(canopy.grow(north, south, @tree_count + 1, @pace.tiling, (column, row) => {
-    strips.lines.is_empty() or strips.has(column, first_row + row)
-  }))
+  wants_all = strips.lines.is_empty()
+  if not wants_all { strips.cover(end_row) }
+  @trees.extend(
+    canopy.grow(
+      north,
+      south,
+      @tree_count + 1,
+      @pace.tiling,
+      tile => wants_all
+        or strips.may_reach(tile.west, tile.east, first_row + tile.north, first_row + tile.south),
+      (column, row) => wants_all or strips.has(column, first_row + row),
+    )
+  )
 
   for tops in @tops[north..south] {
     @tree_count += tops.size

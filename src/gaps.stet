@@ -46,14 +46,9 @@ pub type Patches {
   south: List<Contact> = [],
 }
 
-// Gives `keep` each run that's now known to be in a gap of at least `min_cells`, with its heights.
-pub fn Band.patches(
-  self,
-  canopy_height: Level,
-  min_cells: i128,
-  keep: fn(Run, [Height]),
-) -> Patches {
-  runs = @runs_within(0, i16(canopy_height - 1))
+// Groups the band's open runs. Gives `keep` each that's now known to be in a gap of at least
+// `min_cells`, with its heights.
+pub fn Band.patches(self, runs: [Run], min_cells: i128, keep: fn(Run, [Height])) -> Patches {
   frame = @grid.frame
   (second_row, last_row) =
     (frame.cell(0, @north + 1) + @offset, frame.cell(0, @south - 1) + @offset)
@@ -128,37 +123,53 @@ inline fn each_touching(northern: [Run], southern: [Run], stride: Int, visit: fn
   }
 }
 
-// Returns the runs of cells that have no data, in reading order.
-pub fn Band.missing_runs(self) -> List<Run> { @runs_within(no_data, no_data) }
+// The runs of open cells, and those of cells with no data, each in reading order.
+pub data LowRuns { open: List<Run>, missing: List<Run> }
 
-// Returns the runs of heights from `lowest` to `highest`, in reading order.
-simd fn Band.runs_within(self, lowest: Height, highest: Height) -> List<Run> {
+pub simd fn Band.low_runs(self, canopy_height: Level) -> LowRuns {
   simd512.enable()
-  var runs = List<Run>()
+  var open = RunList {}, missing = RunList {}
+  canopy = i16(canopy_height)
   for row in @north..@south {
     (heights, first) = (@grid.row(row), @grid.frame.cell(0, row) + @offset)
-    var is_in_run = false, start = 0
-    for at in 0..heights.size by 64 {
-      var inside: u64 = 0
-      if at + 64 <= heights.size {
-        inside = masks.bitmask_x64(k => (lowest <= heights[at + k]) & (heights[at + k] <= highest))
-      } else {
-        for k, height in heights[at..] { inside |= u64(lowest <= height <= highest) << k }
+    var at: Size = 0
+    while at + 64 <= heights.size {
+      low = masks.bitmask_x64(k => heights[at + k] < canopy)
+      if (low | open.is_in_run | missing.is_in_run) != 0 {
+        holes = masks.bitmask_x64(k => heights[at + k] == no_data)
+        open.add(first + at, low & ~holes)
+        missing.add(first + at, holes)
       }
 
-      var changes = inside ^ ((inside <<% 1) | u64(is_in_run))
-      while changes != 0 {
-        cell = first + at + masks.first_set_bit(changes)
-        if is_in_run { runs.push(Run { start, end: cell }) }
-        (is_in_run, start) = (not is_in_run, cell)
-        changes = masks.clear_first_set_bit(changes)
-      }
+      at += 64
     }
 
-    if is_in_run { runs.push(Run { start, end: first + heights.size }) }
+    // Fewer than 64 cells are left, so this ends any run.
+    var low: u64 = 0, holes: u64 = 0
+    for k, height in heights[at..] {
+      low |= u64(height < canopy) << k
+      holes |= u64(height == no_data) << k
+    }
+
+    open.add(first + at, low & ~holes)
+    missing.add(first + at, holes)
   }
 
-  runs
+  LowRuns { open: take open.runs, missing: take missing.runs }
+}
+
+// `is_in_run` is 1 if the last cell was in a run, which then began at `start`.
+type RunList { runs: List<Run> = [], is_in_run: u64 = 0, start: Cell = 0 }
+
+// Adds the 64 cells from `first` on, given a bit for each that's in a run.
+inline fn RunList.add(edit self, first: Cell, inside: u64) {
+  var changes = inside ^ ((inside <<% 1) | @is_in_run)
+  while changes != 0 {
+    cell = first + masks.first_set_bit(changes)
+    if @is_in_run == 1 { @runs.push(Run { start: @start, end: cell }) }
+    (@is_in_run, @start) = (@is_in_run ^ 1, cell)
+    changes = masks.clear_first_set_bit(changes)
+  }
 }
 
 simd fn Band.touches_no_data(self, run: Run) -> Bool {

@@ -12,6 +12,17 @@ expect sizes_in("330 033") == [1, 1]   // and nor does the end of a row.
 expect sizes_in("0?0 ???") == [1, 1]
 expect sizes_in("0300300003", 2) == [2, 4]
 
+test "a run may cross or end with a vector" {
+  (start, end) = (each(0, 1, 63, 64), each(65, 127, 128))
+  map = maps.map_by(each(128, 130), 2, 1.0, (column, row) => {
+    if start <= column < end { -row } else { 900 }
+  })
+
+  runs = Band { grid: map, north: 0, south: 2, offset: 0 }.low_runs(500)
+  expect runs.open == [Run { start: map.frame.cell(start, 0), end: map.frame.cell(end, 0) }]
+  expect runs.missing == [Run { start: map.frame.cell(start, 1), end: map.frame.cell(end, 1) }]
+}
+
 test "the gaps match a plain flood" (recipe: Recipe, canopy_height: Level, min_cells: u8) {
   map = recipe.map()
   lowest = each(500, canopy_height)

@@ -1,5 +1,6 @@
 // Survey lines, and where a point lies beside one.
 import csv
+import parallel
 import ./grid { Point }
 
 pub type Side = left | right
@@ -103,8 +104,16 @@ data Row { line: Name, x: Coordinate, y: Coordinate }
 Row is csv.Csv
 
 // Reads CSV with the columns line, x and y. A line's points are in the order that they're walked.
-pub fn parse_lines(bytes: [u8]) -> List<Line> {
-  var reader = csv.named_reader(bytes.utf8() else fail Problem.not_utf8, ',')
+// A long file is read on all cores, in parts of about `part_size` bytes.
+pub fn parse_lines(bytes: [u8], part_size: Size = 1 << 15) -> List<Line> {
+  text = bytes.utf8() else fail Problem.not_utf8
+  points = points_in_parts(text, part_size) else points_in(text)
+  if points.is_empty() { fail Problem.no_lines }
+  parallel.map(points.entry_list(), line => Line(line.key, line.value))
+}
+
+fn points_in(text: Str) -> Map<Text, List<Point>> {
+  var reader = csv.named_reader(text, ',')
   reader.rename_columns(name => name.trim().lower_ascii())
 
   var points = Map<Text, List<Point>>()
@@ -114,6 +123,29 @@ pub fn parse_lines(bytes: [u8]) -> List<Line> {
     points.get_or_insert(row.line.trim(), []).push(Point { x: row.x, y: row.y })
   }
 
-  if points.is_empty() { fail Problem.no_lines }
-  points.map((name, line_points) => Line(name, line_points))
+  points
+}
+
+// Gives each part the file's heading. It returns none if there's a mistake, since only the whole
+// file gives its line number, or if a quoted cell might hold a newline.
+fn points_in_parts(text: Str, part_size: Size) -> Map<Text, List<Point>>? {
+  (heading, body) = text.cut('\n')
+  var rest = try body, parts = List<Str>()
+  if rest.size <= part_size or text.has('"') or not heading.has(',') { return none }
+  if heading.trim_suffix("\r").has('\r') { return none }
+
+  while not rest.is_empty() {
+    skipped = min(part_size, rest.size)
+    end = min(skipped + rest.bytes[skipped..].find_or_end('\n') + 1, rest.size)
+    parts.push(rest[..end])
+    rest = rest[end..]
+  }
+
+  by_part = parallel.map(parts, part => points_in("{heading}\n{part}")) catch _ { return none }
+  var points = Map<Text, List<Point>>()
+  for part in by_part {
+    for name, more in part { points.get_or_insert(name, []).extend(more) }
+  }
+
+  points
 }

@@ -34,3 +34,14 @@ test "a damaged file of lines is refused" {
     "line,x,y\nA,0,0\nA,{each("", "east", "nan", "inf", "1e300")},1\n"
   ) fails csv.RecordError { column: "x", line: 3, .. }
 }
+
+fn outcome(text: [u8], part_size: Size) -> Text {
+  lines = parse_lines(text, part_size) catch e { return "{e}" }
+  lines.map(line => "{line.name} {line.legs.map(leg => (leg.start.x, leg.end.y))}").join("\n")
+}
+
+test "a file reads the same in parts" (size: u8, changes: List<(u8, u8)>) {
+  var text = copy "line,x,y\r\nA,0,0\r\nB,5,5\n\nA,3,4\n,,\nB,5,7\nA,1,1\nB,2,2".bytes
+  for (at, kind) in changes.first_items(3) { text[Int(at) % text.size] = "\n\r,\" 7x"[kind % 7] }
+  expect outcome(text, size % 20) == outcome(text, 1000)
+}

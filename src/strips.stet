@@ -293,3 +293,13 @@ pub fn Strips.has(self, column: Int, row: Int) -> Bool {
 
   is_near
 }
+
+// This is true if any cell in the columns `west..east` of the rows `north..south` is near a line.
+pub fn Strips.may_reach(self, west: Int, east: Int, north: Int, south: Int) -> Bool {
+  for band in north / block_side..south.ceil_div(block_side) {
+    starts = @starts[band * @blocks_across()..]
+    if starts[west / block_side] < starts[east.ceil_div(block_side)] { return true }
+  }
+
+  false
+}

@@ -46,11 +46,12 @@ pub fn Surface.extend(edit self, backlog: Backlog, end_row: Int, band_rows: Size
     grid = backlog.grid(first, min(south + halo, frame.rows))
     band = Band { grid, north: north - first, south: south - first, offset: first * stride }
     smooth_into(band.grid, rules.passes, band.north, edit out)
-    patches = band.patches(rules.canopy_height, rules.min_gap_cells, (run, heights) => {
+    runs = band.low_runs(rules.canopy_height)
+    patches = band.patches(runs.open, rules.min_gap_cells, (run, heights) => {
       out[run.start - frame.cell(-1, north)..][..heights.size].copy_from(heights)
     })
 
-    (patches, if rules.lists_missing { band.missing_runs() } else { [] })
+    (patches, if rules.lists_missing { runs.missing } else { [] })
   })
 
   for (patches, missing) in take found {

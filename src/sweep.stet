@@ -311,11 +311,14 @@ pub simd fn Field.tied_cells(self) -> List<Int> {
   tied
 }
 
-// Returns each seed's extent.
+// Returns each seed's extent. Those that aren't wanted only get their counts.
 pub fn Field.measure(self, plot: Plot) -> List<Extent> {
   var extents = @count_cells().map(cell_count => Extent { cell_count })
-  var floors = List.filled(extents.size, plot.lowest)
-  for index, seed in plot.seeds { floors[@seed_owners[index]] = seed.floor }
+  var floors = List<Level?>.filled(extents.size, none)
+  for index, seed in plot.seeds {
+    if seed.is_wanted { floors[@seed_owners[index]] = seed.floor }
+  }
+
   @meet_stranger(floors, edit extents)
   @seed_owners.map(owner => extents[owner])
 }
@@ -353,7 +356,7 @@ inline fn Field.beside_stranger(self, line: Int) -> u64 {
 }
 
 // A cell with no data counts as the stranger's, so one search finds both.
-simd fn Field.meet_stranger(self, floors: [Level], edit extents: [Extent]) {
+simd fn Field.meet_stranger(self, floors: [Level?], edit extents: [Extent]) {
   simd512.enable()
   steps = @neighbor_steps()
   var above = u64.max_value(), level = @beside_stranger(1)
@@ -372,14 +375,14 @@ simd fn Field.meet_stranger(self, floors: [Level], edit extents: [Extent]) {
         masks.bitmask_x32(k => (least[k] == stranger) & (own[k] != stranger) & (own[k] != @nobody))
       while found != 0 {
         cell = at + masks.first_set_bit(found)
-        (owner, height) = (@owners[cell], @heights[cell])
+        found = masks.clear_first_set_bit(found)
+        owner = @owners[cell]
+        floor = floors[owner] else continue
         for step in steps {
           if @owners[cell + step] == stranger {
-            extents[owner].meet(floors[owner], height, @heights[cell + step])
+            extents[owner].meet(floor, @heights[cell], @heights[cell + step])
           }
         }
-
-        found = masks.clear_first_set_bit(found)
       }
     })
   }
