@@ -52,10 +52,10 @@ pub fn HeightParser.parse(edit self, text: [u8]) -> Piece {
   var heights = List<Height>(), at = text.skip(0, spaces), blocks = 2
   heights.reserve((1.05 * @density * F64(text.size)).to_int_clamped(0, text.size))
   while at < text.size {
-    even = read_even_words(text[at..], @doubtful, edit @batch)
+    (even, even_size) = read_even_words(text[at..], @doubtful, edit @batch)
     heights.extend(@batch[..even])
-    at = text.skip(at + 6 * even, spaces)
-    if even + 32 > batch_room { continue }
+    at = text.skip(at + even_size, spaces)
+    if even + 64 > batch_room { continue }
 
     // Short batches get back to even words sooner, and long ones are better if there are none.
     blocks = if even >= 32 { 2 } else { min(2 * blocks, max_blocks) }
@@ -84,26 +84,32 @@ fn HeightParser.read_singly(self, text: [u8], limit: Int, edit heights: List<Hei
   at
 }
 
-// Missing data is one word over and over. This reads all but the last of any such run at the text's
-// start, and returns their size.
-fn HeightParser.read_repeats(self, text: [u8], edit heights: List<Height>) -> Int {
-  word = first_word(text)
+// Missing data is one word over and over. This counts the copies of the text's first word that
+// follow it in such a run, up to `limit`.
+fn count_repeats(text: [u8], word: [u8], limit: Size) -> Size {
   period = word.size + 1
   if word.is_empty() or period > text.size { return 0 }
+  after = text[period..]
+  text.common_prefix(after.first_items(period * min(limit, after.size / period))).size / period
+}
 
-  count = text.common_prefix(text[period..]).size / period
+// Reads all but the last word of any run at the text's start, and returns their size.
+fn HeightParser.read_repeats(self, text: [u8], edit heights: List<Height>) -> Int {
+  word = first_word(text)
+  count = count_repeats(text, word, text.size)
   if count == 0 { return 0 }
   height = parse_height(word, @missing) else return 0
   heights.grow_by(count, height)
-  count * period
+  count * (word.size + 1)
 }
 
-// Reads the words at the text's start that are like "23.45 ", 32 at a time, and counts them.
-simd fn read_even_words(text: [u8], doubtful: u16, edit out: [Height; batch_room]) -> Size {
+// Reads the words at the text's start that are like "23.45 ", 32 at a time. It also gets past a few
+// like "3.45 " between long runs of those, as in a gap. It returns their count and their size.
+simd fn read_even_words(text: [u8], doubtful: u16, edit out: [Height; batch_room]) -> (Size, Size) {
   simd512.enable()
-  var count: Size = 0
-  while count + 32 <= batch_room and 6 * count + 192 <= text.size {
-    words = text[6 * count..6 * count + 192]
+  var count: Size = 0, at: Size = 0, run_start: Size = 0
+  while count + 64 <= batch_room and at + 384 <= text.size {
+    words = text[at..at + 192]
     var heights = [u16(0); 32], wrong = [u16(0); 32]
     for k in 0..32 {
       // In the right kind of word, each digit becomes its value, and the other bytes become 0.
@@ -120,11 +126,31 @@ simd fn read_even_words(text: [u8], doubtful: u16, edit out: [Height; batch_room
 
     for k in 0..32 { out[count + k] = i16.wrap(heights[k]) }
     others = masks.bitmask_x32(k => (wrong[k] != 0) | (heights[k] -% doubtful <= 2))
-    if others != 0 { return count + others.trailing_zeros() }
-    count += 32
+    if others == 0 {
+      (count, at) = (count + 32, at + 192)
+      continue
+    }
+
+    (count, at) = (count + others.trailing_zeros(), at + 6 * others.trailing_zeros())
+    if count - run_start < 16 { break }
+    for _ in 0..32 {
+      height = short_word(text.load_le64(at)) else break
+      if height -% doubtful <= 2 { break }
+      out[count] = i16(height)
+      (count, at) = (count + 1, at + 5)
+    }
+
+    run_start = count
   }
 
-  count
+  (count, at)
+}
+
+// Reads a word like "3.45 " from its first eight bytes, in the same way.
+inline fn short_word(head: u64) -> u16? {
+  digits = (head ^ 0x20_3030_2e30) & 0xff_ffff_ffff
+  if ((digits | (digits + 0x0606_0006)) & 0xff_f0f0_fff0) != 0 { return none }
+  u16((digits & 15) * 100 + ((digits >> 16) & 15) * 10 + ((digits >> 24) & 15))
 }
 
 // Reads the whole words in the first `blocks` blocks, and returns where they end. It returns none,
@@ -162,15 +188,18 @@ simd fn HeightParser.read_unread(edit self, text: [u8], count: Size) -> Int? {
 
     var starts = @starts[block]
     for _ in before_block..index { starts = masks.clear_first_set_bit(starts) }
-    word = first_word(text[64 * block + masks.first_set_bit(starts)..])
+    rest = text[64 * block + masks.first_set_bit(starts)..]
+    word = first_word(rest)
     if word != last_word {
       last_height = try parse_height(word, @missing)
       (last_word, last_signs) = (word, word.count(byte => not byte.is_digit()))
     }
 
-    @batch[index] = last_height
-    signs += last_signs
-    index += 1
+    // The vector code left the word's copies unread too.
+    copies = 1 + count_repeats(rest, word, count - index - 1)
+    @batch[index..index + copies].fill(last_height)
+    signs += copies * last_signs
+    index += copies
   }
 
   signs

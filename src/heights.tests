@@ -36,11 +36,20 @@ test "the fast path reads each word as the general parser does" {
 test "a word with any one byte changed is read as the general parser reads it" {
   (word, position) = (each("23.45", "7.5", "20.95999908447265625"), each(0..6))
   for byte in 0..256 {
-    var text = copy "{word} ".repeat(200 / word.size).bytes
+    var text = copy "{word} ".repeat(600 / word.size).bytes
     text[3 * (word.size + 1) + position] = u8(byte)
     text[0] = '1'
     check(text, -9999.0)
     check(concat(["1.5 ", text]), -9999.0)
+  }
+}
+
+test "so is a short word among even ones" {
+  (even, position) = ("23.45 ".repeat(33), each(0..5))
+  for byte in 0..256 {
+    var text = concat([even, "1.25 0.29 ", even, even, even])
+    text[even.size + position] = u8(byte)
+    check(text, if byte % 2 == 0 { -9999.0 } else { 0.29 })
   }
 }
 
@@ -85,8 +94,9 @@ test "a batch may be full, of the shortest words or of even ones" {
 
 test "the vector code reads ordinary words itself" {
   var parser = HeightParser(-9999.0), heights = List<Height>()
-  expect read_even_words("23.45 ".repeat(40) + "1 ".repeat(99), parser.doubtful, edit parser.batch)
-    == 40
+  even = "23.45 ".repeat(40)
+  expect read_even_words("{even}1.25 {even}" + "1 ".repeat(200), parser.doubtful, edit parser.batch)
+    == (81, 485)
   text = "20.95999908447265625 7 -9999 1.5\n".repeat(9)
   expect parser.read_batch(text, 2, edit heights) is not none
   expect heights[..4] == [2096, 700, no_data, 150]
