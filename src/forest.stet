@@ -49,7 +49,7 @@ pub fn Pace.new(frame: Frame, settings: Settings) -> Pace {
   margin = (24.0 / frame.cell_size).to_int_clamped(8, 128)
   Pace {
     band_rows,
-    strip_rows: min(16 * band_rows, frame.rows),
+    strip_rows: min(32 * band_rows, frame.rows),
     spare_rows: max(3 * margin, 64),
     tiling: Tiling { columns: 512, rows: 512, margin },
   }

@@ -45,7 +45,7 @@ pub fn Leg.position_of(self, point: Point) -> Position {
 
   Position {
     along: @start_along + walked,
-    offset: across.hypot(ahead - walked),
+    offset: if ahead == walked { across.abs() } else { across.hypot(ahead - walked) },
     side: if leftward > 0.0 { :left } else { :right },
   }
 }

@@ -45,3 +45,7 @@ test "a file reads the same in parts" (size: u8, changes: List<(u8, u8)>) {
   for (at, kind) in changes.first_items(3) { text[Int(at) % text.size] = "\n\r,\" 7x"[kind % 7] }
   expect outcome(text, size % 20) == outcome(text, 1000)
 }
+
+test "beside a leg, the offset needs no root" (across: F64) {
+  expect across.is_nan() or across.hypot(0.0) == across.abs()
+}

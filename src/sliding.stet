@@ -4,6 +4,7 @@ import cpu/simd512
 import ./grid { Grid, Height, no_data }
 
 const lanes = 16
+const wide_lanes = 32
 
 // A larger square takes longer to slide, and rules out few more cells.
 pub const max_half_side = 8
@@ -11,8 +12,6 @@ pub type HalfSide = Int where 0 <= it <= max_half_side
 
 // A row is taken in parts of this many columns, whose maximums stay in the fastest cache.
 const part_size = 2048
-
-const rows_ahead = 5
 
 // Slides a square along a map's rows. It reaches `half_side` cells each way from its middle.
 pub type SlidingSquare {
@@ -60,34 +59,27 @@ inline fn SlidingSquare.find_in_part(
   (first, end) = (max(west - half, 0), min(east + half, map.frame.columns))
   @by_column[..half].fill(no_data)
   @by_column[east - west + half..east - west + 2 * half].fill(no_data)
-  edit maximums = @by_column[first - west + half..end - west + half]
-  for dy in 1..=max(half, 1) {
-    above = map.row(max(row - min(dy, half), 0))[first..end]
-    below = map.row(min(row + min(dy, half), map.frame.rows - 1))[first..end]
-    if dy == 1 {
-      highest_of(map.row(row)[first..end], above, below, edit maximums)
-    } else {
-      raise_to(edit maximums, above, below)
-    }
-  }
+  column_maximums(map, row, first, half, edit @by_column[first - west + half..end - west + half])
 
   heights = map.row(row)[west..east]
   var count = 0
   for at in 0..heights.size by 64 {
     // The rows that the peaks' windows need next would otherwise come from memory one by one.
-    for half_vector in [0, 32] {
-      map.heights.prefetch(map.frame.cell(west + at + half_vector, row + rows_ahead))
+    for part in [0, wide_lanes] {
+      map.heights.prefetch(map.frame.cell(west + at + part, row + 4 * half + 1))
     }
 
     var highest: u64 = 0
     if at + 64 <= heights.size {
-      near = @by_column[at..at + 64 + 2 * half]
-      var square = [lowest; 64]
-      for dx in 0..=2 * half {
-        for k in 0..64 { square[k] = max(square[k], near[k + dx]) }
-      }
+      for part in [0, wide_lanes] {
+        near = @by_column[at + part..at + part + wide_lanes + 2 * half]
+        var square = [lowest; wide_lanes]
+        for dx in 0..=2 * half {
+          for k in 0..wide_lanes { square[k] = max(square[k], near[k + dx]) }
+        }
 
-      highest = masks.bitmask_x64(k => heights[at + k] >= square[k])
+        highest |= u64(masks.bitmask_x32(k => heights[at + part + k] >= square[k])) << part
+      }
     } else {
       for k, height in heights[at..] {
         is_highest =
@@ -114,16 +106,32 @@ inline fn SlidingSquare.find_in_part(
   count
 }
 
-inline fn highest_of(a: [Height], b: [Height], c: [Height], edit out: [Height]) {
-  require a.size == out.size, b.size == out.size, c.size == out.size
+// Sets `out` to the greatest height within `half` rows of `row`, in the columns from `first` on.
+inline fn column_maximums(map: Grid, row: Int, first: Int, half: HalfSide, edit out: [Height]) {
+  // A row beyond the map's edge is its border, which is lower than any height.
+  (north, south) = (max(row - half, -1), min(row + half, map.frame.rows))
+  (start, stride) = (map.frame.cell(first, north), map.frame.stride())
+  if out.size < wide_lanes or south - north < 2 * half {
+    out.fill(no_data)
+    for line in 0..=south - north {
+      heights = map.heights[start + line * stride..][..out.size]
+      for x in 0..out.size { out[x] = max(out[x], heights[x]) }
+    }
 
-  for x in 0..out.size { out[x] = max(a[x], max(b[x], c[x])) }
-}
+    return
+  }
 
-inline fn raise_to(edit out: [Height], a: [Height], b: [Height]) {
-  require a.size == out.size, b.size == out.size
+  // The last vector overlaps the one before it.
+  for next in 0..out.size by wide_lanes {
+    at = min(next, out.size - wide_lanes)
+    var highest = [no_data; wide_lanes]
+    for line in 0..=2 * half {
+      heights = map.heights[start + line * stride..][..out.size]
+      for k in 0..wide_lanes { highest[k] = max(highest[k], heights[at + k]) }
+    }
 
-  for x in 0..out.size { out[x] = max(out[x], max(a[x], b[x])) }
+    for k in 0..wide_lanes { out[at + k] = highest[k] }
+  }
 }
 
 // Whether any of `heights[start..end]` is above `limit`. Most runs are shorter than a vector, so

@@ -27,8 +27,8 @@ fn Search.can_see(self, row: Int, radius: Int) -> Bool {
 // How far from a row the search for its tops has to see, apart from large flats.
 pub fn rows_around(window: Window) -> Int { window.reach(max_height).isqrt() + small_flat }
 
-// The rows that a core takes at once have about this many cells.
-const band_cells = 1 << 18
+// The rows that a core takes at once have up to about this many cells.
+const band_cells = 1 << 20
 
 // A core settles a flat of up to this many cells by itself. Larger ones may cross many bands.
 const small_flat = 8
@@ -37,10 +37,11 @@ const small_flat = 8
 pub fn Search.tops(self, north: Int, south: Int) -> List<List<Top>> {
   require @can_see(north, rows_around(@window)), @can_see(south - 1, rows_around(@window))
 
-  band_rows = band_cells.ceil_div(@map.frame.stride())
-  bands = parallel.filled_by((south - north).ceil_div(band_rows), band => {
-    first = north + band * band_rows
-    @search_band(first, min(first + band_rows, south))
+  // A multiple of eight bands keeps the usual numbers of cores busy to the end.
+  rows = south - north
+  count = min((rows * @map.frame.stride() / band_cells + 1).round_up(8), rows.ceil_div(16))
+  bands = parallel.filled_by(count, band => {
+    @search_band(north + rows * band / count, north + rows * (band + 1) / count)
   })
 
   var by_row = List<List<Top>>(), flat_peaks = List<List<Cell>>()
