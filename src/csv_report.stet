@@ -22,12 +22,12 @@ pub fn write_report(
 ) {
   add(headings)
   if surveys.is_empty() {
-    write_unplaced(forest.frame, forest.trees.size, 1024, add, (edit out, index) => {
-      add_tree(edit out, forest, index, tall_height)
+    write_unplaced(forest.frame, forest.trees.size, 1024, add, (edit out, edit spot, index) => {
+      add_tree(edit out, edit spot, forest, index, tall_height)
     })
 
-    write_unplaced(forest.frame, forest.gaps.size, 128, add, (edit out, index) => {
-      add_gap(edit out, forest, index)
+    write_unplaced(forest.frame, forest.gaps.size, 128, add, (edit out, edit spot, index) => {
+      add_gap(edit out, edit spot, forest, index)
     })
   } else {
     write_surveys(forest, surveys, tall_height, add)
@@ -41,7 +41,7 @@ fn write_unplaced(
   count: Size,
   batch_size: Size,
   add: nonblocking fn([u8]),
-  add_feature: pure fn(edit Text, Int),
+  add_feature: pure fn(edit Text, edit Spot, Int),
 ) {
   rows = Rows(frame, "")
   round_size = 24 * batch_size
@@ -52,12 +52,12 @@ fn write_unplaced(
       () => for text in ready { add(text) },
       () => parallel.filled_by(batch_count, batch => {
         start = first + batch * batch_size
-        var out = ""
+        var out = "", spot = Spot {}
         out.reserve(128 * min(count - start, batch_size))
         for index in start..min(start + batch_size, count) {
           rows.add(edit out, (edit row) => {
             row.add(",,,,")
-            add_feature(edit row, index)
+            add_feature(edit row, edit spot, index)
           })
         }
 
@@ -73,8 +73,8 @@ fn write_surveys(forest: Forest, surveys: [Survey], tall_height: Level, add: fn(
   // A river or a clearing may be near every line, and is slow to outline.
   near_gaps = Set.of(surveys.flat_map(survey => survey.gaps.map(near => near.gap))).keys().sorted()
   gap_cells = parallel.map(near_gaps, gap => {
-    var out = ""
-    add_gap(edit out, forest, gap)
+    var out = "", spot = Spot {}
+    add_gap(edit out, edit spot, forest, gap)
     out
   })
 
@@ -99,11 +99,11 @@ fn write_surveys(forest: Forest, surveys: [Survey], tall_height: Level, add: fn(
 
 fn tree_rows(forest: Forest, survey: Survey, tall_height: Level) -> Text {
   rows = Rows(forest.frame, survey.name)
-  var out = ""
+  var out = "", spot = Spot {}
   for near in survey.trees {
     rows.add(edit out, (edit row) => {
       add_place(edit row, near.position.along, none, near.position)
-      add_tree(edit row, forest, near.tree, tall_height)
+      add_tree(edit row, edit spot, forest, near.tree, tall_height)
     })
   }
 
@@ -160,48 +160,54 @@ fn add_place(edit out: Text, from: F64, to: F64?, nearest: Position) {
   )
 }
 
-fn add_tree(edit out: Text, forest: Forest, index: Int, tall_height: Level) {
+fn add_tree(edit out: Text, edit spot: Spot, forest: Forest, index: Int, tall_height: Level) {
   (frame, tree) = (forest.frame, forest.trees[index])
-  top = frame.center(tree.top)
-  out.add("tree,{tree.number},")
-  add_point(edit out, top, ',')
-  out.push(',')
+  spot.move_to(frame.center(tree.top))
+  out.add("tree,{tree.number},{spot.x},{spot.y},")
   add_meters(edit out, tree.height)
   out.push(',')
   add_fixed(edit out, frame.area(tree.cell_count), 2)
-  out.add(",{tree.is_tall(tall_height)},{tree.is_at_edge},POINT (")
-  add_point(edit out, top, ' ')
-  out.push(')')
+  out.add(",{tree.is_tall(tall_height)},{tree.is_at_edge},POINT ({spot.x} {spot.y})")
 }
 
-fn add_gap(edit out: Text, forest: Forest, index: Int) {
+fn add_gap(edit out: Text, edit spot: Spot, forest: Forest, index: Int) {
   (frame, gap) = (forest.frame, forest.gaps[index])
-  out.add("gap,{index + 1},")
-  add_point(edit out, frame.center(gap.marker()), ',')
-  out.add(",,")
+  spot.move_to(frame.center(gap.marker()))
+  out.add("gap,{index + 1},{spot.x},{spot.y},,")
   add_fixed(edit out, frame.area(gap.cell_count), 2)
   out.add(",,{gap.is_at_edge},\"POLYGON (")
   for number, ring in outline(frame, gap) {
     out.add(if number == 0 { "(" } else { ", (" })
     for corner in ring {
-      add_corner(edit out, frame, corner)
-      out.add(", ")
+      spot.move_to(point_of(frame, corner))
+      out.add("{spot.x} {spot.y}, ")
     }
 
     // A ring's text ends by repeating its first corner.
-    add_corner(edit out, frame, ring[0])
-    out.push(')')
+    spot.move_to(point_of(frame, ring[0]))
+    out.add("{spot.x} {spot.y})")
   }
 
   out.add(")\"")
 }
 
-inline fn add_corner(edit out: Text, frame: Frame, corner: Corner) {
-  add_point(edit out, frame.point(F64(corner.column), F64(corner.row)), ' ')
+inline fn point_of(frame: Frame, corner: Corner) -> Point {
+  frame.point(F64(corner.column), F64(corner.row))
 }
 
-inline fn add_point(edit out: Text, point: Point, separator: Ascii) {
-  add_coordinate(edit out, point.x)
-  out.push(separator)
-  add_coordinate(edit out, point.y)
+// The last point that was written, as text. The next one usually shares a coordinate with it.
+type Spot { point: Point = Point { x: 0.0, y: 0.0 }, x: Text = "0", y: Text = "0" }
+
+inline fn Spot.move_to(edit self, point: Point) {
+  if point.x != @point.x {
+    @x.clear()
+    add_coordinate(edit @x, point.x)
+  }
+
+  if point.y != @point.y {
+    @y.clear()
+    add_coordinate(edit @y, point.y)
+  }
+
+  @point = point
 }

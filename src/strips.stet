@@ -196,17 +196,20 @@ inline fn Strips.least_square(self, stretch: Stretch, point: Point) -> F64 {
   for number in stretch.groups {
     group = @groups[number]
     for k in 0..8 {
-      square = group.squared_offset(k, point)
-      by_lane[k] = if square < by_lane[k] { square } else { by_lane[k] }
+      by_lane[k] = lesser(by_lane[k], group.squared_offset(k, point))
     }
   }
 
-  var least = by_lane[0]
-  for k in 1..8 {
-    least = if by_lane[k] < least { by_lane[k] } else { least }
+  for half in [4, 2, 1] {
+    for k in 0..half { by_lane[k] = lesser(by_lane[k], by_lane[k + half]) }
   }
 
-  least
+  by_lane[0]
+}
+
+// Unlike `min`, this is one instruction, as it has no rule for a NaN.
+inline fn lesser(a: F64, b: F64) -> F64 {
+  if b < a { b } else { a }
 }
 
 // A bit for each of the group's legs whose squared offset is at most `limit`.

@@ -171,6 +171,13 @@ inline fn each_vector(chosen: u64, row_start: Int, visit: fn(Int)) {
   }
 }
 
+inline fn vector_at(cells: [i16], at: Int) -> [i16; lanes] {
+  place = cells[at..at + lanes]
+  var vector = [i16(0); lanes]
+  for k in 0..lanes { vector[k] = place[k] }
+  vector
+}
+
 inline fn put(edit cells: [i16], at: Int, vector: [i16; lanes]) {
   edit place = cells[at..at + lanes]
   for k in 0..lanes { place[k] = vector[k] }
@@ -200,11 +207,10 @@ inline fn Field.visit_three(self, at: Int, has_middle: Bool, visit: fn([Height],
 inline fn Field.next_owners(self, at: Int, lines: Int) -> [Owner; lanes] {
   require @is_inner(at, lanes)
 
-  limits = @limits[at..at + lanes]
-  var best = [Height(0); lanes], next = [stranger; lanes]
+  (limits, nobody) = (vector_at(@limits, at), @nobody)
+  var best = vector_at(@heights, at), next = vector_at(@owners, at)
   for k in 0..lanes {
-    best[k] = @heights[at + k]
-    next[k] = if limits[k] == fixed { @owners[at + k] } else { @nobody }
+    next[k] = if limits[k] == fixed { next[k] } else { nobody }
   }
 
   @each_neighbor(at, lines, (heights, owners) => {
@@ -260,7 +266,8 @@ inline fn Field.sweep_row(edit self, line: Int, chosen: u64, lines: Int) -> u64 
     vector = masks.first_set_bit(rest)
     at = row_start + lanes * vector
     next = @next_owners(at, lines)
-    cells = masks.bitmask_x32(k => next[k] != @owners[at + k])
+    old_owners = vector_at(@owners, at)
+    cells = masks.bitmask_x32(k => next[k] != old_owners[k])
     put(edit @owners, held_at, held)
     (held, held_at) = (next, at)
 
