@@ -68,6 +68,7 @@ pub type Scan {
   backlog: Backlog,
   surface: Surface,
   tops: List<List<Top>> = [],
+  strip_start: Int = 0,
   searched_rows: Int = 0,
   grown_rows: Int = 0,
   tree_count: Int = 0,
@@ -93,16 +94,23 @@ fn cells_to_cover(frame: Frame, square_meters: Size) -> i128 {
   (i128(square_meters) * 1_000_000_000_000 + side * side - 1) / (side * side)
 }
 
+const bands_at_once = 16
+
 // Takes the map's next heights, and works through each strip that's now whole.
 pub fn Scan.add(edit self, take pieces: List<List<Height>>, edit strips: Strips) {
   @backlog.add(pieces)
   rows = strips.frame.rows
   while @surface.end_row < rows {
-    end_row = min(@surface.end_row + @pace.strip_rows, rows)
+    // Smoothing a part of a strip at a time keeps fewer measured heights waiting.
+    strip_end = min(@strip_start + @pace.strip_rows, rows)
+    end_row = min(@surface.end_row + bands_at_once * @pace.band_rows, strip_end)
     if @backlog.rows() < min(end_row + @surface.halo(), rows) { return }
 
     @surface.extend(@backlog, end_row, @pace.band_rows)
     @backlog.drop_before(end_row - @surface.halo())
+    if end_row < strip_end { continue }
+
+    @strip_start = end_row
     @find_tops(rows)
     @grow_crowns(edit strips)
     @drop_rows()
