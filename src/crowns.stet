@@ -81,8 +81,10 @@ pub fn Canopy.grow(
   // A long slope or a wide flat needs a larger plot. One that covers the whole map can't fail.
   var cut_off = outcomes.flat_map(outcome => outcome.cut_off), margin = tiling.margin
   while not cut_off.is_empty() {
-    if margin >= @bounds.south and not @is_whole_map { fail TooFewRows {} }
-    margin *= 2
+    if 2 * margin >= @bounds.south and not @is_whole_map { fail TooFewRows {} }
+
+    // A crown that twice the margin doesn't hold is likely to need far more.
+    margin *= if margin == tiling.margin { 2 } else { 6 }
     cut_off.sort_by_int(wanted => wanted.number)
     side = 4 * margin
     tiles = cut_off.group_by(wanted => (wanted.column / side, wanted.row / side)).values()
