@@ -270,7 +270,7 @@ inline fn take_head(block: [u8], edit starts: u64) -> u64 {
   head
 }
 
-// Reads each word that has one or two digits, and then perhaps a point and any number of others. It
+// Reads each word that has whole meters below 300, and then perhaps a point and any decimals. It
 // returns how many points those have, and whether it left any word unread.
 //
 // It takes any byte with the bit 0x10 for a digit, which no space or point has. If that's wrong, or
@@ -278,28 +278,54 @@ inline fn take_head(block: [u8], edit starts: u64) -> u64 {
 simd fn read_heads(heads: [u64], doubtful: u16, edit out: [Height]) -> (Int, Bool) {
   require heads.size == out.size, heads.size <= batch_room
 
+  // Heights of 100 m are rare, so they're only looked for if a word is left.
   simd512.enable()
+  (points, has_unread) = read_heads_up_to(heads, doubtful, false, edit out)
+  if has_unread { read_heads_up_to(heads, doubtful, true, edit out) } else { (points, false) }
+}
+
+inline fn read_heads_up_to(
+  heads: [u64],
+  doubtful: u16,
+  reads_hundreds: Bool,
+  edit out: [Height],
+) -> (Int, Bool) {
+  require heads.size == out.size, heads.size <= batch_room
+
   var points: u16 = 0, lowest: Height = 0
   for index in 0..heads.size {
-    // With a 0 before a lone digit, the pairs of bytes are like "23" ".4" "56" "78".
-    head = if (heads[index] & 0x1000) == 0 { (heads[index] <<% 8) | '0' } else { heads[index] }
+    // With a 0 before a lone digit, and without any hundreds, the pairs of bytes are like "23" ".4"
+    // "56" "78". The last digit may then be lost, and becomes a zero byte.
+    word = heads[index]
+    has_hundreds = reads_hundreds & ((word & 0x10_1010) == 0x10_1010)
+    hundreds = if has_hundreds { u16.wrap(word) & 15 } else { 0 }
+    head = if has_hundreds {
+      word >> 8
+    } else if (word & 0x1000) == 0 {
+      (word <<% 8) | '0'
+    } else {
+      word
+    }
+
     (meters, first) = (u16.wrap(head), u16.wrap(head >> 16))
     (second, last) = (u16.wrap(head >> 32), u16.wrap(head >> 48))
 
     has_point = (first & 0x10ff) == 0x102e
     has_hundredths = has_point & ((second & 0x10) != 0)
     millimeters = if has_hundredths & ((second & 0x1000) != 0) { second & 0xf00 } else { 0 }
-    height = (meters & 15) * 1000
+    height = min(hundreds, 2) * 10_000
+      + (meters & 15) * 1000
       + ((meters >> 8) & 15) * 100
       + (if has_point { (first >> 8) & 15 } else { 0 }) * 10
       + (if has_hundredths { second & 15 } else { 0 })
       + (if millimeters >= 0x500 { u16(1) } else { 0 })
 
     // Within 0.01 mm of a tie, the rounding is left to the float.
-    is_just_below = (millimeters == 0x400) & (last == 0x3939)
+    is_just_below = (millimeters == 0x400) & ((last == 0x3939) | (has_hundreds & (last == '9')))
     is_just_above = (millimeters == 0x500)
       & (((last & 0xff) < 0x30) | (((last & 0xff) == 0x30) & (last < 0x3100)))
-    is_read = ((meters & 0x1010) == 0x1010)
+    is_read = (hundreds <= 2)
+      & ((meters & 0x1010) == 0x1010)
       & ((first & 0x10) == 0)
       & (not (is_just_below | is_just_above))
       & (height -% doubtful > 2)

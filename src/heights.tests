@@ -21,7 +21,21 @@ const marks = [-9999.0, 0.0, 0.29, 2.555, 1.0, 12.34, 99.0, 327.0, F64.nan()]
 test "the fast path reads each word as the general parser does" {
   missing = marks[each(0..marks.size)]
   after = " 1.5".repeat(20)
-  for whole in ["", "0", "2", "12", "007", "326", "327", "328", "9".repeat(20), "-1", "+1"] {
+  for whole in [
+    "",
+    "0",
+    "2",
+    "12",
+    "007",
+    "123",
+    "299",
+    "326",
+    "327",
+    "328",
+    "9".repeat(20),
+    "-1",
+    "+1",
+  ] {
     for fraction in ["", ".", ".0", ".3", ".29", ".554", ".555", ".556", ".67", ".679", ".995"] {
       for tail in ["", "0", "00000001", "99999999999999999999", "e1", "x", "."] {
         word = whole + fraction + tail
@@ -34,7 +48,7 @@ test "the fast path reads each word as the general parser does" {
 }
 
 test "a word with any one byte changed is read as the general parser reads it" {
-  (word, position) = (each("23.45", "7.5", "20.95999908447265625"), each(0..6))
+  (word, position) = (each("23.45", "7.5", "123.456", "20.95999908447265625"), each(0..6))
   for byte in 0..256 {
     var text = copy "{word} ".repeat(600 / word.size).bytes
     text[3 * (word.size + 1) + position] = u8(byte)
@@ -56,7 +70,8 @@ test "so is a short word among even ones" {
 type Style = two_places | any_places | float32 | whole | near_tie | mark | odd
 
 fn any_word(edit rng: random.Rng, style: Style) -> Text {
-  meters = F64(rng.between(if rng.chance(0.9) { 1000 } else { 0 }, 10_100)) / 100.0
+  (lowest, highest) = if rng.chance(0.95) { (1000, 9999) } else { (0, 32_000) }
+  meters = F64(rng.between(lowest, highest)) / 100.0
   match style {
     :two_places => meters.to_fixed(2)
     :any_places => (meters * rng.float()).to_fixed(rng.below(9))
