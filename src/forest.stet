@@ -60,6 +60,12 @@ pub fn Pace.with_spare_rows(self, rows: Int, frame: Frame) -> Pace {
   Pace { ..self, spare_rows: min(rows, frame.rows) }
 }
 
+// Keeps many more rows, or all of them if that would take little more memory.
+pub fn Pace.after_failure(self, frame: Frame) -> Pace {
+  rows = 16 * @spare_rows
+  @with_spare_rows(if 8 * rows < frame.rows { rows } else { frame.rows }, frame)
+}
+
 // Each step has finished the rows before its own count. `tops` has those of the surface's rows.
 pub type Scan {
   settings: Settings,

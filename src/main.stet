@@ -73,7 +73,7 @@ fn read_forest(edit reader: MapReader, edit strips: Strips, settings: Settings) 
     var scan = Scan(strips, settings, pace)
     _ = add_heights(edit reader, edit scan, edit strips) catch TooFewRows(_) {
       reader.rewind()
-      pace = pace.with_spare_rows(16 * pace.spare_rows, frame)
+      pace = pace.after_failure(frame)
       continue
     }
 
