@@ -3,7 +3,7 @@
 // A sliding maximum over a square that fits in every window rules out nearly all cells, 64 at a
 // time. Each cell that's left is then compared with its whole window, a vector at a time.
 import masks
-import ./grid { Grid, Height, Level, no_data }
+import ./grid { Grid, Height, Level }
 import ./sliding { SlidingSquare, has_higher, max_half_side }
 import ./window { Window }
 
@@ -35,15 +35,27 @@ const near = 4
 pub inline fn is_peak(map: Grid, column: Int, row: Int, reach: Int) -> Bool {
   require 0 <= column < map.frame.columns, 0 <= row < map.frame.rows, reach >= 0
   require map.heights.size >= map.frame.padded_size()
-  tested claim result == every y in 0..map.frame.rows { is_row_clear(map, column, row, reach, y) }
+  claim result == every y in 0..map.frame.rows { is_row_clear(map, column, row, reach, y) }
 
   if not (8 <= column < map.frame.columns - 8 and near <= row < map.frame.rows - near) {
     return is_highest_within(map, column, row, reach)
   }
 
-  is_clear = is_highest_nearby(map, column, row, i16(min(reach, 1000)))
+  is_clear = is_highest_nearby(map, column, row, reach)
   if (reach >= (near + 1) * (near + 1)) & is_clear {
     return is_highest_within(map, column, row, reach)
+  }
+
+  prove if is_clear {
+    every y in 0..map.frame.rows { is_row_clear(map, column, row, reach, y) }
+  } by {
+    if is_clear { nearby_is_enough(map, column, row, reach) }
+  }
+
+  prove if not is_clear {
+    not every y in 0..map.frame.rows { is_row_clear(map, column, row, reach, y) }
+  } by {
+    if not is_clear { nearby_is_needed(map, column, row, reach) }
   }
 
   is_clear
@@ -52,19 +64,103 @@ pub inline fn is_peak(map: Grid, column: Int, row: Int, reach: Int) -> Bool {
 const squares: [i16; 16] = [64, 49, 36, 25, 16, 9, 4, 1, 0, 1, 4, 9, 16, 25, 36, 49]
 
 // Looks at the window's part of the nearest nine rows and 16 columns, without a branch.
-inline fn is_highest_nearby(map: Grid, column: Int, row: Int, reach: i16) -> Bool {
-  var highest = [no_data; 16]
+inline fn is_highest_nearby(map: Grid, column: Int, row: Int, reach: Int) -> Bool {
+  require 8 <= column < map.frame.columns - 8, near <= row < map.frame.rows - near, reach >= 0
+  require map.heights.size >= map.frame.padded_size()
+  claim result == every k in 0..16 { is_lane_clear(map, column, row, reach, k, near + 1) }
+
+  var highest = [i16.min_value(); 16]
+  height = map.at(column, row)
   for dy in 0..=near {
-    north = map.heights[map.frame.cell(column - 8, row - dy)..][..16]
-    south = map.heights[map.frame.cell(column - 8, row + dy)..][..16]
-    for k in 0..16 {
-      is_inside = squares[k] + i16(dy * dy) <= reach
-      highest[k] = if is_inside { max(highest[k], max(north[k], south[k])) } else { highest[k] }
+    invariant every k in 0..16 {
+      (highest[k] <= height) == is_lane_clear(map, column, row, reach, k, dy)
     }
+
+    highest = raised(map, column, row, reach, dy, highest)
   }
 
-  height: Height = map.at(column, row)
   masks.bitmask_x16(k => highest[k] > height) == 0
+}
+
+// Raises each lane to its cells `dy` rows to the north and south, if they're inside the circle.
+inline fn raised(
+  map: Grid,
+  column: Int,
+  row: Int,
+  reach: Int,
+  dy: Int,
+  highest: [Height; 16],
+) -> [Height; 16] {
+  require 8 <= column < map.frame.columns - 8, near <= row < map.frame.rows - near, reach >= 0
+  require map.heights.size >= map.frame.padded_size(), 0 <= dy <= near
+  claim every k in 0..16 {
+    (result[k] <= height_at(map, column, row))
+      == (highest[k] <= height_at(map, column, row)
+        and is_pair_clear(map, column, row, reach, k, dy))
+  }
+
+  (north, south) = (sixteen_at(map, column - 8, row - dy), sixteen_at(map, column - 8, row + dy))
+  room = i16(min(reach, 1000) - dy * dy)
+  var next = highest
+  for k in 0..16 {
+    next[k] = if squares[k] <= room { max(highest[k], max(north[k], south[k])) } else { highest[k] }
+  }
+
+  next
+}
+
+inline fn sixteen_at(map: Grid, column: Int, row: Int) -> [Height] {
+  require 0 <= column <= map.frame.columns - 16, 0 <= row < map.frame.rows
+  require map.heights.size >= map.frame.padded_size()
+  claim result.size == 16, every k in 0..16 { result[k] == height_at(map, column + k, row) }
+
+  first = map.frame.cell(column, row)
+  map.heights[first..first + 16]
+}
+
+// In lane k's column, neither cell that's `dy` rows away is both inside the circle and higher.
+spec fn is_pair_clear(map: Grid, column: Int, row: Int, reach: Int, k: Int, dy: Int) -> Bool {
+  if (k - 8) * (k - 8) + dy * dy <= reach {
+    height_at(map, column - 8 + k, row - dy) <= height_at(map, column, row)
+      and height_at(map, column - 8 + k, row + dy) <= height_at(map, column, row)
+  }
+}
+
+spec fn is_lane_clear(map: Grid, column: Int, row: Int, reach: Int, k: Int, rows: Int) -> Bool {
+  every dy in 0..rows { is_pair_clear(map, column, row, reach, k, dy) }
+}
+
+proof fn nearby_is_enough(map: Grid, column: Int, row: Int, reach: Int) {
+  require 0 <= reach < (near + 1) * (near + 1)
+  require every k in 0..16 { is_lane_clear(map, column, row, reach, k, near + 1) }
+  claim every y in 0..map.frame.rows { is_row_clear(map, column, row, reach, y) }
+
+  prove every y in 0..map.frame.rows, x in 0..map.frame.columns {
+    if (x - column) * (x - column) + (y - row) * (y - row) <= reach {
+      height_at(map, x, y) <= height_at(map, column, row)
+    }
+  } by {
+    if (x - column) * (x - column) + (y - row) * (y - row) <= reach {
+      prove -near <= x - column <= near, -near <= y - row <= near
+      prove is_lane_clear(map, column, row, reach, x - column + 8, near + 1)
+      prove is_pair_clear(map, column, row, reach, x - column + 8, (y - row).abs())
+    }
+  }
+}
+
+proof fn nearby_is_needed(map: Grid, column: Int, row: Int, reach: Int) {
+  require 8 <= column < map.frame.columns - 8, near <= row < map.frame.rows - near
+  require not every k in 0..16 { is_lane_clear(map, column, row, reach, k, near + 1) }
+  claim not every y in 0..map.frame.rows { is_row_clear(map, column, row, reach, y) }
+
+  if every y in 0..map.frame.rows { is_row_clear(map, column, row, reach, y) } {
+    prove every k in 0..16, dy in 0..near + 1 { is_pair_clear(map, column, row, reach, k, dy) } by {
+      prove is_row_clear(map, column, row, reach, row - dy),
+        is_row_clear(map, column, row, reach, row + dy)
+      x = column - 8 + k
+      prove (x - column) * (x - column) == (k - 8) * (k - 8)
+    }
+  }
 }
 
 // No cell of row y is both inside the circle and higher than the cell at its center.
