@@ -20,6 +20,7 @@
 5. A gap's outline encloses exactly its cells, and ground with no data is never called a gap.
 6. Every tree and gap near a line is listed for it once, and nothing farther away is.
 7. A map with too few heights, too many or an unreadable one is refused.
+8. No answer depends on how the work is divided into pieces, bands, strips or tiles.
 
 ## Other rules
 - Heights are rounded to centimeters. One below 0 is read as 0, and one beyond 327.67 m either way is

@@ -55,21 +55,36 @@ The exit code is 1 if a file's contents are wrong, and 2 for a wrong option or a
 
 The defaults haven't been calibrated on field data, so try them on a plot that you know.
 
-On four cores, a made-up forest of 10,000 by 10,000 cells with 40 lines takes about 1.5 s and 500 MB.
-A map of that size that's all one flat top takes 12 s and 2.2 GB.
+## Speed
+These are for a made-up forest of 20,000 by 10,000 cells, on four cores, with the file in the system's
+cache. `python3 bench/time.py FOLDER PROGRAM` makes the maps and times them.
+
+| Map | Report | Time | Memory |
+|-|-|-|-|
+| 1 m cells, two decimals, 1.2 GB | 100 lines of 2 km, as text or CSV | 0.5 s | 90 MB |
+| The same | The whole map, as CSV | 0.9 s | 120 MB |
+| 0.5 m cells, 20 digits, 4 GB | 100 lines of 2 km, as text | 0.9 s | 90 MB |
+
+A file is scanned in strips, and only the crowns that are listed are grown. If a crown or a flat top
+reaches too far beyond its strip, the file is read again, with more or all of the map in memory at two
+bytes a cell. A pipe can't be read again, so its whole map is always kept. Wide flats and very long
+slopes are much slower than a forest: 30 million cells that are all one flat top take 3 s and 460 MB.
 
 ## What's proved and what's tested
 **Proved,** for every call that returns:
 - The vector check of a cell's window passes exactly when no cell of the map inside that circle is
-  higher. Choosing which cells to check, and turning meters into the circle's size, are only tested.
+  higher. Choosing which cells to check, keeping the rows that their windows need in memory, and
+  turning meters into the circle's size are only tested.
 - A taller tree's window is never narrower, and every window has the eight neighboring cells.
 
 **Tested** on generated maps, against slow and plain versions:
 - The list of tops matches a plain search exactly, and a flat top counts once. A separate search in
   Python checks the built program's vector code too.
-- No cell is in two crowns, each crown runs downhill from its top, and growing crowns in tiles on all
-  cores gives the same areas as growing them in one piece.
-- Smoothing, the gaps, their outlines, and what's near each line.
+- No cell is in two crowns, and each crown runs downhill from its top. Growing crowns with vector
+  code, in tiles, or only near the lines gives the same areas as flooding the whole map.
+- Scanning in strips gives what scanning the whole map does.
+- Reading heights with vector code, smoothing, the gaps, their outlines, what's near each line, and
+  how numbers are written.
 
 Refusing damaged files and the reports' layout are tested by examples. Indexes and arithmetic that
 the compiler can't prove safe are checked at run time.
