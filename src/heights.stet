@@ -270,7 +270,7 @@ inline fn take_head(block: [u8], edit starts: u64) -> u64 {
   head
 }
 
-// Reads each word that has whole meters below 300, and then perhaps a point and any decimals. It
+// Reads each word that has up to three digits, and then perhaps a point and any decimals. It
 // returns how many points those have, and whether it left any word unread.
 //
 // It takes any byte with the bit 0x10 for a digit, which no space or point has. If that's wrong, or
@@ -313,7 +313,7 @@ inline fn read_heads_up_to(
     has_point = (first & 0x10ff) == 0x102e
     has_hundredths = has_point & ((second & 0x10) != 0)
     millimeters = if has_hundredths & ((second & 0x1000) != 0) { second & 0xf00 } else { 0 }
-    height = min(hundreds, 2) * 10_000
+    height = min(hundreds, 4) * 10_000
       + (meters & 15) * 1000
       + ((meters >> 8) & 15) * 100
       + (if has_point { (first >> 8) & 15 } else { 0 }) * 10
@@ -324,7 +324,7 @@ inline fn read_heads_up_to(
     is_just_below = (millimeters == 0x400) & ((last == 0x3939) | (has_hundreds & (last == '9')))
     is_just_above = (millimeters == 0x500)
       & (((last & 0xff) < 0x30) | (((last & 0xff) == 0x30) & (last < 0x3100)))
-    is_read = (hundreds <= 2)
+    is_read = (height <= max_height)
       & ((meters & 0x1010) == 0x1010)
       & ((first & 0x10) == 0)
       & (not (is_just_below | is_just_above))

@@ -67,6 +67,11 @@ test "so is a short word among even ones" {
   }
 }
 
+test "a byte that passes for a digit can't make a height overflow" {
+  word = each("2\u{1c}9", "2??.??", "???", "327.68", "327.675", "399", "400", "999.99")
+  check("119 {word} " + "212 ".repeat(50), -9999.0)
+}
+
 type Style = two_places | any_places | float32 | whole | near_tie | mark | odd
 
 fn any_word(edit rng: random.Rng, style: Style) -> Text {
