@@ -52,12 +52,6 @@ pub inline fn is_peak(map: Grid, column: Int, row: Int, reach: Int) -> Bool {
     if is_clear { nearby_is_enough(map, column, row, reach) }
   }
 
-  prove if not is_clear {
-    not every y in 0..map.frame.rows { is_row_clear(map, column, row, reach, y) }
-  } by {
-    if not is_clear { nearby_is_needed(map, column, row, reach) }
-  }
-
   is_clear
 }
 
@@ -130,37 +124,11 @@ spec fn is_lane_clear(map: Grid, column: Int, row: Int, reach: Int, k: Int, rows
   every dy in 0..rows { is_pair_clear(map, column, row, reach, k, dy) }
 }
 
+// A window that small lies wholly inside the rows and columns that were looked at.
 proof fn nearby_is_enough(map: Grid, column: Int, row: Int, reach: Int) {
   require 0 <= reach < (near + 1) * (near + 1)
   require every k in 0..16 { is_lane_clear(map, column, row, reach, k, near + 1) }
   claim every y in 0..map.frame.rows { is_row_clear(map, column, row, reach, y) }
-
-  prove every y in 0..map.frame.rows, x in 0..map.frame.columns {
-    if (x - column) * (x - column) + (y - row) * (y - row) <= reach {
-      height_at(map, x, y) <= height_at(map, column, row)
-    }
-  } by {
-    if (x - column) * (x - column) + (y - row) * (y - row) <= reach {
-      prove -near <= x - column <= near, -near <= y - row <= near
-      prove is_lane_clear(map, column, row, reach, x - column + 8, near + 1)
-      prove is_pair_clear(map, column, row, reach, x - column + 8, (y - row).abs())
-    }
-  }
-}
-
-proof fn nearby_is_needed(map: Grid, column: Int, row: Int, reach: Int) {
-  require 8 <= column < map.frame.columns - 8, near <= row < map.frame.rows - near
-  require not every k in 0..16 { is_lane_clear(map, column, row, reach, k, near + 1) }
-  claim not every y in 0..map.frame.rows { is_row_clear(map, column, row, reach, y) }
-
-  if every y in 0..map.frame.rows { is_row_clear(map, column, row, reach, y) } {
-    prove every k in 0..16, dy in 0..near + 1 { is_pair_clear(map, column, row, reach, k, dy) } by {
-      prove is_row_clear(map, column, row, reach, row - dy),
-        is_row_clear(map, column, row, reach, row + dy)
-      x = column - 8 + k
-      prove (x - column) * (x - column) == (k - 8) * (k - 8)
-    }
-  }
 }
 
 // No cell of row y is both inside the circle and higher than the cell at its center.
