@@ -159,7 +159,7 @@ fn Scan.grow_crowns(edit self, edit strips: Strips) {
     tops: @tops,
     lowest: @settings.canopy_height,
     floor_percent: @settings.crown_floor,
-    bounds: Tile { west: 0, east: frame.columns, north: min(first_row, 1), south: @tops.size },
+    bounds: Tile { ..Tile.whole(frame), north: min(first_row, 1), south: @tops.size },
     is_whole_map: first_row == 0 and @searched_rows == frame.rows,
     first_row,
   }
