@@ -1,8 +1,10 @@
 import random
-import ./grid { Grid, TooFewRows }
+import ./grid { Grid, TooFewRows, max_height, no_data }
+import ./lines { Line }
 import ./maps {
   Recipe, drawn, forest_of, gap_places, map_by, place_of, places, scan, usual_settings,
 }
+import ./plain { Place }
 
 test "smoothing doesn't shrink a gap, but closes a pit" {
   map = drawn("4444444 4004444 4004404 4444444")
@@ -85,4 +87,138 @@ test "a long slope or a long flat needs more" {
   slope = each(0, 1, -1)
   map = map_by(2, 100, 30.0, (_, row) => 3000 + slope * 10 * row)
   expect scan(map, usual_settings, brisk_pace) fails TooFewRows {}
+}
+
+// ## The seams between strips
+
+// A strip is one row, so whatever is drawn on the map meets a seam in every way that it can.
+const creeping_pace = Pace { ..brisk_pace, band_rows: 1, strip_rows: 1, spare_rows: 3 }
+
+// Starts again with more rows whenever it has to, as the command does.
+fn scan_to_the_end(
+  map: Grid,
+  settings: Settings,
+  first_pace: Pace = creeping_pace,
+  lines: [Line] = [],
+  distance: F64 = 1.0,
+) -> Forest {
+  var pace = first_pace
+  loop {
+    return scan(map, settings, pace, lines, distance) catch TooFewRows(_) {
+      pace = pace.after_failure(map.frame)
+      continue
+    }
+  }
+}
+
+fn Forest.top_places(self) -> List<Place> { @trees.map(tree => place_of(@frame, tree.top)) }
+
+// A window's radius is its cell's height, which is up to 32 cells of 10 m.
+const wide_windows = Settings {
+  ..usual_settings,
+  smoothing_passes: 0,
+  window_base: 0,
+  window_slope: 100,
+}
+
+// A map of one column, with no data where `at` gives none.
+fn column_by(rows: Size, at: fn(Int) -> Int?) -> Grid {
+  map_by(1, rows, 10.0, (_, row) => at(row) else no_data)
+}
+
+test "the widest window reaches across seams, to its rim and no farther" {
+  step = each(-33, -32, 32, 33)
+  for row in 60..76 {
+    map = column_by(150, at => if at == row {
+      32_000
+    } else if at == row + step {
+      32_001
+    } else {
+      none
+    })
+
+    rows = scan(map, wide_windows, creeping_pace).top_places().map(place => place.1)
+    expect rows == if step.abs() == 32 { [row + step].list() } else { [row, row + step].sorted() }
+  }
+}
+
+// The flat's only peak is at one end. The next 15 cells are overshadowed from the side, and the
+// rest from 48 rows away, which is farther than the rows that are kept around the peak.
+test "a long flat keeps its one tree when it's overshadowed from beyond a seam" {
+  (length, step) = (each(9, 34, 39, 45), each(1, -1))
+  for peak in 70..100 by 3 {
+    shadows = [(31, peak + 8 * step), (0, peak + 48 * step)]
+    map = map_by(32, 160, 10.0, (column, row) => {
+      if shadows.has((column, row)) { return 32_001 }
+      if column == 0 and 0 <= (row - peak) * step < length { 32_000 } else { no_data }
+    })
+
+    expect scan_to_the_end(map, wide_windows).top_places().sorted()
+      == [(0, peak), shadows[0], shadows[1]].sorted()
+  }
+}
+
+// Smoothing lifts a thin gap to the canopy, until enough of it has been read to know that it's one.
+test "no crown takes the cells of a long gap before it's known to be one" {
+  map = map_by(3, 80, 30.0, (column, row) => {
+    if column == 1 and 10 <= row < 70 { 0 } else { 3000 - 100 * (row % 5 - 2).abs() }
+  })
+
+  gap_cells = each(60, 61)
+  settings = Settings { ..usual_settings, crown_floor: 0, min_gap_area: 900 * gap_cells }
+  forest = scan(map, settings, Pace { ..creeping_pace, spare_rows: 12 })
+  expect forest.gaps.size == Int(gap_cells == 60)
+  expect forest.trees.sum(tree => tree.cell_count) == 3 * 80 - 60 * forest.gaps.size
+  expect forest == forest_of(map, settings)
+}
+
+// Strokes run south over a low canopy or missing data. They make long flats, slopes and thin gaps,
+// and trees whose windows are as wide as any can be.
+fn stroked_map(edit rng: random.Rng) -> Grid {
+  (columns, rows, has_canopy) = (rng.between(1, 5), 120, rng.chance(0.5))
+  var map = map_by(columns, rows, [15.0, 30.0, 100.0][rng.below(3)], (_, _) => {
+    if has_canopy { 1000 + rng.below(2000) } else { no_data }
+  })
+
+  for _ in 0..rng.between(2, 12) {
+    (column, north) = (rng.below(columns), rng.below(rows))
+    length = rng.between(1, [1, 10, 50][rng.below(3)])
+    height = if rng.chance(0.3) { 0 } else { max_height - 50 - rng.below(4) }
+    slope = if height > 0 and rng.chance(0.2) { rng.between(-1, 1) } else { 0 }
+    for row in north..min(north + length, rows) {
+      map.heights[map.frame.cell(column, row)] = i16(height + slope * (row - north))
+    }
+  }
+
+  map
+}
+
+test "strips give a plain search's tops, and the whole map's crowns and gaps" (seed: u32) {
+  var rng = random.new(seed)
+  map = stroked_map(edit rng)
+  gap_cells = rng.below(40)
+  settings = Settings {
+    ..wide_windows,
+    smoothing_passes: max(rng.between(-2, 3), 0),
+    crown_floor: rng.below(100),
+    min_gap_area: map.frame.area(gap_cells).to_int() else panic("the area is small"),
+  }
+
+  pace = Pace {
+    ..small_pace(edit rng),
+    strip_rows: rng.between(1, 6),
+    spare_rows: rng.between(4, 24),
+  }
+
+  forest = scan_to_the_end(map, settings, pace)
+  surface = maps.surface_of(map, settings.smoothing_passes, 500, gap_cells, map.frame.rows).0
+  expect forest.top_places() == plain.tops(surface, Window(0, 100, map.frame.cell_size), 500)
+  expect forest == forest_of(map, settings)
+
+  // A line runs from the west edge to the east one, and only the trees near it are kept.
+  (west, east) =
+    (map.frame.point(0.0, 120.0 * rng.float()), map.frame.point(5.0, 120.0 * rng.float()))
+  (lines, distance) = ([Line("a", [west, east])], 9.0 * map.frame.cell_size * rng.float())
+  expect scan_to_the_end(map, settings, pace, lines, distance)
+    == forest_of(map, settings, lines, distance)
 }

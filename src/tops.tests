@@ -1,4 +1,5 @@
-import ./maps { Recipe, drawn, find_tops }
+import random
+import ./maps { Recipe, drawn, find_tops, map_by }
 import ./plain { Place }
 
 fn top_places(map: Grid, window: Window = Window(100, 0, 1.0)) -> List<Place> {
@@ -50,4 +51,24 @@ test "a flat that's overshadowed all over is no tree" {
 
 test "equal peaks with a dip between them are two trees" {
   expect top_places(drawn("323"), Window(500, 0, 1.0)) == [(0, 0), (2, 0)]
+}
+
+test "the rows beyond a search's limits never change its tops" (seed: u32) {
+  var rng = random.new(seed)
+  (columns, stretch) = (rng.between(1, 6), rng.between(1, 16))
+  patches = List.filled_by(columns * 50, _ => 500 * rng.below(4))
+  map = map_by(columns, 50, 1.0, (column, row) => {
+    patches[(row + 3 * column) / stretch % 50 * columns + column]
+  })
+
+  (north_limit, south_limit) = (rng.below(10), 50 - rng.below(10))
+  scrambled = map_by(columns, 50, 1.0, (column, row) => {
+    if north_limit <= row < south_limit { map.at(column, row) } else { 500 * rng.below(5) }
+  })
+
+  window = Window(rng.below(500), 0, 1.0)
+  (north, south) = (north_limit + rows_around(window), south_limit - rows_around(window))
+  search = Search { map: scrambled, window, canopy_height: 500, north_limit, south_limit }
+  found = search.tops(north, south) catch TooFewRows(_) { return }
+  expect found == find_tops(map, window, 500)[north..south]
 }
