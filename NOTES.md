@@ -37,6 +37,9 @@
   goes to the crown that gets there first.
 - A tree is near a line if its top's center is, and a gap if any of its cells' centers is. The
   distance is inclusive, and also reaches past a line's ends. Each is listed with its whole area.
+- Distances from a line that differ by less than a micrometer count as equal, since a float can't hold
+  most coordinates exactly. If two legs are equally near, as on a line that's walked out and back, the
+  first one counts.
 - A gap's `along` runs from the first to the last of its near cells, and its offset is the nearest
   one's. Its x and y are the middle of its widest west-to-east run of cells.
 - Trees and gaps are numbered from 1, north to south, so one that's near two lines has one number.

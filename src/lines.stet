@@ -9,6 +9,10 @@ pub type Side = left | right
 // away the point is then. Both are in meters.
 pub data Position { along: F64, offset: F64, side: Side }
 
+// Two distances that are within this many meters are equal. That's more than a float's error in any
+// coordinates on Earth, so rounding can't move a cell off a strip's rim, or break a tie.
+pub const slack = 1e-6
+
 pub data Direction { east: F64, north: F64 }
 
 // This is positive if the step by `east` and `north` leads to the left.
@@ -48,6 +52,13 @@ pub fn Leg.position_of(self, point: Point) -> Position {
     offset: if ahead == walked { across.abs() } else { across.hypot(ahead - walked) },
     side: if leftward > 0.0 { :left } else { :right },
   }
+}
+
+// Whether this leg's position for a point is nearer than an earlier leg's, which wins a tie.
+pub fn Leg.is_nearer(self, position: Position, earlier: Position) -> Bool {
+  // Just past a bend, the bend itself is almost as near, but that's no tie.
+  is_at_start = earlier.along == @start_along
+  position.offset < earlier.offset - (if is_at_start { 0.0 } else { slack })
 }
 
 pub type Line { pub readonly name: Text, pub readonly legs: List<Leg>, pub readonly length: F64 }

@@ -5,7 +5,7 @@
 import masks
 import cpu/simd512
 import ./grid { Frame, Point }
-import ./lines { Leg, Line, Position }
+import ./lines { Leg, Line, Position, slack }
 
 const block_side = 32
 
@@ -85,6 +85,9 @@ pub fn Strips.new(frame: Frame, take lines: List<Line>, distance: F64) -> Strips
 
   Strips { frame, lines, distance, groups, group_rows }
 }
+
+// A cell is near if its offset is at most this.
+inline fn Strips.reach(self) -> F64 { @distance + slack }
 
 fn Strips.blocks_across(self) -> Int { @frame.columns.ceil_div(block_side) }
 
@@ -227,19 +230,20 @@ pub simd fn Strips.position(self, stretch: Stretch, column: Int) -> Position? {
   simd512.enable()
   point = @center(stretch, column)
   least = @least_square(stretch, point)
-  if least > rounded_up(@distance * @distance) { return none }
+  if least > rounded_up(@reach() * @reach()) { return none }
 
   var best: Position? = none
+  tied_offset = least.sqrt() + slack
   for number in stretch.groups {
     group = @groups[number]
-    var rivals = group.within(point, rounded_up(least))
+    var rivals = group.within(point, rounded_up(tied_offset * tied_offset))
     while rivals != 0 {
       leg = @lines[group.line].legs[group.first_leg + masks.first_set_bit(rivals)]
       position = leg.position_of(point)
       is_best = if best is some(other) {
-        position.offset < other.offset
+        leg.is_nearer(position, other)
       } else {
-        position.offset <= @distance
+        position.offset <= @reach()
       }
 
       if is_best { best = position }
@@ -253,7 +257,7 @@ pub simd fn Strips.position(self, stretch: Stretch, column: Int) -> Position? {
 // The first leg that the cell is near.
 pub simd fn Strips.first_leg(self, stretch: Stretch, column: Int) -> Int? {
   simd512.enable()
-  (point, limit) = (@center(stretch, column), @distance * @distance)
+  (point, limit) = (@center(stretch, column), @reach() * @reach())
   for number in stretch.groups {
     group = @groups[number]
     var rivals = group.within(point, rounded_up(limit))
@@ -261,7 +265,7 @@ pub simd fn Strips.first_leg(self, stretch: Stretch, column: Int) -> Int? {
       lane = masks.first_set_bit(rivals)
       leg = group.first_leg + lane
       if rounded_up(group.squared_offset(lane, point)) < limit
-          or @lines[group.line].legs[leg].position_of(point).offset <= @distance {
+          or @lines[group.line].legs[leg].position_of(point).offset <= @reach() {
         return leg
       }
 
@@ -279,7 +283,7 @@ pub simd fn Strips.count_near(self, stretch: Stretch) -> Int {
   while column < stretch.east {
     // Cells that are closer to this one than the strip's edge is are on the same side of it.
     offset = @least_square(stretch, @center(stretch, column)).sqrt()
-    clearance = ((offset - @distance).abs() - rounding * @distance) / @frame.cell_size
+    clearance = ((offset - @reach()).abs() - rounding * @reach()) / @frame.cell_size
     alike = clearance.to_int_clamped(1, stretch.east - column)
     if @first_leg(stretch, column) is not none { count += alike }
     column += alike

@@ -3,7 +3,7 @@ import parallel
 import ./forest { Forest }
 import ./gaps { Run }
 import ./grid { Frame, Point }
-import ./lines { Position }
+import ./lines { Position, slack }
 import ./strips { Stretch, Strips }
 
 // `tree` and `gap` are positions in the forest's lists.
@@ -43,7 +43,7 @@ pub fn Survey.warnings(self, frame: Frame) -> List<Text> {
 pub fn survey_lines(forest: Forest, strips: Strips) -> List<Survey> {
   if strips.lines.is_empty() { return [] }
 
-  (frame, distance) = (strips.frame, strips.distance)
+  (frame, margin) = (strips.frame, strips.distance - slack)
   trees = by_line<NearTree>(strips, forest.trees.size, (tree, edit found) => {
     (column, row) = frame.place_of(forest.trees[tree].top)
     strips.each_stretch(row, column, column + 1, stretch => {
@@ -74,7 +74,7 @@ pub fn survey_lines(forest: Forest, strips: Strips) -> List<Survey> {
       trees: trees[index].sorted_by(near => (near.position.along, near.tree)),
       gaps: gaps[index].sorted_by(near => (near.from, near.gap)),
       runs_off_map: line.legs.any(
-        leg => not (is_inside(frame, leg.start, distance) and is_inside(frame, leg.end, distance))
+        leg => not (is_inside(frame, leg.start, margin) and is_inside(frame, leg.end, margin))
       ),
       missing_cells: missing[index].sum(),
     }
@@ -126,9 +126,9 @@ fn sight_gap(strips: Strips, gap: Int, runs: [Run]) -> Map<Int, Sighting> {
 
         edit near = sighting.near
         (near.from, near.to) = (min(near.from, along), max(near.to, along))
-        if nearest.offset <= near.nearest.offset {
+        if nearest.offset <= near.nearest.offset + slack {
           leg = strips.first_leg(stretch, column) else panic("the cell is near")
-          if nearest.offset < near.nearest.offset or leg < sighting.leg {
+          if nearest.offset < near.nearest.offset - slack or leg < sighting.leg {
             (sighting.near.nearest, sighting.leg) = (nearest, leg)
           }
         }

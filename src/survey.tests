@@ -44,6 +44,34 @@ test "a line that doubles back lists a tree once, where it passes nearest" {
     == [Position { along: 6.5, offset: 0.5, side: :left }]
 }
 
+// Each tree is four cells east and three south of a point on a leg that heads three east and four
+// north, and so is 5 m from it.
+fn beside_slanting_leg(points: [(F64, F64)], distance: F64) -> List<Position> {
+  trees = List.filled_by(10, k => (4 + 3 * k, 7 + 4 * k))
+  map = maps.map_by(50, 50, 1.0, (column, row) => {
+    if trees.has((column, 49 - row)) { 3000 } else { no_data }
+  })
+
+  line = Line("a", points.map(((x, y)) => Point { x, y }))
+  survey_all(map, usual_settings, [line], distance).1[0].trees.map(near => near.position)
+}
+
+test "a tree exactly at the distance from a slanting leg is listed" {
+  expect beside_slanting_leg([(0.5, 10.5), (30.5, 50.5)], 5.0).size == 10
+  expect beside_slanting_leg([(0.5, 10.5), (30.5, 50.5)], 4.999_99).size == 0
+}
+
+test "a line that's walked out and back lists its trees on the way out" {
+  way_out = beside_slanting_leg([(0.5, 10.5), (31.5, 47.5)], 5.0)
+  expect way_out.size == 10
+  expect beside_slanting_leg([(0.5, 10.5), (31.5, 47.5), (0.5, 10.5)], 5.0) == way_out
+}
+
+test "a tree just past a bend is placed beside the next leg, though the bend is almost as near" {
+  survey = survey_of("3", [(-9.0, 25.5), (0.495, 25.5), (9.0, 25.5)], 26.0)
+  expect survey.trees[0].position.along.is_near(9.5, 1e-9)
+}
+
 test "a gap has the stretch of the line that's beside it" {
   survey = survey_of("0000033 3300333 3333333", [(0.0, 0.5), (7.0, 0.5)], 1.0)
   expect survey.gaps.map(near => (near.from, near.to, near.nearest.offset)) == [(2.5, 3.5, 1.0)]
@@ -121,15 +149,16 @@ test "a survey matches a plain look at every tree and cell" (recipe: Recipe, see
     .count(at => map.at(at.0, at.1) == no_data and plain_offset(frame, line, at) <= distance)
 }
 
-// Gives each cell to each leg in turn, and keeps the nearest position of those that are near.
+// Gives each cell to each leg in turn, and keeps the nearest position of those that are near. This
+// checks the search for legs. strips.tests checks the positions themselves, on rims and in ties.
 fn plain_positions(frame: Frame, line: Line, distance: F64) -> Map<(Int, Int), Position> {
   var nearest = Map<(Int, Int), Position>()
   for leg in line.legs {
     for place in places(frame) {
       position = leg.position_of(frame.center(frame.cell(place.0, place.1)))
-      if position.offset > distance { continue }
+      if position.offset > distance + slack { continue }
       edit best = nearest.get_or_insert(place, position)
-      if position.offset < best.offset { best = position }
+      if leg.is_nearer(position, best) { best = position }
     }
   }
 
@@ -146,7 +175,7 @@ fn plain_gaps(forest: Forest, positions: Map<(Int, Int), Position>) -> List<Near
     (gap, along) = (gap_at.get(place) else continue, position.along)
     edit near = gaps.get_or_insert(gap, NearGap { gap, nearest: position, from: along, to: along })
     (near.from, near.to) = (min(near.from, along), max(near.to, along))
-    if position.offset < near.nearest.offset { near.nearest = position }
+    if position.offset < near.nearest.offset - slack { near.nearest = position }
   }
 
   gaps.values().sorted_by(near => (near.from, near.gap))
