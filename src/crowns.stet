@@ -50,6 +50,8 @@ pub fn Canopy.grow(
   may_be_wanted: pure fn(Tile) -> Bool,
   is_wanted: pure fn(Int, Int) -> Bool,
 ) -> List<Crown> {
+  claim if @is_whole_map { succeeds }
+
   var first_numbers = [first_number].list()
   for index, tops in @tops[north..south] { first_numbers.push(first_numbers[index] + tops.size) }
 

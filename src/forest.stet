@@ -55,13 +55,16 @@ pub fn Pace.new(frame: Frame, settings: Settings) -> Pace {
   }
 }
 
-// With as many spare rows as the map has, a scan can't fail.
+pub fn Pace.keeps_all_rows(self, frame: Frame) -> Bool { @spare_rows >= frame.rows }
+
 pub fn Pace.with_spare_rows(self, rows: Int, frame: Frame) -> Pace {
   Pace { ..self, spare_rows: min(rows, frame.rows) }
 }
 
 // Keeps many more rows, or all of them if that would take little more memory.
 pub fn Pace.after_failure(self, frame: Frame) -> Pace {
+  claim result.keeps_all_rows(frame) or result.spare_rows >= 16 * @spare_rows
+
   rows = 16 * @spare_rows
   @with_spare_rows(if 8 * rows < frame.rows { rows } else { frame.rows }, frame)
 }
@@ -81,8 +84,19 @@ pub type Scan {
   tall_count: Int = 0,
   trees: List<Crown> = [],
 }
+  claim 0 <= @grown_rows
+  // A scan that keeps all the rows takes the whole map as one strip.
+  claim if @pace.keeps_all_rows(@surface.frame) {
+    @surface.first_row == 0
+      and @grown_rows <= @searched_rows
+      and (@searched_rows == 0 or @searched_rows == @surface.frame.rows)
+  }
+
+pub fn Scan.keeps_all_rows(self) -> Bool { @pace.keeps_all_rows(@surface.frame) }
 
 pub fn Scan.new(strips: Strips, settings: Settings, pace: Pace) -> Scan {
+  claim result.keeps_all_rows() == pace.keeps_all_rows(strips.frame)
+
   frame = strips.frame
   rules = Rules {
     passes: settings.smoothing_passes,
@@ -104,8 +118,11 @@ const bands_at_once = 16
 
 // Takes the map's next heights, and works through each strip that's now whole.
 pub fn Scan.add(edit self, take pieces: List<List<Height>>, edit strips: Strips) {
+  claim @keeps_all_rows() == (old self).keeps_all_rows()
+  claim if @keeps_all_rows() { succeeds }
+
   @backlog.add(pieces)
-  rows = strips.frame.rows
+  rows = @surface.frame.rows
   while @surface.end_row < rows {
     // Smoothing a part of a strip at a time keeps fewer measured heights waiting.
     strip_end = min(@strip_start + @pace.strip_rows, rows)
@@ -117,7 +134,7 @@ pub fn Scan.add(edit self, take pieces: List<List<Height>>, edit strips: Strips)
     if end_row < strip_end { continue }
 
     @strip_start = end_row
-    @find_tops(rows)
+    @find_tops()
     @grow_crowns(edit strips)
     @drop_rows()
   }
@@ -126,10 +143,15 @@ pub fn Scan.add(edit self, take pieces: List<List<Height>>, edit strips: Strips)
 // The rows that are kept around those that are searched for tops.
 fn Scan.search_margin(self) -> Int { rows_around(@window) + @pace.spare_rows / 4 }
 
-fn Scan.find_tops(edit self, rows: Int) {
-  (first_row, settled) = (@surface.first_row, @surface.settled_rows())
+fn Scan.find_tops(edit self) {
+  claim if @keeps_all_rows() { succeeds }
+
+  // The search never takes a row of the map for known if it's been dropped, or may yet change.
+  claim before Search.tops(search, _, _) { sees_only_settled_rows(search, old @surface) }
+
+  (rows, first_row, settled) = (@surface.frame.rows, @surface.first_row, @surface.settled_rows())
   end_row = if settled == rows { rows } else { settled - @search_margin() }
-  if end_row <= @searched_rows or (end_row < rows and @pace.spare_rows >= rows) { return }
+  if end_row <= @searched_rows or (settled != rows and @keeps_all_rows()) { return }
 
   search = Search {
     map: @surface.grid,
@@ -143,8 +165,18 @@ fn Scan.find_tops(edit self, rows: Int) {
   @searched_rows = end_row
 }
 
+spec fn sees_only_settled_rows(search: Search, surface: Surface) -> Bool {
+  every row in 0..surface.frame.rows {
+    if search.is_in_sight(row - surface.first_row) {
+      surface.first_row <= row < surface.settled_rows()
+    }
+  }
+}
+
 fn Scan.grow_crowns(edit self, edit strips: Strips) {
-  (frame, first_row) = (strips.frame, @surface.first_row)
+  claim if @keeps_all_rows() { succeeds }
+
+  (frame, first_row) = (@surface.frame, @surface.first_row)
   end_row = if @searched_rows == frame.rows {
     frame.rows
   } else {

@@ -66,10 +66,18 @@ fn Options.settings(self) -> Settings {
 type BadInput { file: Text, reason: Text }
 
 fn read_forest(edit reader: MapReader, edit strips: Strips, settings: Settings) -> Forest {
-  frame = reader.frame()
+  // Each try keeps 16 times as many rows as the last, and a map has at most 16^14.
+  claim MapReader.rewind.calls.size <= 14
+
+  frame = strips.frame
   var pace = Pace(frame, settings)
   if not reader.can_rewind() { pace = pace.with_spare_rows(frame.rows, frame) }
   loop {
+    invariant reader.can_rewind() or pace.keeps_all_rows(frame)
+    invariant pace.keeps_all_rows(frame)
+      or pace.spare_rows >= 1 << (4 * MapReader.rewind.calls.size)
+    invariant MapReader.rewind.calls.size <= 14
+
     var scan = Scan(strips, settings, pace)
     _ = add_heights(edit reader, edit scan, edit strips) catch TooFewRows(_) {
       reader.rewind()
@@ -82,6 +90,9 @@ fn read_forest(edit reader: MapReader, edit strips: Strips, settings: Settings) 
 }
 
 fn add_heights(edit reader: MapReader, edit scan: Scan, edit strips: Strips) {
+  claim if (old scan).keeps_all_rows() { never fails TooFewRows(_) }
+  claim reader.can_rewind() == (old reader).can_rewind()
+
   while reader.next() is some(pieces) { scan.add(pieces, edit strips) }
 }
 

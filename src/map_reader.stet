@@ -48,6 +48,8 @@ pub fn MapReader.frame(self) -> Frame { @body.frame }
 pub fn MapReader.can_rewind(self) -> Bool { @input is :file(_) }
 
 pub fn MapReader.rewind(edit self) {
+  proved require @can_rewind()
+
   if edit @input is :file(region) {
     region.at = region.start
   } else {

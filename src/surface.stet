@@ -13,7 +13,7 @@ pub data Rules { passes: Size, canopy_height: Level, min_gap_cells: i128, lists_
 
 // `grid` holds the map's rows from `first_row` up to `end_row`, and has spare heights after those.
 pub type Surface {
-  frame: Frame,
+  pub readonly frame: Frame,
   rules: Rules,
   joiner: Joiner,
   pub readonly grid: Grid,

@@ -19,9 +19,16 @@ pub data Search {
   south_limit: Int? = none,
 }
 
-fn Search.can_see(self, row: Int, radius: Int) -> Bool {
-  row - radius >= (@north_limit else Int.min_value())
-    and row + radius < (@south_limit else Int.max_value())
+pub spec fn Search.is_in_sight(self, row: Int) -> Bool {
+  (if @north_limit is some(north) { north <= row })
+    and (if @south_limit is some(south) { row < south })
+}
+
+fn Search.can_see(self, row: Int, radius: Size) -> Bool {
+  claim result == (@is_in_sight(row - radius) and @is_in_sight(row + radius))
+
+  not (@north_limit is some(north) and row - radius < north)
+    and not (@south_limit is some(south) and row + radius >= south)
 }
 
 // How far from a row the search for its tops has to see, apart from large flats.
@@ -36,6 +43,7 @@ const small_flat = 8
 // Returns the treetops of each of the rows `north..south`, from west to east.
 pub fn Search.tops(self, north: Int, south: Int) -> List<List<Top>> {
   require @can_see(north, rows_around(@window)), @can_see(south - 1, rows_around(@window))
+  claim if @north_limit is none and @south_limit is none { succeeds }
 
   // A multiple of eight bands keeps the usual numbers of cores busy to the end.
   rows = south - north
