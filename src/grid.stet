@@ -71,6 +71,11 @@ pub data Grid { frame: Frame, heights: List<Height> }
 
 pub fn Grid.at(self, column: Int, row: Int) -> Height { @heights[@frame.cell(column, row)] }
 
+// What `Grid.at` gives, for claims.
+pub spec fn height_at(map: Grid, x: Int, y: Int) -> Int {
+  map.heights.get((y + 1) * (map.frame.columns + 2) + x + 1) else -1
+}
+
 // One row of the map, without its border.
 pub fn Grid.row(self, row: Int) -> [Height] {
   @heights[@frame.cell(0, row)..@frame.cell(@frame.columns, row)]

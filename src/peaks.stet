@@ -2,13 +2,42 @@
 //
 // A sliding maximum over a square that fits in every window rules out nearly all cells, 64 at a
 // time. Each cell that's left is then compared with its whole window, a vector at a time.
+part proofs/peaks
+
 import masks
-import ./grid { Grid, Height, Level }
-import ./sliding { SlidingSquare, has_higher, max_half_side }
-import ./window { Window }
+import ./grid { Grid, Height, Level, height_at }
+import ./sliding { PlainSquare, SlidingSquare, has_higher, max_half_side }
+import ./window { Window, taller_is_never_narrower }
+
+// A canopy cell of the map, with no higher cell in its own window.
+pub spec fn is_peak_at(
+  map: Grid,
+  window: Window,
+  canopy_height: Level,
+  column: Int,
+  row: Int,
+) -> Bool {
+  height = height_at(map, column, row)
+  0 <= column < map.frame.columns
+    and 0 <= row < map.frame.rows
+    and height >= canopy_height
+    and every y in 0..map.frame.rows { is_row_clear(map, column, row, window.reach(height), y) }
+}
+
+// What a plain search of the row finds.
+pub spec fn peak_columns(map: Grid, window: Window, canopy_height: Level, row: Int) -> [Int] {
+  range_list(0, map.frame.columns)
+    .filter(column => is_peak_at(map, window, canopy_height, column, row))
+}
 
 // Finds peaks a row at a time. Cells lower than `canopy_height` aren't canopy.
-pub type PeakFinder { window: Window, canopy_height: Level, square: SlidingSquare }
+pub type PeakFinder {
+  pub readonly window: Window,
+  pub readonly canopy_height: Level,
+  square: SlidingSquare,
+}
+  // The square's corners are inside the smallest window.
+  claim 2 * @square.half_side * @square.half_side <= @window.reach(@canopy_height)
 
 pub fn PeakFinder.new(window: Window, canopy_height: Level) -> PeakFinder {
   half_side = min((window.reach(canopy_height) / 2).isqrt(), max_half_side)
@@ -17,9 +46,22 @@ pub fn PeakFinder.new(window: Window, canopy_height: Level) -> PeakFinder {
 
 // Sets `columns` to the row's peaks, from west to east.
 pub simd fn PeakFinder.find(edit self, map: Grid, row: Int, edit columns: List<Int>) {
+  require 0 <= row < map.frame.rows
+  claim columns == peak_columns(map, @window, @canopy_height, row)
+
   @square.find_highest(map, row, i16(@canopy_height), edit columns)
+  spec candidates = columns
+  proof no_peak_is_ruled_out(
+    map, @window, @canopy_height, @square.half_side, row, map.frame.columns,
+  )
+  prove every column in candidates { height_at(map, column, row) >= @canopy_height }
   var count = 0
   for index in 0..columns.size {
+    invariant 0 <= count <= index and columns.size == candidates.size
+    invariant every i in index..columns.size { columns[i] == candidates[i] }
+    invariant columns[..count]
+      == candidates[..index].filter(column => is_peak_at(map, @window, @canopy_height, column, row))
+
     column = columns[index]
     columns[count] = column
     count += Int(is_peak(map, column, row, @window.reach(map.at(column, row))))
@@ -138,10 +180,6 @@ spec fn is_row_clear(map: Grid, column: Int, row: Int, reach: Int, y: Int) -> Bo
       height_at(map, x, y) <= height_at(map, column, row)
     }
   }
-}
-
-spec fn height_at(map: Grid, x: Int, y: Int) -> Int {
-  map.heights.get((y + 1) * (map.frame.columns + 2) + x + 1) else -1
 }
 
 // Tries the circle's rows from the middle outward, since a higher cell is most often close by.

@@ -20,6 +20,14 @@ pub fn Window.reach(self, height: Level) -> Int {
   max(radius * radius / @cell_size / @cell_size, 2)
 }
 
+// In micrometers, the window is just the circle, with its rim, and the eight neighbors.
+pub proof fn reach_is_a_circle(window: Window, height: Level, dx: Int, dy: Int) {
+  spec radius = 10_000 * window.base + 10_000 * height * window.slope / 100
+  spec (east, south) = (dx * window.cell_size, dy * window.cell_size)
+  claim (dx * dx + dy * dy <= window.reach(height))
+    == (east * east + south * south <= radius * radius or (-1 <= dx <= 1 and -1 <= dy <= 1))
+}
+
 pub proof fn taller_is_never_narrower(window: Window, shorter: Level, taller: Level) {
   require shorter <= taller
   claim window.reach(shorter) <= window.reach(taller)

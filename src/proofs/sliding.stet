@@ -1,0 +1,73 @@
+// Why the vector code lists the columns that a plain search with the square does.
+part of sliding
+
+// `by_column` starts `half` columns before `heights`.
+spec fn is_highest_in_run(
+  heights: [Height],
+  by_column: [Height],
+  at: Int,
+  lowest: Int,
+  half: Int,
+) -> Bool {
+  0 <= at < heights.size
+    and heights[at] >= lowest
+    and every i in at..at + 2 * half + 1 { (by_column.get(i) else no_data) <= heights[at] }
+}
+
+// The positions of the mask's bits, counting from `first`.
+spec fn set_bits(mask: u64, first: Int) -> [Int] {
+  decreases mask
+  claim result.size == mask.count_ones()
+
+  if mask == 0 { return [] }
+  [first + masks.first_set_bit(mask)] + set_bits(masks.clear_first_set_bit(mask), first)
+}
+
+proof fn parts_join(plain: PlainSquare, west: Int, middle: Int, east: Int) {
+  require west <= middle <= east
+  claim plain.columns(west, east) == plain.columns(west, middle) + plain.columns(middle, east)
+}
+
+proof fn run_is_square(
+  plain: PlainSquare,
+  west: Int,
+  heights: [Height],
+  by_column: [Height],
+  at: Int,
+) {
+  spec half = plain.half
+
+  require 0 <= at < heights.size, 0 <= half, heights.size + 2 * half <= by_column.size
+  require heights[at] == height_at(plain.map, west + at, plain.row)
+  require every i in 0..heights.size + 2 * half {
+    by_column[i] == side_maximum(plain.map, west - half + i, plain.row, half)
+  }
+
+  claim is_highest_in_run(heights, by_column, at, plain.lowest, half) == plain.is_highest(west + at)
+
+  prove every x in west + at - half..west + at + half + 1 {
+    side_maximum(plain.map, x, plain.row, half) == by_column[x - west + half]
+  }
+}
+
+proof fn bits_are_columns(plain: PlainSquare, west: Int, east: Int, mask: u64, first: Int) {
+  require first <= west <= east <= first + 64
+  require every k in 0..64 {
+    has_bit(mask, k) == (west <= first + k < east and plain.is_highest(first + k))
+  }
+
+  decreases east - west
+  claim set_bits(mask, first) == plain.columns(west, east)
+
+  if west == east {
+    prove not has_bit(mask, masks.first_set_bit(mask))
+  } else {
+    parts_join(plain, west, west + 1, east)
+    if has_bit(mask, west - first) {
+      prove masks.first_set_bit(mask) == west - first
+      bits_are_columns(plain, west + 1, east, masks.clear_first_set_bit(mask), first)
+    } else {
+      bits_are_columns(plain, west + 1, east, mask, first)
+    }
+  }
+}
