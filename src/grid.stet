@@ -71,7 +71,11 @@ pub data Grid { frame: Frame, heights: List<Height> }
 
 pub fn Grid.at(self, column: Int, row: Int) -> Height { @heights[@frame.cell(column, row)] }
 
-// What `Grid.at` gives, for claims.
+// These are for claims, and are like `Frame.cell`, `column_of`, `row_of` and `Grid.at`.
+pub spec fn cell_at(map: Grid, x: Int, y: Int) -> Int { (y + 1) * (map.frame.columns + 2) + x + 1 }
+pub spec fn x_of(map: Grid, cell: Int) -> Int { cell % (map.frame.columns + 2) - 1 }
+pub spec fn y_of(map: Grid, cell: Int) -> Int { cell / (map.frame.columns + 2) - 1 }
+
 pub spec fn height_at(map: Grid, x: Int, y: Int) -> Int {
   map.heights.get((y + 1) * (map.frame.columns + 2) + x + 1) else -1
 }

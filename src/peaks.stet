@@ -174,7 +174,7 @@ proof fn nearby_is_enough(map: Grid, column: Int, row: Int, reach: Int) {
 }
 
 // No cell of row y is both inside the circle and higher than the cell at its center.
-spec fn is_row_clear(map: Grid, column: Int, row: Int, reach: Int, y: Int) -> Bool {
+pub spec fn is_row_clear(map: Grid, column: Int, row: Int, reach: Int, y: Int) -> Bool {
   every x in 0..map.frame.columns {
     if (x - column) * (x - column) + (y - row) * (y - row) <= reach {
       height_at(map, x, y) <= height_at(map, column, row)
