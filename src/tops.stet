@@ -8,7 +8,7 @@ import parallel
 import ./flats { are_joined, are_level, flat_of, is_listed_up_to }
 import ./grid { Cell, Frame, Grid, Level, TooFewRows, cell_at, height_at, max_height, x_of, y_of }
 import ./peaks { PeakFinder, is_peak, is_peak_at }
-import ./window { Window }
+import ./window { Window, taller_is_never_narrower }
 
 pub data Top { column: Int, height: Level }
 
@@ -27,21 +27,40 @@ pub spec fn Search.is_in_sight(self, row: Int) -> Bool {
     and (if @south_limit is some(south) { row < south })
 }
 
+spec fn Search.sees(self, row: Int, radius: Int) -> Bool {
+  @is_in_sight(row - radius) and @is_in_sight(row + radius)
+}
+
 fn Search.can_see(self, row: Int, radius: Size) -> Bool {
-  claim result == (@is_in_sight(row - radius) and @is_in_sight(row + radius))
+  claim result == @sees(row, radius)
 
   not (@north_limit is some(north) and row - radius < north)
     and not (@south_limit is some(south) and row + radius >= south)
 }
 
 // How far from a row the search for its tops has to see, apart from large flats.
-pub fn rows_around(window: Window) -> Int { window.reach(max_height).isqrt() + small_flat }
+pub fn rows_around(window: Window) -> Int {
+  claim every height: Level { window.reach(height).isqrt() + small_flat <= result }
+
+  prove every height: Level { window.reach(height) <= window.reach(max_height) } by {
+    taller_is_never_narrower(window, height, max_height)
+  }
+
+  window.reach(max_height).isqrt() + small_flat
+}
 
 // The rows that a core takes at once have up to about this many cells.
 const band_cells = 1 << 20
 
 // A core settles a flat of up to this many cells by itself. Larger ones may cross many bands.
 const small_flat = 8
+
+// The window of any cell in the rows `north..south` is all in sight.
+spec fn Search.sees_around(self, north: Int, south: Int) -> Bool {
+  every row in north..south {
+    every height: Level { @sees(row, @window.reach(height).isqrt()) }
+  }
+}
 
 spec fn Search.has_no_limits(self) -> Bool { @north_limit is none and @south_limit is none }
 
@@ -123,6 +142,8 @@ pub fn Search.tops(self, north: Int, south: Int) -> List<List<Top>> {
   count = min((rows * @map.frame.stride() / band_cells + 1).round_up(8), rows.ceil_div(16))
   bounds = List.filled_by(count + 1, n => north + rows * n / max(count, 1))
   prove bounds[0] == north and bounds[count] == south
+  prove every bound in bounds { north <= bound <= south }
+  prove @sees_around(north, south)
 
   var all = BandTops {}
   for n, band in take @search_bands(bounds) {
@@ -205,6 +226,7 @@ data BandTops { tops: List<List<Top>> = [], flat_peaks: List<Cell> = [] }
 
 // Searches the bands between each of these rows and the next, on all cores.
 fn Search.search_bands(self, bounds: [Int]) -> List<BandTops> {
+  proved require every n in 1..bounds.size { @sees_around(bounds[n - 1], bounds[n]) }
   claim if @has_no_limits() { succeeds }
   claim if succeeds {
     result.size == bounds.size - 1 and every n, band in result {
@@ -217,6 +239,8 @@ fn Search.search_bands(self, bounds: [Int]) -> List<BandTops> {
 }
 
 fn Search.search_band(self, north: Int, south: Int) -> BandTops {
+  proved require @sees_around(north, south)
+  claim before PeakFinder.find(_, _, row, _) { @sees_around(row, row + 1) }
   require 0 <= north <= south <= @map.frame.rows, @map.heights.size >= @map.frame.padded_size()
   claim if @has_no_limits() { succeeds }
   claim if succeeds {
@@ -355,6 +379,10 @@ fn Search.large_flat(self, peak: Cell, edit visited: Marks) -> List<Cell> {
 
   claim if @has_no_limits() { succeeds }
   claim if succeeds {
+    every cell in result { @sees(y_of(@map, cell), 1) }
+  }
+
+  claim if succeeds {
     is_listed_up_to(@map, peak, result, result.size) and every cell in 0..@map.heights.size {
       visited.is_marked(cell) == ((old visited).is_marked(cell) or result.has(cell))
     }
@@ -365,6 +393,7 @@ fn Search.large_flat(self, peak: Cell, edit visited: Marks) -> List<Cell> {
   proof flats.joined_to_itself(@map, peak)
   while flat.get(done) is some(cell) {
     invariant is_listed_up_to(@map, peak, flat, done)
+    invariant every i in 0..done { @sees(y_of(@map, flat[i]), 1) }
     invariant every other in 0..@map.heights.size {
       visited.is_marked(other) == ((old visited).is_marked(other) or flat.has(other))
     }
@@ -403,6 +432,7 @@ fn Search.top_of(self, flat: [Cell], known_peak: Cell) -> Cell {
   proved require @is_peak_cell(known_peak), is_listed_up_to(@map, known_peak, flat, flat.size)
   claim if @has_no_limits() { succeeds }
   claim if succeeds { are_joined(@map, known_peak, result) and @is_top(result) }
+  claim before is_peak(_, _, row, radius_squared) { @sees(row, radius_squared.isqrt()) }
 
   (frame, reach) = (@map.frame, @window.reach(@map.heights[known_peak]))
   middle = Middle.of(@map, flat)
