@@ -121,6 +121,8 @@ inline fn Canopy.each_top(self, row: Int, west: Int, east: Int, visit: fn(Int, T
 
 // The tops that are wanted have to be in reading order.
 pub fn Canopy.plot(self, area: Tile, wanted: [Wanted]) -> Plot {
+  claim result.has_no_floor_too_low()
+
   var seeds = List<Seed>(), rest = wanted
   for row in area.north..area.south {
     @each_top(row, area.west, area.east, (_, top) => {
@@ -161,6 +163,8 @@ fn Canopy.grow_together(self, wanted: [Wanted], margin: Size) -> Outcome {
 
 // Sweeping is several times quicker than flooding. It returns none where it wouldn't be.
 fn swept(map: Grid, plot: Plot, margin: Size) -> List<Extent>? {
+  proved require plot.has_no_floor_too_low()
+
   var field = try Field(map, plot, margin)
   if not field.sweep() { return none }
   settle_ties(edit field) catch TooManyTies(_) { return none }

@@ -58,19 +58,55 @@ fn Flood.plant(edit self, column: Int, row: Int, owner: Int, edit queues: Queues
   @slots[index] = slot_for(owner)
 }
 
+spec fn cells_of(slots: [Slot], crown: Int) -> Int { slots.count(slot => slot == -2 - crown) }
+
+// The crowns have counted none but their own cells among the first `end` slots.
+spec fn count_only(extents: [Extent], slots: [Slot], end: Int) -> Bool {
+  0 <= end <= slots.size
+    and every crown, extent in extents { extent.cell_count <= cells_of(slots[..end], crown) }
+}
+
+proof fn one_more_is_counted(before: [Extent], after: [Extent], slots: [Slot], end: Int, at: Int) {
+  require count_only(before, slots, end), end <= at < slots.size, after.size == before.size
+  require every crown, extent in after {
+    extent.cell_count == before[crown].cell_count + Int(slots[at] == -2 - crown)
+  }
+
+  claim count_only(after, slots, at + 1)
+
+  prove slots[..at + 1] == slots[..end] + slots[end..at] + [slots[at]]
+}
+
 // Returns each seed's extent.
 pub fn Flood.measure(self, map: Grid, plot: Plot) -> List<Extent> {
+  // No cell is counted twice: a crown counts only slots that have its own number.
+  claim every crown, extent in result { extent.cell_count <= cells_of(@slots, crown) }
+
   (area, stranger) = (@area, plot.seeds.size)
   var extents = List.filled(stranger + 1, Extent {})
-  for row in area.north - 1..=area.south {
-    for column in area.west - 1..=area.east {
+  spec var counted = 0
+  for row in area.north - 1..area.south + 1 {
+    invariant counted == 0 or counted <= @index(area.west - 1, row)
+    invariant count_only(extents, @slots, counted)
+
+    for column in area.west - 1..area.east + 1 {
+      invariant counted == 0 or counted <= @index(column, row)
+      invariant count_only(extents, @slots, counted)
+
+      spec earlier = extents
       (owner, height) = (@owner(column, row), map.at(column, row))
       if owner is some(crown) { extents[crown].cell_count += 1 }
+      proof one_more_is_counted(earlier, extents, @slots, counted, @index(column, row))
+      spec counted = @index(column, row) + 1
 
       // These cells are rare, so it's quicker to look around them than around every crown's cells.
       if owner != stranger and height != no_data { continue }
       for y in row - 1..=row + 1 {
+        invariant count_only(extents, @slots, counted)
+
         for x in column - 1..=column + 1 {
+          invariant count_only(extents, @slots, counted)
+
           if @owner(x, y) is some(crown) and crown != stranger {
             extents[crown].meet(plot.seeds[crown].floor, map.at(x, y), height)
           }

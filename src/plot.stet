@@ -32,6 +32,10 @@ pub data Seed { column: Int, row: Int, floor: Level, is_wanted: Bool }
 // `seeds` has every top in the area, in reading order, and no floor is below `lowest`.
 pub data Plot { area: Tile, seeds: List<Seed>, lowest: Level }
 
+pub spec fn Plot.has_no_floor_too_low(self) -> Bool {
+  every seed in @seeds { seed.floor >= @lowest }
+}
+
 // What one crown got. If the stranger has a cell that it could have taken, it's cut off, and has to
 // be grown again in a larger plot.
 pub data Extent { cell_count: Int = 0, is_at_edge: Bool = false, is_cut_off: Bool = false }

@@ -4,11 +4,13 @@
 // south and north, giving each cell that owner, until nothing changes. That's all there is to it,
 // apart from the few cells whose fate depends on the order of equal heights, which ties.stet
 // settles.
+part proofs/sweep
+
 import masks
 import cpu/simd
 import cpu/simd512
 import ./grid { Grid, Height, Level, no_data }
-import ./plot { Extent, Plot, Tile }
+import ./plot { Extent, Plot, Seed, Tile }
 
 pub const lanes = 32
 
@@ -50,6 +52,9 @@ pub fn Field.index(self, column: Int, row: Int) -> Int {
 // Only the cells within `margin` of a wanted seed are active. Returns none if the plot is too
 // large.
 pub fn Field.new(map: Grid, plot: Plot, margin: Size) -> Field? {
+  proved require plot.has_no_floor_too_low()
+  claim if result is some(field) { field.seed_owners.all_distinct(owner => owner) }
+
   area = plot.area
   if area.east - area.west > max_columns or plot.seeds.size > max_seeds { return none }
 
@@ -80,18 +85,51 @@ pub fn Field.new(map: Grid, plot: Plot, margin: Size) -> Field? {
 
 // Returns each seed's owner, and the limit of each height from `no_data` to the highest floor.
 fn rank_floors(plot: Plot) -> (List<Owner>, List<i32>) {
+  proved require plot.has_no_floor_too_low()
+  claim result.0.all_distinct(owner => owner)
+
   var highest = plot.lowest
   for seed in plot.seeds { highest = max(highest, seed.floor) }
 
   var limits = List.filled(highest + 2, i32(0)), next = i32(stranger + 1)
-  for seed in plot.seeds { limits[seed.floor + 1] += 1 }
-  for edit limit in limits[plot.lowest + 1..] { (limit, next) = (next, next + limit) }
+  for index, seed in plot.seeds {
+    invariant every floor in 0..highest + 1 {
+      limits[floor + 1] == count_at(plot.seeds[..index], floor)
+    }
+
+    limits[seed.floor + 1] += 1
+  }
+
+  for level in plot.lowest..highest + 1 {
+    invariant next == 1 + count_below(plot.seeds, level)
+    invariant every floor in plot.lowest..level {
+      limits[floor + 1] == 1 + count_below(plot.seeds, floor)
+    }
+
+    invariant every floor in level..highest + 1 { limits[floor + 1] == count_at(plot.seeds, floor) }
+
+    (limits[level + 1], next) = (next, next + limits[level + 1])
+    proof floors_add_up(plot.seeds, level)
+  }
 
   // Each floor's first free owner ends up as its limit.
-  owners = plot.seeds.map(seed => {
+  var owners = List<Owner>()
+  owners.reserve_exact(plot.seeds.size)
+  for index, seed in plot.seeds {
+    invariant owners.size == index and every i in 0..index { owners[i] == rank(plot.seeds, i) }
+    invariant every floor in plot.lowest..highest + 1 {
+      limits[floor + 1] == 1 + count_below(plot.seeds, floor) + count_at(plot.seeds[..index], floor)
+    }
+
+    owners.push(i16(limits[seed.floor + 1]))
     limits[seed.floor + 1] += 1
-    i16(limits[seed.floor + 1] - 1)
-  })
+  }
+
+  prove every j in 0..owners.size {
+    every i in 0..j { owners[i] != owners[j] }
+  } by {
+    ranks_differ(plot.seeds, i, j)
+  }
 
   limits[1..plot.lowest + 1].fill(-1)
   (owners, limits)
@@ -320,6 +358,11 @@ pub simd fn Field.tied_cells(self) -> List<Int> {
 
 // Returns each seed's extent. Those that aren't wanted only get their counts.
 pub fn Field.measure(self, plot: Plot) -> List<Extent> {
+  // No cell is counted twice: each crown has its own number, and counts only cells that have it.
+  proved require @seed_owners.all_distinct(owner => owner)
+  claim result.size == @seed_owners.size
+  claim every index, extent in result { extent.cell_count <= @owners.count_of(@seed_owners[index]) }
+
   var extents = @count_cells().map(cell_count => Extent { cell_count })
   var floors = List<Level?>.filled(extents.size, none)
   for index, seed in plot.seeds {
@@ -332,19 +375,47 @@ pub fn Field.measure(self, plot: Plot) -> List<Extent> {
 
 // Counts each owner's cells, a run at a time.
 simd fn Field.count_cells(self) -> List<Int> {
+  claim count_only(result, @owners)
+
   simd512.enable()
   var counts = List.filled(@nobody + 1, 0), start = 0
-  for at in 0..@owners.size - 64 by 64 {
+  for block in 0..(@owners.size - 1) / 64 {
+    invariant 0 <= start <= 64 * block and is_one_run(@owners, start + 1, 64 * block)
+    invariant count_only(counts, @owners.first_items(start + 1))
+
+    at = 64 * block
     owners = @owners[at..at + 65]
     var ends = masks.bitmask_x64(k => owners[k] != owners[k + 1])
+    spec var from = 0
     while ends != 0 {
+      invariant 0 <= from <= 64
+        and 0 <= start <= at + from
+        and is_one_run(@owners, start + 1, at + from)
+      invariant every k in 0..64 {
+        has_bit(ends, k) == (k >= from and owners[k] != owners[k + 1])
+      }
+
+      invariant count_only(counts, @owners[..start + 1])
+
       last = masks.first_set_bit(ends)
+      prove every i in at + from..at + last {
+        not has_bit(ends, i - at) and @owners[i] == @owners[i + 1]
+      }
+
+      spec earlier = counts
       counts[owners[last]] += at + last - start
+      proof run_is_counted(earlier, counts, @owners, start, at + last)
       start = at + last
       ends = masks.clear_first_set_bit(ends)
+      spec from = last + 1
+    }
+
+    prove every i in at + from..at + 64 {
+      not has_bit(ends, i - at) and @owners[i] == @owners[i + 1]
     }
   }
 
+  proof if @owners.size > 0 { more_cells(counts, @owners, start + 1) }
   counts
 }
 
@@ -364,6 +435,8 @@ inline fn Field.beside_stranger(self, line: Int) -> u64 {
 
 // A cell with no data counts as the stranger's, so one search finds both.
 simd fn Field.meet_stranger(self, floors: [Level?], edit extents: [Extent]) {
+  claim every owner, extent in extents { extent.cell_count == (old extents)[owner].cell_count }
+
   simd512.enable()
   steps = @neighbor_steps()
   var above = u64.max_value(), level = @beside_stranger(1)
