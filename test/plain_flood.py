@@ -1,0 +1,83 @@
+#!/usr/bin/env python3
+"""Compares the built program's crowns with a plain flood of the whole map, across real tiles."""
+import csv
+import heapq
+import os
+import random
+import subprocess
+
+COLUMNS, ROWS = 640, 560  # This is four tiles.
+NEIGHBORS = [(dx, dy) for dy in (-1, 0, 1) for dx in (-1, 0, 1) if dx or dy]
+
+
+def make_map(rng, step):
+    """Returns centimeters by (column, row), without the missing cells. A large step makes ties."""
+    heights = {(x, y): 400 for y in range(ROWS) for x in range(COLUMNS)}
+
+    # A few crowns are far wider than a plot's margin.
+    for radius in [70] * 6 + [rng.randrange(4, 12) for _ in range(2500)]:
+        a, b, top = rng.randrange(COLUMNS), rng.randrange(ROWS), 50 * radius + rng.randrange(2000, 3000)
+        for y in range(max(b - radius, 0), min(b + radius, ROWS)):
+            for x in range(max(a - radius, 0), min(a + radius, COLUMNS)):
+                dome = top - top * ((x - a) ** 2 + (y - b) ** 2) // radius**2
+                heights[x, y] = max(heights[x, y], dome)
+    return {
+        cell: (height + rng.randrange(30)) // step * step
+        for cell, height in heights.items()
+        if rng.random() > 0.001
+    }
+
+
+def plain_crowns(heights, tops, floor_percent):
+    """Returns each top's area and whether it's at an edge. No cell has more than one owner."""
+    owners = {top: top for top in tops}
+    waiting = [(-heights[top], turn, top) for turn, top in enumerate(tops)]
+    heapq.heapify(waiting)
+    areas, at_edge = dict.fromkeys(tops, 0), set()
+    while waiting:
+        x, y = heapq.heappop(waiting)[2]
+        top = owners[x, y]
+        areas[top] += 1
+        for cell in ((x + dx, y + dy) for dx, dy in NEIGHBORS):
+            height = heights.get(cell)
+            if height is None:
+                at_edge.add(top)
+            elif cell not in owners and 500 <= height <= heights[x, y]:
+                if 100 * height >= floor_percent * heights[top]:
+                    heapq.heappush(waiting, (-height, len(owners), cell))
+                    owners[cell] = top
+    return {top: (areas[top], top in at_edge) for top in tops}
+
+
+def program_crowns(floor_percent, *arguments):
+    options = ["--format", "csv", "--smooth", "0", "--crown-floor", str(floor_percent)]
+    command = [os.environ["PROGRAM"], "map.asc", *arguments, *options]
+    output = subprocess.run(command, capture_output=True, text=True, check=True).stdout
+    crowns = {}
+    for row in csv.DictReader(output.splitlines()):
+        if row["kind"] == "tree":
+            top = int(float(row["x"])), ROWS - 1 - int(float(row["y"]))
+            crowns[top] = float(row["area_m2"]), row["is_at_edge"] == "true"
+    return crowns
+
+
+with open("lines.csv", "w") as file:
+    file.write(f"line,x,y\nA,0,0\nA,{COLUMNS},{ROWS}\nB,0,{ROWS // 2}\nB,{COLUMNS},{ROWS // 2}\n")
+
+rng = random.Random(1)
+for step, floor_percent in ((1, 50), (20, 10), (300, 50)):
+    heights = make_map(rng, step)
+    with open("map.asc", "w") as file:
+        file.write(f"ncols {COLUMNS} nrows {ROWS} xllcorner 0 yllcorner 0 cellsize 1\n")
+        for y in range(ROWS):
+            words = (str(heights.get((x, y), -999900) / 100) for x in range(COLUMNS))
+            file.write(" ".join(words) + "\n")
+
+    found = program_crowns(floor_percent)
+    expected = plain_crowns(heights, list(found), floor_percent)
+    wrong = [(top, found[top], expected[top]) for top in found if found[top] != expected[top]]
+    assert len(found) > 1000 and not wrong, (step, len(found), wrong[:5])
+
+    # With lines, only the ground around the trees near them is grown.
+    near = program_crowns(floor_percent, "lines.csv", "--distance", "6")
+    assert len(near) > 20 and near.items() <= expected.items(), (step, len(near))
