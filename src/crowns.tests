@@ -166,3 +166,51 @@ test "a crown follows a slope that's much longer than a tile" {
   map = maps.map_by(100, 2, 1.0, (column, _) => 3000 - column)
   expect grow(map, 50, tile_side: 2).crowns.map(crown => crown.cell_count) == [200]
 }
+
+// Each crown's area has to be the number of cells that the whole map's flood gives it.
+fn check_areas(map: Grid, tile_side: Size) {
+  grown = grow(map, 0, tile_side: tile_side)
+  var counts = List.filled(grown.crowns.size, 0)
+  for place in places(map.frame) {
+    if grown.owner(place) is some(crown) { counts[crown] += 1 }
+  }
+
+  expect counts.size > 1 and grown.crowns.map(crown => crown.cell_count) == counts
+  expect counts.sum() == places(map.frame).count(((x, y)) => map.at(x, y) >= 500)
+}
+
+test "no top is missed when a row's tops are bunched at one end" {
+  west = each(0, 120)
+  map = maps.map_by(200, 1, 1.0, (column, _) => {
+    if west <= column < west + 80 { 1000 + 100 * (column % 2) } else { 0 }
+  })
+
+  check_areas(map, 6)
+}
+
+test "crowns may be wider than a sweep's field" {
+  check_areas(maps.map_by(2100, 1, 1.0, (column, _) => 1000 + (column - 1000).abs()), 4000)
+}
+
+test "a crown may wind too much for a sweep" {
+  // A path falls along each even row, eastward and westward by turns. Another tree is in the
+  // corner.
+  map = maps.map_by(320, 27, 1.0, (column, row) => {
+    walked = if row / 2 % 2 == 0 { column } else { 319 - column }
+    if row > 24 {
+      return if (column, row) == (0, 26) { 600 } else { 0 }
+    }
+
+    if row % 2 == 0 or walked == 319 { 9000 - 320 * row - walked * (1 - row % 2) } else { 0 }
+  })
+
+  check_areas(map, 1000)
+}
+
+test "two crowns may be tied all the way down a long slope" {
+  map = maps.map_by(7, 150, 1.0, (column, row) => {
+    if column == 3 and row < 149 { 0 } else { 3000 - row }
+  })
+
+  check_areas(map, 400)
+}

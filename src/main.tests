@@ -134,6 +134,17 @@ test "a damaged file exits with 1" with scenarios {
   })
 }
 
+test "a map with too few heights or too many gets no report" with scenarios {
+  (map, problem) = each((small_map.trim_suffix("nan"), "fewer"), (small_map + " 8", "more"))
+  with_tool(() => {
+    scenarios.write_file("map.asc", map)
+    for name in ["map.asc", "-"] {
+      stderr = "treetops: {name}: there are {problem} heights than ncols times nrows\n"
+      expect run_command(name, input: map) == CommandResult { exit_code: 1, stderr }
+    }
+  })
+}
+
 test "a missing file or a wrong option exits with 2" with scenarios {
   with_tool(() => {
     expect run_command(each("x", "map.asc x"))

@@ -43,3 +43,8 @@ assert "Line A" in report(rows, "lines.csv")
 for y, row in enumerate(rows):
     row[100:103] = ["0", f"{90 - y / 100:.2f}", "0"]
 assert f",90.00,{ROWS}.00,true,true," in report(rows, "--format", "csv", "--smooth", "0")
+
+# The second reading uses the blocks near the lines that the first one listed.
+with open("lines.csv", "a") as file:
+    file.write(f"B,101,{ROWS}\nB,{COLUMNS},0\n")
+assert f",90.00,{ROWS}.00,true,true," in report(rows, "lines.csv", "--format", "csv", "--smooth", "0")
