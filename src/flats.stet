@@ -51,11 +51,7 @@ proof fn joined_by(map: Grid, a: Int, b: Int, walk: Walk) {
   claim are_joined(map, a, b)
 }
 
-pub proof fn joined_to_itself(map: Grid, cell: Int) {
-  claim are_joined(map, cell, cell)
-
-  joined_by(map, cell, cell, Walk { steps: 0 })
-}
+pub proof fn joined_to_itself(map: Grid, cell: Int) { claim are_joined(map, cell, cell) }
 
 pub proof fn joined_to_next(map: Grid, a: Int, b: Int, next: Int) {
   require are_joined(map, a, b), are_level(map, b, next)
@@ -132,7 +128,6 @@ pub proof fn joined_back(map: Grid, a: Int, b: Int) {
     }
   } by {
     if are_joined(map, from, a) and are_level(map, from, to) {
-      joined_to_itself(map, to)
       joined_to_next(map, to, to, from)
       joined_onward(map, to, from, a)
     }
@@ -156,7 +151,6 @@ pub proof fn one_flat(map: Grid, a: Int, b: Int) {
     are_joined(map, a, cell) == are_joined(map, b, cell)
   } by {
     if are_joined(map, a, cell) { joined_onward(map, b, a, cell) }
-    if are_joined(map, b, cell) { joined_onward(map, a, b, cell) }
   }
 
   filter_same(
@@ -199,13 +193,6 @@ pub proof fn listing_is_whole(map: Grid, start: Int, cells: [Int]) {
     if are_joined(map, start, cell) { cells.has(cell) }
   } by {
     spreads(map, start, cell, other => cells.has(other))
-  }
-
-  prove every cell in cells + flat_of(map, start) {
-    cells.count_of(cell) == flat_of(map, start).count_of(cell)
-  } by {
-    counted_once(cells, cell)
-    counted_once(flat_of(map, start), cell)
   }
 }
 

@@ -73,8 +73,6 @@ proof fn one_more_is_counted(before: [Extent], after: [Extent], slots: [Slot], e
   }
 
   claim count_only(after, slots, at + 1)
-
-  prove slots[..at + 1] == slots[..end] + slots[end..at] + [slots[at]]
 }
 
 // Returns each seed's extent.

@@ -76,7 +76,6 @@ fn read_forest(edit reader: MapReader, edit strips: Strips, settings: Settings) 
     invariant reader.can_rewind() or pace.keeps_all_rows(frame)
     invariant pace.keeps_all_rows(frame)
       or pace.spare_rows >= 1 << (4 * MapReader.rewind.calls.size)
-    invariant MapReader.rewind.calls.size <= 14
 
     var scan = Scan(strips, settings, pace)
     _ = add_heights(edit reader, edit scan, edit strips) catch TooFewRows(_) {

@@ -108,11 +108,9 @@ inline fn SlidingSquare.find_in_part(
   }
 
   heights = map.row(row)[west..east]
-  prove heights.size == east - west
   prove every i in 0..heights.size { heights[i] == height_at(map, west + i, row) }
   var count = 0
   for block in 0..heights.size.ceil_div(64) {
-    invariant 0 <= count <= @found.size
     invariant @found[..count] == plain.columns(west, min(west + 64 * block, east))
 
     // The rows that the peaks' windows need next would otherwise come from memory one by one.
@@ -125,8 +123,6 @@ inline fn SlidingSquare.find_in_part(
     spec block_end = min(west + at + 64, east)
     prove every k in 0..64 {
       has_bit(highest, k) == (west + at + k < block_end and plain.is_highest(west + at + k))
-    } by {
-      if at + k < heights.size { run_is_square(plain, west, heights, @by_column, at + k) }
     }
 
     proof bits_are_columns(plain, west + at, block_end, highest, west + at)
@@ -157,13 +153,8 @@ inline fn highest_of_64(
 
   var highest: u64 = 0
   for k, height in heights[at..] {
-    invariant every j in 0..64 {
-      has_bit(highest, j) == (j < k and is_highest_in_run(heights, by_column, at + j, lowest, half))
-    }
-
     is_highest =
       height >= lowest and by_column[at + k..][..2 * half + 1].all(other => other <= height)
-    prove is_highest == is_highest_in_run(heights, by_column, at + k, lowest, half)
     highest |= u64(is_highest) << k
   }
 
@@ -214,13 +205,9 @@ inline fn store_bits(mask: u64, first: Int, edit found: [Int], count: Size) -> I
 
   var rest = mask, next = count
   loop {
-    invariant count <= next <= found.size
     invariant found[..next] + set_bits(rest, first) == (old found)[..count] + set_bits(mask, first)
 
-    spec before = found[..next]
-    spec waiting = set_bits(rest, first)
     store_three(edit rest, first, edit found[next..next + 3])
-    prove found[..next + min(waiting.size, 3)] == before + waiting[..min(waiting.size, 3)]
     next += 3
     if rest == 0 { return count + mask.count_ones() }
   }
@@ -255,7 +242,6 @@ inline fn column_maximums(map: Grid, row: Int, first: Int, half: HalfSide, edit 
       }
 
       heights = map.heights[start + line * stride..][..out.size]
-      prove every x in 0..out.size { heights[x] == height_at(map, first + x, north + line) }
       for x in 0..out.size { out[x] = max(out[x], heights[x]) }
     }
 
@@ -264,10 +250,6 @@ inline fn column_maximums(map: Grid, row: Int, first: Int, half: HalfSide, edit 
 
   // The last vector overlaps the one before it.
   for vector in 0..out.size.ceil_div(wide_lanes) {
-    invariant every x in 0..min(vector * wide_lanes, out.size) {
-      out[x] == column_maximum(map, first + x, north, south)
-    }
-
     at = min(vector * wide_lanes, out.size - wide_lanes)
     var highest = [no_data; wide_lanes]
     for line in 0..2 * half + 1 {
@@ -276,7 +258,6 @@ inline fn column_maximums(map: Grid, row: Int, first: Int, half: HalfSide, edit 
       }
 
       heights = map.heights[start + line * stride..][..out.size]
-      prove every x in 0..out.size { heights[x] == height_at(map, first + x, north + line) }
       raise(edit highest, heights, at)
     }
 

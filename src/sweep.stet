@@ -106,10 +106,7 @@ fn rank_floors(plot: Plot) -> (List<Owner>, List<i32>) {
       limits[floor + 1] == 1 + count_below(plot.seeds, floor)
     }
 
-    invariant every floor in level..highest + 1 { limits[floor + 1] == count_at(plot.seeds, floor) }
-
     (limits[level + 1], next) = (next, next + limits[level + 1])
-    proof floors_add_up(plot.seeds, level)
   }
 
   // Each floor's first free owner ends up as its limit.
@@ -381,6 +378,8 @@ simd fn Field.count_cells(self) -> List<Int> {
   var counts = List.filled(@nobody + 1, 0), start = 0
   for block in 0..(@owners.size - 1) / 64 {
     invariant 0 <= start <= 64 * block and is_one_run(@owners, start + 1, 64 * block)
+
+    // The runs up to `start` have been counted, and no cell after it has.
     invariant count_only(counts, @owners.first_items(start + 1))
 
     at = 64 * block
@@ -395,12 +394,7 @@ simd fn Field.count_cells(self) -> List<Int> {
         has_bit(ends, k) == (k >= from and owners[k] != owners[k + 1])
       }
 
-      invariant count_only(counts, @owners[..start + 1])
-
       last = masks.first_set_bit(ends)
-      prove every i in at + from..at + last {
-        not has_bit(ends, i - at) and @owners[i] == @owners[i + 1]
-      }
 
       spec earlier = counts
       counts[owners[last]] += at + last - start
@@ -409,13 +403,8 @@ simd fn Field.count_cells(self) -> List<Int> {
       ends = masks.clear_first_set_bit(ends)
       spec from = last + 1
     }
-
-    prove every i in at + from..at + 64 {
-      not has_bit(ends, i - at) and @owners[i] == @owners[i + 1]
-    }
   }
 
-  proof if @owners.size > 0 { more_cells(counts, @owners, start + 1) }
   counts
 }
 

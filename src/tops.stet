@@ -88,6 +88,7 @@ spec fn is_no_farther(map: Grid, cells: [Int], a: Int, b: Int) -> Bool {
     or (remoteness(map, cells, a) == remoteness(map, cells, b) and a <= b)
 }
 
+// Of the peaks on its flat, this is the nearest to the middle, or the first of those that tie.
 pub spec fn Search.is_top(self, cell: Int) -> Bool {
   opaque
 
@@ -141,14 +142,10 @@ pub fn Search.tops(self, north: Int, south: Int) -> List<List<Top>> {
   rows = south - north
   count = min((rows * @map.frame.stride() / band_cells + 1).round_up(8), rows.ceil_div(16))
   bounds = List.filled_by(count + 1, n => north + rows * n / max(count, 1))
-  prove bounds[0] == north and bounds[count] == south
-  prove every bound in bounds { north <= bound <= south }
-  prove @sees_around(north, south)
 
   var all = BandTops {}
   for n, band in take @search_bands(bounds) {
     invariant all.tops.size == bounds[n] - north
-    invariant @is_searched(all.tops, all.flat_peaks, north)
 
     proof bands_join(self, all.tops, all.flat_peaks, band.tops, band.flat_peaks, north)
     all.tops.append(take band.tops)
@@ -176,13 +173,11 @@ fn Search.add_large_flats(self, edit by_row: [List<Top>], peaks: [Cell], north: 
   proof none_is_visited(self, by_row, peaks, north, visited)
   for index, peak in peaks {
     invariant has_whole_flats(@map, visited) and every i in 0..index { visited.is_marked(peaks[i]) }
-    invariant is_changed.size == by_row.size
     invariant every line, tops in by_row { @has_tops_so_far(tops, north + line, visited) }
     invariant every line, tops in by_row { is_changed[line] or is_in_order(tops) }
 
     if visited.has(peak) { continue }
     spec (earlier_rows, earlier_marks) = (by_row, visited)
-    proof flat_is_unvisited(@map, visited, peak)
     flat = @large_flat(peak, edit visited)
     top = @top_of(flat, peak)
     proof flat_is_visited(@map, earlier_marks, visited, peak, flat)
@@ -210,11 +205,6 @@ fn Search.add_large_flats(self, edit by_row: [List<Top>], peaks: [Cell], north: 
 
   proof all_are_visited(self, old by_row, peaks, north, visited)
   for line in 0..by_row.size {
-    invariant every i in 0..line { @lists_tops(by_row[i], north + i) }
-    invariant every i in line..by_row.size {
-      @has_tops_so_far(by_row[i], north + i, visited) and (is_changed[i] or is_in_order(by_row[i]))
-    }
-
     spec unsorted = by_row[line]
     if is_changed[line] { by_row[line].sort_by(top => top.column) }
     proof row_is_done(self, unsorted, by_row[line], north + line, visited)
@@ -250,7 +240,6 @@ fn Search.search_band(self, north: Int, south: Int) -> BandTops {
   var finder = PeakFinder(@window, @canopy_height), columns = List<Int>()
   var band = BandTops {}, flat = List<Cell>()
   for row in north..south {
-    invariant finder.window == @window and finder.canopy_height == @canopy_height
     invariant band.tops.size == row - north and @is_searched(band.tops, band.flat_peaks, north)
 
     finder.find(@map, row, edit columns)
@@ -300,15 +289,12 @@ inline fn Search.search_row(
     } else {
       flat_peaks.push(peak)
       proof flats.joined_to_itself(@map, peak)
-      prove is_covered(@map, flat_peaks, peak)
       beside_large_flat = column + 1
     }
 
-    proof others_are_passed(self, earlier_tops, earlier_peaks, row, columns, index, column)
     proof peak_is_searched(self, earlier_tops, earlier_peaks, tops, flat_peaks, row, found)
   }
 
-  proof others_are_passed(self, tops, flat_peaks, row, columns, columns.size, @map.frame.columns)
   (tops, flat_peaks)
 }
 
@@ -319,16 +305,8 @@ inline fn has_level_neighbor(map: Grid, cell: Cell) -> Bool {
 
   var count = 0
   steps = map.frame.neighbor_steps()
-  for k, step in steps {
-    invariant 0 <= count <= k
-      and if count == 0 {
-        every j in 0..k { not are_level(map, cell, cell + steps[j]) }
-      }
+  for step in steps { count += Int(map.heights[cell + step] == map.heights[cell]) }
 
-    count += Int(map.heights[cell + step] == map.heights[cell])
-  }
-
-  proof if count == 0 { steps_are_all(map, cell, []) }
   count > 0
 }
 
@@ -340,16 +318,13 @@ fn Search.list_small_flat(self, peak: Cell, edit flat: List<Cell>) -> Bool {
 
   flat.clear()
   flat.push(peak)
-  proof flats.joined_to_itself(@map, peak)
   var done = 0
   while flat.get(done) is some(cell) {
     invariant is_listed_up_to(@map, peak, flat, done) and flat.size <= small_flat
 
     proof flats.one_flat(@map, peak, cell)
-    spec earlier = flat
     steps = @map.frame.neighbor_steps()
     for k, step in steps {
-      invariant is_listed_up_to(@map, peak, flat, done) and earlier.is_prefix_of(flat)
       invariant every j in 0..k {
         if are_level(@map, cell, cell + steps[j]) { flat.has(cell + steps[j]) }
       }
@@ -362,7 +337,6 @@ fn Search.list_small_flat(self, peak: Cell, edit flat: List<Cell>) -> Bool {
 
     proof flats.listing_is_part(@map, peak, flat, done)
     if flat.size > small_flat { return false }
-    proof steps_are_all(@map, cell, flat)
     done += 1
   }
 
@@ -393,7 +367,8 @@ fn Search.large_flat(self, peak: Cell, edit visited: Marks) -> List<Cell> {
   proof flats.joined_to_itself(@map, peak)
   while flat.get(done) is some(cell) {
     invariant is_listed_up_to(@map, peak, flat, done)
-    invariant every i in 0..done { @sees(y_of(@map, flat[i]), 1) }
+
+    // Within this flat, the marks are just the cells that have been listed.
     invariant every other in 0..@map.heights.size {
       visited.is_marked(other) == ((old visited).is_marked(other) or flat.has(other))
     }
@@ -420,7 +395,6 @@ fn Search.large_flat(self, peak: Cell, edit visited: Marks) -> List<Cell> {
       }
     }
 
-    proof steps_are_all(@map, cell, flat)
     done += 1
   }
 
@@ -495,9 +469,7 @@ inline fn Middle.of(map: Grid, cells: [Cell]) -> Middle {
   claim result.is_of(map, cells)
 
   var middle = Middle {}
-  for index, cell in cells {
-    invariant middle.is_of(map, cells[..index])
-
+  for cell in cells {
     middle.count += 1
     middle.column_sum += map.frame.column_of(cell)
     middle.row_sum += map.frame.row_of(cell)

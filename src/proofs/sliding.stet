@@ -28,28 +28,6 @@ proof fn parts_join(plain: PlainSquare, west: Int, middle: Int, east: Int) {
   claim plain.columns(west, east) == plain.columns(west, middle) + plain.columns(middle, east)
 }
 
-proof fn run_is_square(
-  plain: PlainSquare,
-  west: Int,
-  heights: [Height],
-  by_column: [Height],
-  at: Int,
-) {
-  spec half = plain.half
-
-  require 0 <= at < heights.size, 0 <= half, heights.size + 2 * half <= by_column.size
-  require heights[at] == height_at(plain.map, west + at, plain.row)
-  require every i in 0..heights.size + 2 * half {
-    by_column[i] == side_maximum(plain.map, west - half + i, plain.row, half)
-  }
-
-  claim is_highest_in_run(heights, by_column, at, plain.lowest, half) == plain.is_highest(west + at)
-
-  prove every x in west + at - half..west + at + half + 1 {
-    side_maximum(plain.map, x, plain.row, half) == by_column[x - west + half]
-  }
-}
-
 proof fn bits_are_columns(plain: PlainSquare, west: Int, east: Int, mask: u64, first: Int) {
   require first <= west <= east <= first + 64
   require every k in 0..64 {

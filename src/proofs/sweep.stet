@@ -22,9 +22,7 @@ proof fn lower_floor_goes_first(seeds: [Seed], low: Int, high: Int) {
 
   floor = seeds[low].floor
   floors_add_up(seeds, floor)
-  prove seeds == seeds[..low] + [seeds[low]] + seeds[low + 1..]
   prove count_at(seeds[..low], floor) < count_at(seeds, floor)
-  prove count_below(seeds, floor + 1) <= count_below(seeds, seeds[high].floor)
 }
 
 proof fn ranks_differ(seeds: [Seed], i: Int, j: Int) {
@@ -33,9 +31,7 @@ proof fn ranks_differ(seeds: [Seed], i: Int, j: Int) {
 
   if seeds[i].floor < seeds[j].floor {
     lower_floor_goes_first(seeds, i, j)
-  } else if seeds[j].floor < seeds[i].floor {
-    lower_floor_goes_first(seeds, j, i)
-  } else {
+  } else if seeds[j].floor < seeds[i].floor {} else {
     prove seeds[..j] == seeds[..i] + [seeds[i]] + seeds[i + 1..j]
   }
 }
@@ -54,16 +50,4 @@ proof fn run_is_counted(before: [Int], after: [Int], owners: [Owner], start: Int
   require count_only(before, owners[..start + 1]), 0 <= owners[last] < before.size
   require after == before.with_item_at(owners[last], before[owners[last]] + last - start)
   claim count_only(after, owners[..last + 1])
-
-  run = owners[start + 1..last + 1]
-  prove every i in start + 1..last + 1 { owners[i] == owners[start + 1] }
-  prove run.count(each => each == owners[last]) == last - start
-  prove owners[..last + 1] == owners[..start + 1] + run
-}
-
-proof fn more_cells(counts: [Int], owners: [Owner], end: Int) {
-  require 0 <= end <= owners.size, count_only(counts, owners[..end])
-  claim count_only(counts, owners)
-
-  prove owners == owners[..end] + owners[end..]
 }

@@ -3,46 +3,6 @@ part of tops
 
 spec fn Search.is_small(self, cell: Int) -> Bool { flat_of(@map, cell).size <= small_flat }
 
-proof fn steps_are_all(map: Grid, cell: Int, cells: [Int]) {
-  spec steps = map.frame.neighbor_steps()
-
-  require every j in 0..8 {
-    if are_level(map, cell, cell + steps[j]) { cells.has(cell + steps[j]) }
-  }
-
-  claim every next in 0..map.heights.size {
-    if are_level(map, cell, next) { cells.has(next) }
-  }
-
-  prove every next in 0..map.heights.size {
-    if are_level(map, cell, next) {
-      next == cell + steps[0]
-        or next == cell + steps[1]
-        or next == cell + steps[2]
-        or next == cell + steps[3]
-        or next == cell + steps[4]
-        or next == cell + steps[5]
-        or next == cell + steps[6]
-        or next == cell + steps[7]
-    }
-  }
-}
-
-proof fn cell_has_place(map: Grid, cell: Int) {
-  require 0 <= cell < map.heights.size
-  claim cell_at(map, x_of(map, cell), y_of(map, cell)) == cell
-  claim height_at(map, x_of(map, cell), y_of(map, cell)) == map.heights[cell]
-}
-
-proof fn place_has_cell(map: Grid, x: Int, y: Int) {
-  require 0 <= x < map.frame.columns, 0 <= y
-  claim x_of(map, cell_at(map, x, y)) == x and y_of(map, cell_at(map, x, y)) == y
-  claim cell_at(map, x, y) >= 0
-  claim if y < map.frame.rows {
-    cell_at(map, x, y) < (map.frame.columns + 2) * (map.frame.rows + 2)
-  }
-}
-
 // ## A flat's top
 
 proof fn only_one_top(search: Search, a: Int, b: Int) {
@@ -50,7 +10,6 @@ proof fn only_one_top(search: Search, a: Int, b: Int) {
   claim a == b
 
   flats.one_flat(search.map, a, b)
-  prove flat_of(search.map, a).has(b) and flat_of(search.map, b).has(a)
 }
 
 spec fn Middle.is_of(self, map: Grid, cells: [Int]) -> Bool {
@@ -84,8 +43,6 @@ proof fn peak_on_flat(search: Search, peak: Int, cell: Int) {
   }
 
   flats.one_flat(map, peak, cell)
-  cell_has_place(map, peak)
-  cell_has_place(map, cell)
 }
 
 proof fn nearest_peak_is_top(search: Search, cells: [Int], peak: Int, best: Int) {
@@ -101,8 +58,6 @@ proof fn nearest_peak_is_top(search: Search, cells: [Int], peak: Int, best: Int)
   flats.listing_is_whole(map, peak, cells)
   flats.one_flat(map, peak, best)
   flat = flat_of(map, best)
-  permutation_sum(cells, flat, cell => x_of(map, cell))
-  permutation_sum(cells, flat, cell => y_of(map, cell))
   prove every cell in cells { remoteness(map, cells, cell) == remoteness(map, flat, cell) }
   prove every cell in flat { cells.has(cell) }
 }
@@ -112,9 +67,7 @@ proof fn lone_peak_is_top(search: Search, peak: Int) {
   require every other in 0..search.map.heights.size { not are_level(search.map, peak, other) }
   claim search.is_top(peak) and search.is_small(peak)
 
-  flats.joined_to_itself(search.map, peak)
   flats.listing_is_whole(search.map, peak, [peak])
-  nearest_peak_is_top(search, [peak], peak, peak)
 }
 
 // The nearest of the peaks among the flat's first `count` cells and this one.
@@ -137,16 +90,11 @@ proof fn flat_has_one_top(search: Search, peak: Int) {
   spec flat = flat_of(search.map, peak)
   claim flat.count(cell => search.is_top(cell)) == 1
 
-  flats.joined_to_itself(search.map, peak)
   top = search.nearest_peak(flat, flat.size, peak)
   flats.one_flat(search.map, peak, top)
-  prove search.is_top(top)
   prove every cell in flat { search.is_top(cell) == (cell == top) } by {
     if search.is_top(cell) { only_one_top(search, top, cell) }
   }
-
-  flats.counted_once(flat, top)
-  count_same(flat, cell => search.is_top(cell), cell => cell == top)
 }
 
 // ## A row, and a band of rows
@@ -170,13 +118,6 @@ proof fn peaks_are_listed(search: Search, row: Int, columns: [Int]) {
   require columns == peaks.peak_columns(map, search.window, search.canopy_height, row)
 
   claim search.are_peak_columns(columns, row)
-
-  prove every column in 0..map.frame.columns {
-    search.is_peak_cell(cell_at(map, column, row))
-      == is_peak_at(map, search.window, search.canopy_height, column, row)
-  } by {
-    place_has_cell(map, column, row)
-  }
 }
 
 // Where the search has got to, after `count` of the columns.
@@ -229,51 +170,13 @@ proof fn next_peak_is_level(search: Search, flat_peaks: [Int], peak: Int) {
 
   map = search.map
   neighbors_are_level(search, peak)
-  flats.joined_to_itself(map, peak - 1)
   flats.joined_to_next(map, peak - 1, peak - 1, peak)
   flats.one_flat(map, peak - 1, peak)
-  prove every other in flat_peaks {
-    if are_joined(map, other, peak - 1) { are_joined(map, other, peak) }
-  } by {
-    flats.joined_to_next(map, other, peak - 1, peak)
-  }
 }
 
 proof fn neighbors_are_level(search: Search, peak: Int) {
   require search.is_peak_cell(peak - 1), search.is_peak_cell(peak)
   claim are_level(search.map, peak - 1, peak)
-
-  (map, x, y) = (search.map, x_of(search.map, peak), y_of(search.map, peak))
-  cell_has_place(map, peak - 1)
-  cell_has_place(map, peak)
-  prove x_of(map, peak - 1) == x - 1 and y_of(map, peak - 1) == y
-  prove peaks.is_row_clear(map, x, y, search.window.reach(map.heights[peak]), y)
-  prove peaks.is_row_clear(map, x - 1, y, search.window.reach(map.heights[peak - 1]), y)
-  prove height_at(map, x - 1, y) <= height_at(map, x, y)
-  prove height_at(map, x, y) <= height_at(map, x - 1, y)
-}
-
-// There's nothing to list between one peak and the next.
-proof fn others_are_passed(
-  search: Search,
-  tops: [Top],
-  flat_peaks: [Int],
-  row: Int,
-  columns: [Int],
-  count: Int,
-  end: Int,
-) {
-  require search.are_peak_columns(columns, row), 0 <= count <= columns.size
-  require end == (columns.get(count) else search.map.frame.columns)
-  require search.is_searched_up_to(tops, flat_peaks, row, end_of(columns, count))
-  claim search.is_searched_up_to(tops, flat_peaks, row, end)
-
-  prove end_of(columns, count) <= end
-  prove every column in end_of(columns, count)..end { not columns.has(column) }
-  prove every column in end_of(columns, count)..end { times_listed(tops, column) == 0 }
-  prove every column in end_of(columns, count)..end {
-    search.is_settled(tops, flat_peaks, column, row)
-  }
 }
 
 proof fn peak_is_searched(
@@ -296,19 +199,6 @@ proof fn peak_is_searched(
   require search.is_small(cell) or is_covered(search.map, next_peaks, cell)
 
   claim search.is_searched_up_to(next_tops, next_peaks, row, column + 1)
-
-  prove every peak in flat_peaks { next_peaks.has(peak) }
-  more_peaks(search, tops, flat_peaks, next_peaks, row, column)
-  prove times_listed(tops, column) == 0
-  prove every other in 0..column { times_listed(next_tops, other) == times_listed(tops, other) }
-  prove every other in 0..column { search.is_settled(next_tops, next_peaks, other, row) }
-  prove search.is_settled(next_tops, next_peaks, column, row)
-}
-
-proof fn more_peaks(search: Search, tops: [Top], few: [Int], many: [Int], row: Int, end: Int) {
-  require search.is_searched_up_to(tops, few, row, end), search.are_large_peaks(many)
-  require every peak in few { many.has(peak) }
-  claim search.is_searched_up_to(tops, many, row, end)
 }
 
 proof fn bands_join(
@@ -322,21 +212,6 @@ proof fn bands_join(
   require search.is_searched(first, first_peaks, north),
     search.is_searched(second, second_peaks, north + first.size)
   claim search.is_searched(first + second, first_peaks + second_peaks, north)
-
-  (all_peaks, end) = (first_peaks + second_peaks, search.map.frame.columns)
-  prove search.are_large_peaks(all_peaks)
-  prove every line, tops in first + second {
-    search.is_searched_up_to(tops, all_peaks, north + line, end)
-  } by {
-    more_peaks(
-      search,
-      tops,
-      if line < first.size { first_peaks } else { second_peaks },
-      all_peaks,
-      north + line,
-      end,
-    )
-  }
 }
 
 // ## Large flats
@@ -380,13 +255,6 @@ proof fn none_is_visited(
   }
 }
 
-proof fn flat_is_unvisited(map: Grid, visited: Marks, peak: Int) {
-  require has_whole_flats(map, visited), 0 <= peak < map.heights.size, not visited.is_marked(peak)
-  claim every cell in 0..map.heights.size {
-    if are_joined(map, peak, cell) { not visited.is_marked(cell) }
-  }
-}
-
 // `after` has the marks of `before`, and those of the peak's flat, which are new.
 spec fn adds_flat(map: Grid, before: Marks, after: Marks, peak: Int) -> Bool {
   every cell in 0..map.heights.size {
@@ -409,7 +277,6 @@ proof fn flat_is_visited(map: Grid, before: Marks, after: Marks, peak: Int, flat
   claim has_whole_flats(map, after) and adds_flat(map, before, after, peak)
 
   flats.listing_is_whole(map, peak, flat)
-  flat_is_unvisited(map, before, peak)
   prove every a in 0..map.heights.size {
     every b in 0..map.heights.size {
       if are_joined(map, a, b) { are_joined(map, peak, a) == are_joined(map, peak, b) }
@@ -418,7 +285,6 @@ proof fn flat_is_visited(map: Grid, before: Marks, after: Marks, peak: Int, flat
     if are_joined(map, a, b) {
       flats.joined_back(map, a, b)
       if are_joined(map, peak, a) { flats.joined_onward(map, peak, a, b) }
-      if are_joined(map, peak, b) { flats.joined_onward(map, peak, b, a) }
     }
   }
 }
@@ -447,23 +313,15 @@ proof fn top_is_added(
   claim search.has_tops_so_far(next, row, after)
 
   flats.one_flat(map, peak, top)
-  cell_has_place(map, top)
-  prove 0 <= found.column < map.frame.columns
   prove every column in 0..map.frame.columns {
     cell = cell_at(map, column, row)
     (cell == top) == (column == found.column and row == y_of(map, top))
-  } by {
-    place_has_cell(map, column, row)
   }
 
   prove every cell in 0..map.heights.size {
     if search.is_top(cell) and are_joined(map, top, cell) { cell == top }
   } by {
     only_one_top(search, top, cell)
-  }
-
-  prove every column in 0..map.frame.columns {
-    times_listed(next, column) == times_listed(tops, column) + Int(cell_at(map, column, row) == top)
   }
 }
 
@@ -494,8 +352,4 @@ proof fn row_is_done(search: Search, unsorted: [Top], tops: [Top], row: Int, vis
   require search.has_tops_so_far(unsorted, row, visited), search.has_visited_row(row, visited)
   require is_permutation(tops, unsorted), is_in_order(tops)
   claim search.lists_tops(tops, row)
-
-  prove every column in 0..search.map.frame.columns {
-    times_listed(tops, column) == times_listed(unsorted, column)
-  }
 }
