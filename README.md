@@ -72,19 +72,32 @@ slopes are much slower than a forest: 30 million cells that are all one flat top
 
 ## What's proved and what's tested
 **Proved,** for every call that returns:
-- The vector check of a cell's window passes exactly when no cell of the map inside that circle is
-  higher. Choosing which cells to check, keeping the rows that their windows need in memory, and
-  turning meters into the circle's size are only tested.
-- A taller tree's window is never narrower, and every window has the eight neighboring cells.
+- **The tops of a strip match a plain search** of the smoothed rows that it's given. Each top is a
+  canopy cell with no higher cell in its window, and each flat that has any such cell gets exactly one
+  top, nearest its middle. The sliding square never rules one out, and the cores' bands change
+  nothing. That the rows are smoothed rightly, inside a border with no data, is only tested.
+- **A window** is its circle, with the rim and the eight neighboring cells, and a taller tree's is
+  never narrower. Turning the options and the cell size into whole numbers is only tested.
+- **At a seam between strips,** the search checks no window, and follows no large flat, into a row
+  that was dropped or isn't yet called settled. That a settled row never changes, that a flat of up
+  to eight cells stays clear of such rows too, and so that the strips together give the whole map's
+  tops, are only tested.
+- **No two crowns that are grown together count the same cell,** by vector code or by flooding.
+  Crowns are grown in plots of about 512 by 512 cells. That crowns of different plots never share a
+  cell, and that a crown gets all the cells that it should, are only tested.
+- **A scan that keeps all the rows never asks for more.** So a pipe is never rewound, and a file is
+  read again at most 14 times. That each reading comes to an end is only tested.
 
-**Tested** on generated maps, against slow and plain versions:
-- The list of tops matches a plain search exactly, and a flat top counts once. A separate search in
-  Python checks the built program's vector code too.
+**Tested** on drawn and generated maps, against slow and plain versions:
+- Scanning in strips gives a plain search's tops, and the whole map's crowns and gaps, with wide
+  windows, long flats and thin gaps across the seams.
 - No cell is in two crowns, and each crown runs downhill from its top. Growing crowns with vector
   code, in tiles, or only near the lines gives the same areas as flooding the whole map.
-- Scanning in strips gives what scanning the whole map does.
-- Reading heights with vector code, smoothing, the gaps, their outlines, what's near each line, and
-  how numbers are written.
+- What's near each line, and beside which leg. A model in whole numbers checks the cells that are
+  exactly at the distance, or equally near two legs.
+- Reading heights with vector code, smoothing, the gaps, their outlines, and how numbers are written.
+- A search and a flood in Python check the built program's tops and crowns, with its real vector code.
 
 Refusing damaged files and the reports' layout are tested by examples. Indexes and arithmetic that
-the compiler can't prove safe are checked at run time.
+the compiler can't prove safe are checked at run time, and so is that a strip has enough rows
+around it for the widest window.
