@@ -67,6 +67,11 @@ test "a line that's walked out and back lists its trees on the way out" {
   expect beside_slanting_leg([(0.5, 10.5), (31.5, 47.5), (0.5, 10.5)], 5.0) == way_out
 }
 
+test "trees beyond the place where a line turns back keep their sides from the way out" {
+  survey = survey_of("00003 00000 00000 00000 00003", [(0.0, 2.5), (3.0, 2.5), (0.0, 2.5)], 3.0)
+  expect survey.trees.map(near => near.position.side) == [:left, :right]
+}
+
 test "a tree just past a bend is placed beside the next leg, though the bend is almost as near" {
   survey = survey_of("3", [(-9.0, 25.5), (0.495, 25.5), (9.0, 25.5)], 26.0)
   expect survey.trees[0].position.along.is_near(9.5, 1e-9)
