@@ -13,10 +13,15 @@ data Fraction { over: Int, under: Int = 1 }
 
 fn Fraction.is_below(self, other: Fraction) -> Bool { @over * other.under < other.over * @under }
 
-// How a leg sees a node. `square` is that of the offset, and only a node beside the leg has a side.
+// How a leg sees a node. `square` is that of the offset. A node in line with the leg has no side.
 data View { leg: Int, square: Fraction, along: F64, side: Side? }
 
 fn squared_length(a: Node, b: Node) -> Int { (b.0 - a.0).pow(2) + (b.1 - a.1).pow(2) }
+
+// This is positive if the node is left of the way from `a` to `b`.
+fn cross_of(a: Node, b: Node, node: Node) -> Int {
+  (node.1 - a.1) * (b.0 - a.0) - (node.0 - a.0) * (b.1 - a.1)
+}
 
 // The views of the legs that are within `distance` of the node, in walking order.
 fn near_views(nodes: [Node], node: Node, distance: Int) -> List<View> {
@@ -24,7 +29,7 @@ fn near_views(nodes: [Node], node: Node, distance: Int) -> List<View> {
   for leg in 0..nodes.size - 1 {
     (a, b) = (nodes[leg], nodes[leg + 1])
     dot = (node.0 - a.0) * (b.0 - a.0) + (node.1 - a.1) * (b.1 - a.1)
-    cross = (node.1 - a.1) * (b.0 - a.0) - (node.0 - a.0) * (b.1 - a.1)
+    cross = cross_of(a, b, node)
     (under, length) = (squared_length(a, b), F64(squared_length(a, b)).sqrt())
     (square, ahead) = if dot <= 0 {
       (Fraction { over: squared_length(a, node) }, 0.0)
@@ -35,7 +40,14 @@ fn near_views(nodes: [Node], node: Node, distance: Int) -> List<View> {
     }
 
     if square.over <= distance * distance * square.under {
-      side = if 0 < dot < under { side_of(cross) } else { none }
+      // What's nearest to a bend is outside it, and so is on the right of a turn to the left.
+      turn = if dot >= under and nodes.get(leg + 2) is some(next) {
+        cross_of(a, b, next)
+      } else {
+        0
+      }
+
+      side = side_of(if turn != 0 and square.over > 0 { -turn } else { cross })
       views.push(View { leg, square, along: walked + ahead, side })
     }
 
