@@ -40,6 +40,9 @@
 - Distances from a line that differ by less than a micrometer count as equal, since a float can't hold
   most coordinates exactly. If two legs are equally near, as on a line that's walked out and back, the
   first one counts.
+- What's nearest to a bend is on its outer side, so it's on the right of a turn to the left. Beyond a
+  point where a line turns straight back, the side is that of the way out. What's dead ahead of a
+  line's end may be given either side.
 - A gap's `along` runs from the first to the last of its near cells, and its offset is the nearest
   one's. Its x and y are the middle of its widest west-to-east run of cells.
 - Trees and gaps are numbered from 1, north to south, so one that's near two lines has one number.

@@ -18,6 +18,8 @@ pub data Direction { east: F64, north: F64 }
 // This is positive if the step by `east` and `north` leads to the left.
 fn Direction.leftward(self, east: F64, north: F64) -> F64 { @east * north - @north * east }
 
+fn Direction.forward(self, east: F64, north: F64) -> F64 { @east * east + @north * north }
+
 fn Direction.plus(self, other: Direction) -> Direction {
   Direction { east: @east + other.east, north: @north + other.north }
 }
@@ -30,13 +32,15 @@ pub type Leg {
   pub readonly length: F64,
   pub readonly direction: Direction,  // This is 1 m long.
   // Halfway through the turn at each end. Past a sharp bend, only these tell left from right.
+  // Turning straight back is a turn neither way, so there they're the direction of the way out.
   start_direction: Direction,
   end_direction: Direction,
+  turns_back: Bool,  // It goes straight back along the leg before it.
 }
 
 pub fn Leg.position_of(self, point: Point) -> Position {
   (east, north) = (point.x - @start.x, point.y - @start.y)
-  ahead = @direction.east * east + @direction.north * north
+  ahead = @direction.forward(east, north)
   across = @direction.leftward(east, north)
   walked = ahead.clamp(0.0, @length)
   leftward = if ahead <= 0.0 {
@@ -57,8 +61,14 @@ pub fn Leg.position_of(self, point: Point) -> Position {
 // Whether this leg's position for a point is nearer than an earlier leg's, which wins a tie.
 pub fn Leg.is_nearer(self, position: Position, earlier: Position) -> Bool {
   // Just past a bend, the bend itself is almost as near, but that's no tie.
-  is_at_start = earlier.along == @start_along
-  position.offset < earlier.offset - (if is_at_start { 0.0 } else { slack })
+  is_at_bend = earlier.along == @start_along and not @turns_back
+  position.offset < earlier.offset - (if is_at_bend { 0.0 } else { slack })
+}
+
+// Whether a walk of `length` meters from this leg's end goes straight back along it.
+fn Leg.is_retraced_by(self, walk: Direction, length: F64) -> Bool {
+  apart = @direction.leftward(walk.east, walk.north).abs() * min(@length, length)
+  @direction.forward(walk.east, walk.north) < 0.0 and apart <= slack
 }
 
 pub type Line { pub readonly name: Text, pub readonly legs: List<Leg>, pub readonly length: F64 }
@@ -84,9 +94,15 @@ pub fn Line.new(name: Str, points: [Point]) -> Line {
     if length == 0.0 { continue }
 
     direction = Direction { east: (end.x - start.x) / length, north: (end.y - start.y) / length }
-    var start_direction = direction
+    var start_direction = direction, turns_back = false
     if edit legs.last() is some(previous) {
-      start_direction = direction.plus(previous.direction)
+      turns_back = previous.is_retraced_by(direction, length)
+      start_direction = if turns_back {
+        previous.direction
+      } else {
+        direction.plus(previous.direction)
+      }
+
       previous.end_direction = start_direction
     }
 
@@ -98,6 +114,7 @@ pub fn Line.new(name: Str, points: [Point]) -> Line {
       direction,
       start_direction,
       end_direction: direction,
+      turns_back,
     })
 
     walked += length
