@@ -1,4 +1,5 @@
 import system { FakeDisk, FakeStdin }
+import tasks
 import ./backlog { Backlog }
 import ./grid { Grid, Level }
 
@@ -46,4 +47,13 @@ test "a mistake is placed by the heights of all the rounds before it" {
   expect read_text(header(50) + "1 ".repeat(70) + "x 1 y", small) fails :bad_height(2, 21)
   expect read_text(header(50) + "1 ".repeat(99), small) fails :too_few_heights
   expect read_text(header(50) + "1 ".repeat(101), small) fails :too_many_heights
+}
+
+test "a map that's overwritten while it's read is refused" {
+  Fs.files["map.asc"] = copy (header(50) + "1 ".repeat(100)).bytes
+  var reader = MapReader.open("map.asc", small)
+  expect reader.next() is not none
+  _ = tasks.sleep(1s)
+  Fs.write_file("map.asc", header(50) + "2 ".repeat(100))
+  expect read_all(reader) fails io.Error { reason: :changed, .. }
 }
