@@ -1,4 +1,6 @@
 // These tests run the real main on a simulated machine.
+import sim
+import tasks
 import server/scenarios { CommandResult, run_command }
 
 const small_map = """
@@ -152,5 +154,48 @@ test "a missing file or a wrong option exits with 2" with scenarios {
     for option in ["--distance 0", "--tall 400", "--smooth -1", "--crown-floor 101"] {
       expect run_command("map.asc {option}").exit_code == 2
     }
+  })
+}
+
+test "a file that's overwritten during a run never gives a mixed report" with scenarios {
+  // Each file takes several reads, and changes at both of its ends.
+  blanks = "\n".repeat(100_000)
+  map = small_map.replace("cellsize 2", "cellsize 2{blanks}")
+  lines = small_lines.replace("\nB", "{blanks}B")
+  (name, first, edited) = each(
+    ("map.asc", map, map.replace("1000", "1002").replace("40", "48")),
+    ("lines.csv", lines, lines.replace("1004", "1002").replace("2010", "2011")),
+  )
+
+  second = each(edited, edited + blanks, edited.replace(blanks, "\n"))
+  with_tool(() => {
+    reports = [first, second].map(text => {
+      scenarios.write_file(name, text)
+      run_command("map.asc lines.csv")
+    })
+
+    expect reports[0] != reports[1] and reports.all(report => report.exit_code == 0)
+    refusal = CommandResult {
+      exit_code: 2,
+      stderr: "treetops: {name}: it has changed since it was read\n",
+    }
+
+    for operation in 1..1000 {
+      scenarios.write_file(name, first)
+      (report, change) = sim.pause_at_file_operation(
+        operation,
+        1m,
+        () => run_command("map.asc lines.csv"),
+        _ => {
+          _ = tasks.sleep(1s)
+          scenarios.write_file(name, second)
+        },
+      )
+
+      if change is none { return }
+      expect reports.has(report) or report == refusal
+    }
+
+    panic("a run has fewer file operations")
   })
 }
