@@ -19,7 +19,8 @@
 4. Each canopy cell belongs to at most one crown, and a crown only runs downhill from its top.
 5. A gap's outline encloses exactly its cells, and ground with no data is never called a gap.
 6. Every tree and gap near a line is listed for it once, and nothing farther away is.
-7. A map with too few heights, too many or an unreadable one is refused.
+7. A map with too few heights, too many or an unreadable one is refused. So is one whose file changes
+   size or modification time while it's read.
 8. No answer depends on how the work is divided into pieces, bands, strips or tiles.
 
 ## Other rules

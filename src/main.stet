@@ -96,7 +96,7 @@ fn add_heights(edit reader: MapReader, edit scan: Scan, edit strips: Strips) {
 }
 
 fn read_lines(file: cli.File) -> List<Line> {
-  bytes = io.reader(file.path()).read_all()
+  bytes = io.open(file.path()).read_all()  // This reads again if the file changes meanwhile.
   parse_lines(bytes) catch e { fail BadInput { file: file.text(), reason: "{e}" } }
 }
 

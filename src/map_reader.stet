@@ -11,8 +11,9 @@ import ./heights { HeightParser, Piece, spaces }
 pub data Sizes { piece: Size = 1 << 17, job: Size = 1 << 19, round: Size = 1 << 25 }
   where 1 <= piece <= job <= round
 
-// The heights are in the bytes `start..end`, and those before `at` have been read.
-type Region { file: io.File, start: Int, end: Int, at: Int }
+// The heights are in the bytes `start..end`, and those before `at` have been read. `opened` is how
+// the file was before its header was read.
+type Region { file: io.File, opened: io.Stat, start: Int, end: Int, at: Int }
 
 type Input = file(Region) | stream(io.Reader)
 
@@ -26,8 +27,19 @@ pub fn MapReader.open(path: Path?, sizes: Sizes = Sizes {}) -> MapReader {
   if stat.kind is not :file or stat.size == 0 { return from_stream(file.into_reader(), sizes) }
 
   var reader = file.reader()
-  (body, start) = read_header(edit reader)
-  MapReader { input: :file(Region { file, start, end: stat.size, at: start }), body, sizes }
+  (body, start) = read_header(edit reader) catch e {
+    check_unchanged(file, stat)
+    fail e
+  }
+
+  region = Region { file, opened: stat, start, end: stat.size, at: start }
+  MapReader { input: :file(region), body, sizes }
+}
+
+// What's read from a file that's overwritten could be partly one map and partly another.
+fn check_unchanged(file: io.File, opened: io.Stat) {
+  now = file.stat()
+  if now.size != opened.size or now.modified != opened.modified { fail file.error(:changed) }
 }
 
 fn from_stream(take reader: io.Reader, sizes: Sizes) -> MapReader {
@@ -113,6 +125,7 @@ fn Region.read_round(edit self, missing: F64, sizes: Sizes) -> List<Piece> {
     pieces
   })
 
+  check_unchanged(@file, @opened)
   @at = end
   var pieces = List<Piece>()
   for some_pieces in take by_job { pieces.append(some_pieces) }
@@ -126,7 +139,7 @@ fn Region.read_words(self, at: Int, size: Size, edit buffer: List<u8>) -> (Int, 
   loop {
     wanted = min(size + extra, @end - at)
     buffer.grow_to(wanted, 0)
-    if @file.read_at(at, edit buffer[..wanted]) < wanted { fail @file.error(:busy) }
+    if @file.read_at(at, edit buffer[..wanted]) < wanted { fail @file.error(:changed) }
 
     from = buffer[..size].find_in(spaces) else return (0, 0)
     to = size + buffer[size..wanted].find_in_or_end(spaces)
