@@ -3,12 +3,24 @@
 ## Open questions
 - **Are two peaks of exactly the same height one tree?** Only if cells of that height join them, at
   a side or a corner. With a dip between them they're two trees, even inside each other's window,
-  since neither has a higher cell there and they aren't one flat top.
+  since neither has a higher cell there and they aren't one flat top. This is judged after smoothing,
+  which can put a dip in the narrow waist of a measured flat top, and so make it two trees. The other
+  choice is to keep just one of two equal peaks that are in each other's window.
 - **Is a level shelf beside a taller tree a tree?** Yes, if any of its cells has no higher cell in its
-  window. Such shelves are commonest in a map that's rounded to whole meters.
+  window. Such shelves are commonest in a map that's rounded to whole meters. Rounding the demo forest
+  adds 5% to its trees, or 60% with `--smooth 0`. The other choice is to need every cell of a flat to
+  pass.
 - **Should a crown take in a small bump that isn't a treetop?** The spec says downhill, so a crown
   goes around a bump and never climbs it. The bump's cap is then in no crown, and crown areas are
-  low on a rough canopy. More smoothing leaves fewer bumps.
+  low on a rough canopy. More smoothing leaves fewer bumps. With no crown floor, 2% of the demo's
+  canopy is in no crown, or 8% with `--smooth 0`.
+- **Should a cell be near a line if any part of it is?** Only its center counts. So if `--distance` is
+  less than about 0.7 of a cell, a line can cross a gap that isn't listed, or missing data with no
+  warning. The other choices are to measure to a cell's edge, or to refuse so short a distance.
+- **Should a height far below 0 be refused?** It's read as 0. So a mark for missing data such as -99,
+  if the header doesn't name it, is reported as a gap.
+- **Should a map have to end with a newline?** It needn't, so one that's cut short inside its very last
+  height is accepted, and that cell is wrong.
 - **What are near, tall and a gap?** The spec gives no numbers, so each is an option. The defaults
   are 25 m from the line, 30 m high, and at least 10 m² that's lower than 5 m.
 
