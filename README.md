@@ -36,12 +36,14 @@ The first report begins like this:
 ## Output
 `along` is the distance from the line's start, and `offset` is the distance from the line, to the
 walker's left or right. `edge` marks a crown or a gap that touches the map's edge or missing data, and
-so may be larger. A line gets a warning if the map doesn't cover all the ground near it.
+so may be larger. A line gets a warning if the ground near it runs off the map, or a cell near it has no
+data. A cell is near if its center is, so keep `--distance` at least as large as a cell.
 
 With `--format csv`, the column `wkt` has each treetop's point and each gap's outline, for a GIS to
 draw, and warnings go to standard error.
 
-The exit code is 1 if a file's contents are wrong, and 2 for a wrong option or an unreadable file.
+The exit code is 1 if a file's contents are wrong, and 2 for a wrong option, an unreadable file, a map
+that's overwritten while it's read, or output that can't be written.
 
 ## What it does
 
@@ -67,37 +69,48 @@ cache. `python3 bench/time.py FOLDER PROGRAM` makes the maps and times them.
 
 A file is scanned in strips, and only the crowns that are listed are grown. If a crown or a flat top
 reaches too far beyond its strip, the file is read again, with more or all of the map in memory at two
-bytes a cell. A pipe can't be read again, so its whole map is always kept. Wide flats and very long
-slopes are much slower than a forest: 30 million cells that are all one flat top take 3 s and 460 MB.
+bytes a cell. A pipe can't be read again, so its whole map is always kept.
+
+Some maps are much slower than a forest. These have 4,000 by 4,000 cells, and take up to 320 MB:
+
+| Map | Time |
+|-|-|
+| One long slope | 1 s |
+| One flat top, in cells of 1 m, 10 cm or 3 cm | 3 s, 15 s, or over a minute |
+| One gap in 0.5 m cells, with 200,000 GPS points and a `--distance` of 25 or 200 | 5 s, or over a minute |
 
 ## What's proved and what's tested
-**Proved,** for every call that returns:
-- **The tops of a strip match a plain search** of the smoothed rows that it's given. Each top is a
-  canopy cell with no higher cell in its window, and each flat that has any such cell gets exactly one
-  top, nearest its middle. The sliding square never rules one out, and the cores' bands change
-  nothing. That the rows are smoothed rightly, inside a border with no data, is only tested.
+A large map is searched in strips of rows, and its crowns are grown in plots of about 512 by 512 cells.
+
+**Proved,** unless the program stops with an error:
+- **In each strip, the tops match a plain search** of the smoothed heights. Each top is a canopy cell
+  with no higher cell in its window, and each flat that has any such cell gets exactly one top, nearest
+  its middle.
 - **A window** is its circle, with the rim and the eight neighboring cells, and a taller tree's is
-  never narrower. Turning the options and the cell size into whole numbers is only tested.
-- **At a seam between strips,** the search checks no window, and follows no large flat, into a row
-  that was dropped or isn't yet called settled. That a settled row never changes, that a flat of up
-  to eight cells stays clear of such rows too, and so that the strips together give the whole map's
-  tops, are only tested.
-- **No two crowns that are grown together count the same cell,** by vector code or by flooding.
-  Crowns are grown in plots of about 512 by 512 cells. That crowns of different plots never share a
-  cell, and that a crown gets all the cells that it should, are only tested.
-- **A scan that keeps all the rows never asks for more.** So a pipe is never rewound, and a file is
-  read again at most 14 times. That each reading comes to an end is only tested.
+  never narrower.
+- **No window, and no flat of more than eight cells, reaches beyond the rows** that the search was
+  told are ready.
+- **No two crowns in one plot count the same cell.**
+- **A pipe is read only once, and a file at most 15 times.**
+
+The proofs stop there. These are only tested:
+- Reading the map and the options, smoothing, and working out which rows are ready.
+- That the strips together give the whole map's tops, and that the report prints each in its place.
+- That crowns of different plots never share a cell, and that a crown runs downhill and gets all the
+  cells that it should.
+- Everything about gaps and survey lines, and that a run comes to an end.
 
 **Tested** on drawn and generated maps, against slow and plain versions:
 - Scanning in strips gives a plain search's tops, and the whole map's crowns and gaps, with wide
   windows, long flats and thin gaps across the seams.
 - No cell is in two crowns, and each crown runs downhill from its top. Growing crowns with vector
   code, in tiles, or only near the lines gives the same areas as flooding the whole map.
-- What's near each line, and beside which leg. A model in whole numbers checks the cells that are
-  exactly at the distance, or equally near two legs.
+- What's near each line, beside which leg and on which side. A model in whole numbers checks the cells
+  that are exactly at the distance, equally near two legs, or beyond a bend or a turning point.
 - Reading heights with vector code, smoothing, the gaps, their outlines, and how numbers are written.
 - A search and a flood in Python check the built program's tops and crowns, with its real vector code.
 
-Refusing damaged files and the reports' layout are tested by examples. Indexes and arithmetic that
-the compiler can't prove safe are checked at run time, and so is that a strip has enough rows
+Refusing damaged files and the reports' layout are tested by examples. A simulation overwrites each
+input file at each point in a run, and checks that no report mixes old and new. Indexes and arithmetic
+that the compiler can't prove safe are checked at run time, and so is that a strip has enough rows
 around it for the widest window.
