@@ -71,7 +71,8 @@ A file is scanned in strips, and only the crowns that are listed are grown. If a
 reaches too far beyond its strip, the file is read again, with more or all of the map in memory at two
 bytes a cell. A pipe can't be read again, so its whole map is always kept.
 
-Some maps are much slower than a forest. These have 4,000 by 4,000 cells, and take up to 320 MB:
+Some maps are much slower than a forest. These have 4,000 by 4,000 cells, and a slope or a flat of
+that size takes about 260 MB.
 
 | Map | Time |
 |-|-|
@@ -91,7 +92,7 @@ A large map is searched in strips of rows, and its crowns are grown in plots of 
 - **No window, and no flat of more than eight cells, reaches beyond the rows** that the search was
   told are ready.
 - **No two crowns in one plot count the same cell.**
-- **A pipe is read only once, and a file at most 15 times.**
+- **A map is read only once from a pipe, and at most 15 times from a file.**
 
 The proofs stop there. These are only tested:
 - Reading the map and the options, smoothing, and working out which rows are ready.
