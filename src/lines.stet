@@ -125,9 +125,9 @@ pub fn Line.new(name: Str, points: [Point]) -> Line {
 }
 
 // The range is far beyond any map of the Earth, and keeps every distance finite.
-type Coordinate = F64 where -1e9 <= it <= 1e9, "must be in meters, from -1e9 to 1e9"
+pub type Coordinate = F64 where -1e9 <= it <= 1e9, "must be in meters, from -1e9 to 1e9"
 
-type Name = Text where not it.is_blank(), "can't be blank"
+pub type Name = Text where not it.is_blank(), "can't be blank"
 data Row { line: Name, x: Coordinate, y: Coordinate }
 Row is csv.Csv
 
@@ -140,13 +140,25 @@ pub fn parse_lines(bytes: [u8], part_size: Size = 1 << 15) -> List<Line> {
   parallel.map(points.entry_list(), line => Line(line.key, line.value))
 }
 
-fn points_in(text: Str) -> Map<Text, List<Point>> {
+// A heading's capitals and the spaces around it don't matter.
+pub fn reader_of(text: Str) -> csv.Reader {
   var reader = csv.named_reader(text, ',')
   reader.rename_columns(name => name.trim().lower_ascii())
+  reader
+}
 
-  var points = Map<Text, List<Point>>()
+// Moves to the next row that isn't blank, if there is one.
+pub fn next_row(edit reader: csv.Reader) -> Bool {
   while reader.next() {
-    if reader.row.all(cell => cell.is_blank()) { continue }
+    if not reader.row.all(cell => cell.is_blank()) { return true }
+  }
+
+  false
+}
+
+fn points_in(text: Str) -> Map<Text, List<Point>> {
+  var reader = reader_of(text), points = Map<Text, List<Point>>()
+  while next_row(edit reader) {
     row = reader.decode<Row>()
     points.get_or_insert(row.line.trim(), []).push(Point { x: row.x, y: row.y })
   }
