@@ -45,32 +45,11 @@ test "a crown at the map's edge or at missing data is marked" {
   expect grow(drawn("?0000 02320 00000"), 0).crowns[0].is_at_edge
 }
 
-// Keeps one list of waiting cells, and searches it for the highest at each turn.
-fn plain_owners(map: Grid, tops: [Place], floor_percent: Percent) -> Map<Place, Int> {
-  var owners = Map<Place, Int>(), waiting = tops.list()
-  for index, top in tops { owners[top] = index }
-  while waiting.find_min_by(place => -map.at(place.0, place.1)) is some(first_highest) {
-    (x, y) = waiting.remove(first_highest)
-    owner = owners[(x, y)]
-    for row in y - 1..=y + 1 {
-      for column in x - 1..=x + 1 {
-        height = Int(map.at(column, row))
-        if owners.has((column, row)) or height < 500 or height > map.at(x, y) { continue }
-        if 100 * height < floor_percent * map.at(tops[owner].0, tops[owner].1) { continue }
-        owners[(column, row)] = owner
-        waiting.push((column, row))
-      }
-    }
-  }
-
-  owners
-}
-
 test "the crowns match a plain flood" (recipe: Recipe, floor_percent: Percent, base: u8) {
   map = recipe.map()
   canopy = grow(map, floor_percent, base)
   expected =
-    plain_owners(map, canopy.crowns.map(crown => place_of(map.frame, crown.top)), floor_percent)
+    plain.owners(map, canopy.crowns.map(crown => place_of(map.frame, crown.top)), floor_percent)
   for place in places(map.frame) { expect canopy.owner(place) == expected.get(place) }
 }
 

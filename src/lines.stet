@@ -13,6 +13,12 @@ pub data Position { along: F64, offset: F64, side: Side }
 // coordinates on Earth, so rounding can't move a cell off a strip's rim, or break a tie.
 pub const slack = 1e-6
 
+// The position of the first distance that ties with the least.
+pub fn first_nearest(distances: [F64]) -> Int? {
+  least = try distances.min()
+  distances.find_where(distance => distance <= least + slack)
+}
+
 pub data Direction { east: F64, north: F64 }
 
 // This is positive if the step by `east` and `north` leads to the left.

@@ -1,7 +1,9 @@
 // Slow and obvious versions of the searches, which share no logic with the real ones.
+import ./crowns { Crown }
 import ./grid { Grid, Level }
 import ./maps { places }
-import ./window { Window }
+import ./nest_places { NestPlace }
+import ./window { Percent, Window }
 
 pub type Place = (Int, Int)
 
@@ -61,4 +63,67 @@ pub fn tops(map: Grid, window: Window, canopy_height: Level) -> List<Place> {
   }
 
   all_peaks.filter(peak => chosen.has(peak))
+}
+
+// Keeps one list of waiting cells, and searches it for the highest at each turn.
+pub fn owners(map: Grid, tops: [Place], floor_percent: Percent) -> Map<Place, Int> {
+  var taken = Map<Place, Int>(), waiting = tops.list()
+  for index, top in tops { taken[top] = index }
+  while waiting.find_min_by(place => -map.at(place.0, place.1)) is some(first_highest) {
+    (x, y) = waiting.remove(first_highest)
+    owner = taken[(x, y)]
+    for row in y - 1..=y + 1 {
+      for column in x - 1..=x + 1 {
+        height = Int(map.at(column, row))
+        if taken.has((column, row)) or height < 500 or height > map.at(x, y) { continue }
+        if 100 * height < floor_percent * map.at(tops[owner].0, tops[owner].1) { continue }
+        taken[(column, row)] = owner
+        waiting.push((column, row))
+      }
+    }
+  }
+
+  taken
+}
+
+// A point in quarters of a cell, east and south of the map's north-west corner. Many such points
+// are on a border, at a whole distance from a cell's center, or equally far from two.
+pub type Quarters = (Int, Int)
+
+pub fn cell_holding(map: Grid, at: Quarters) -> Place? {
+  if 0 <= at.0 < 4 * map.frame.columns and 0 <= at.1 < 4 * map.frame.rows {
+    (at.0 / 4, at.1 / 4)
+  } else {
+    none
+  }
+}
+
+// Where a nest is, by the ticket's words. `crown_at` has each crown cell's tree.
+pub fn nest_place(
+  map: Grid,
+  crown_at: Map<Place, Crown>,
+  in_gaps: Set<Place>,
+  at: Quarters,
+  reach_in_quarters: Int,
+) -> NestPlace {
+  cell = cell_holding(map, at) else return :off_map
+  if map.at(cell.0, cell.1) < 0 { return :no_data }
+  if crown_at.get(cell) is some(crown) { return :in_crown(crown) }
+
+  squares = crown_at.map(((x, y), crown) => {
+    ((4 * x + 2 - at.0).pow(2) + (4 * y + 2 - at.1).pow(2), crown)
+  })
+
+  if squares.min_by(((square, crown)) => (square, crown.number)) is some((square, crown))
+      and square <= reach_in_quarters.pow(2) {
+    return :near_crown(crown)
+  }
+
+  if in_gaps.has(cell) { :in_gap } else { :no_crown }
+}
+
+// The tree of each crown cell. `crowns` has to be all the map's.
+pub fn crown_cells(map: Grid, crowns: [Crown], floor_percent: Percent) -> Map<Place, Crown> {
+  taken = owners(map, crowns.map(crown => map.frame.place_of(crown.top)), floor_percent)
+  Map.of_pairs(taken.map((place, index) => (place, crowns[index])))
 }

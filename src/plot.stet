@@ -16,6 +16,24 @@ pub fn Tile.whole(frame: Frame) -> Tile {
   Tile { west: 0, east: frame.columns, north: 0, south: frame.rows }
 }
 
+pub fn Tile.of_cell(column: Int, row: Int) -> Tile {
+  Tile { west: column, east: column + 1, north: row, south: row + 1 }
+}
+
+pub fn Tile.has(self, column: Int, row: Int) -> Bool {
+  @west <= column < @east and @north <= row < @south
+}
+
+// The least tile that holds both.
+pub fn Tile.joined(self, other: Tile) -> Tile {
+  Tile {
+    west: min(@west, other.west),
+    east: max(@east, other.east),
+    north: min(@north, other.north),
+    south: max(@south, other.south),
+  }
+}
+
 // Widens the tile by `margin` on each side, and cuts it to `bounds`.
 pub fn Tile.widened(self, margin: Size, bounds: Tile) -> Tile {
   Tile {
