@@ -1,4 +1,4 @@
-// Runs the steps that turn a map of heights into trees and gaps.
+// Runs the steps that turn a map of heights into trees and gaps, and place the nests among them.
 //
 // The steps follow each other southward, a strip of rows at a time, and the rows behind them are
 // dropped. If a flat or a crown turns out to need rows that aren't there, the scan fails with
@@ -6,7 +6,8 @@
 import ./backlog { Backlog }
 import ./crowns { Canopy, Crown, Tiling }
 import ./gaps { Gap, Run }
-import ./grid { Frame, Height, Level, in_micrometers }
+import ./grid { Frame, Height, Level, Point, in_micrometers }
+import ./nest_places { Locator, NestPlace }
 import ./plot { Tile }
 import ./strips { Strips }
 import ./surface { Rules, Surface }
@@ -20,7 +21,8 @@ pub data Settings {
   canopy_height: Level,
   tall_height: Level,
   crown_floor: Percent,
-  min_gap_area: Size,  // This is in square meters.
+  min_gap_area: Size,     // This is in square meters.
+  nest_reach: F64 = 0.0,  // This is in meters.
 }
 
 // The trees, the gaps and the runs of missing data are each in reading order. If there are survey
@@ -32,6 +34,7 @@ pub data Forest {
   trees: List<Crown>,
   gaps: List<Gap>,
   missing: List<Run>,
+  nest_places: List<NestPlace>,  // These are in the nests' own order, and hold their trees.
 }
 
 // How a scan divides its work, which changes no answer. `spare_rows` are kept for crowns on each
@@ -76,6 +79,7 @@ pub type Scan {
   window: Window,
   backlog: Backlog,
   surface: Surface,
+  locator: Locator,
   tops: List<List<Top>> = [],
   strip_start: Int = 0,
   searched_rows: Int = 0,
@@ -94,7 +98,7 @@ pub type Scan {
 
 pub fn Scan.keeps_all_rows(self) -> Bool { @pace.keeps_all_rows(@surface.frame) }
 
-pub fn Scan.new(strips: Strips, settings: Settings, pace: Pace) -> Scan {
+pub fn Scan.new(strips: Strips, settings: Settings, pace: Pace, nests: [Point] = []) -> Scan {
   claim result.keeps_all_rows() == pace.keeps_all_rows(strips.frame)
 
   frame = strips.frame
@@ -106,7 +110,8 @@ pub fn Scan.new(strips: Strips, settings: Settings, pace: Pace) -> Scan {
   }
 
   window = Window(settings.window_base, settings.window_slope, frame.cell_size)
-  Scan { settings, pace, window, backlog: Backlog(frame), surface: Surface(frame, rules) }
+  locator = Locator(frame, nests, settings.nest_reach)
+  Scan { settings, pace, window, backlog: Backlog(frame), surface: Surface(frame, rules), locator }
 }
 
 fn cells_to_cover(frame: Frame, square_meters: Size) -> i128 {
@@ -143,6 +148,9 @@ pub fn Scan.add(edit self, take pieces: List<List<Height>>, edit strips: Strips)
 // The rows that are kept around those that are searched for tops.
 fn Scan.search_margin(self) -> Int { rows_around(@window) + @pace.spare_rows / 4 }
 
+// The rows that are kept around those whose crowns are grown, and whose nests are placed.
+fn Scan.crown_margin(self) -> Int { @pace.spare_rows + @locator.rows_in_reach() }
+
 fn Scan.find_tops(edit self) {
   claim if @keeps_all_rows() { succeeds }
 
@@ -177,11 +185,7 @@ fn Scan.grow_crowns(edit self, edit strips: Strips) {
   claim if @keeps_all_rows() { succeeds }
 
   (frame, first_row) = (@surface.frame, @surface.first_row)
-  end_row = if @searched_rows == frame.rows {
-    frame.rows
-  } else {
-    @searched_rows - @pace.spare_rows
-  }
+  end_row = if @searched_rows == frame.rows { frame.rows } else { @searched_rows - @crown_margin() }
 
   if end_row <= @grown_rows { return }
 
@@ -211,6 +215,10 @@ fn Scan.grow_crowns(edit self, edit strips: Strips) {
     )
   )
 
+  // A nest's tree may be in any of the rows that are kept.
+  first_number = @tree_count + 1 - @tops[canopy.bounds.north..north].sum(tops => tops.size)
+  @locator.place_rows(canopy, north, south, first_number, @pace.tiling)
+
   for tops in @tops[north..south] {
     @tree_count += tops.size
     @tall_count += tops.count(top => top.height >= @settings.tall_height)
@@ -220,7 +228,7 @@ fn Scan.grow_crowns(edit self, edit strips: Strips) {
 }
 
 fn Scan.drop_rows(edit self) {
-  first_row = min(@grown_rows - @pace.spare_rows, @searched_rows - @search_margin())
+  first_row = min(@grown_rows - @crown_margin(), @searched_rows - @search_margin())
   count = first_row - @surface.first_row
 
   // The rows that stay have to be moved, so it isn't worth dropping just a few.
@@ -239,6 +247,7 @@ pub fn Scan.finish(take self) -> Forest {
     tree_count: @tree_count,
     tall_count: @tall_count,
     trees: take @trees,
+    nest_places: (take @locator).finish(gaps),
     gaps,
     missing,
   }

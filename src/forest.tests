@@ -4,7 +4,7 @@ import ./lines { Line }
 import ./maps {
   Recipe, drawn, forest_of, gap_places, map_by, place_of, places, scan, usual_settings,
 }
-import ./plain { Place }
+import ./plain { Place, Quarters }
 
 test "smoothing doesn't shrink a gap, but closes a pit" {
   map = drawn("4444444 4004444 4004404 4444444")
@@ -101,10 +101,11 @@ fn scan_to_the_end(
   first_pace: Pace = creeping_pace,
   lines: [Line] = [],
   distance: F64 = 1.0,
+  nests: [Point] = [],
 ) -> Forest {
   var pace = first_pace
   loop {
-    return scan(map, settings, pace, lines, distance) catch TooFewRows(_) {
+    return scan(map, settings, pace, lines, distance, nests) catch TooFewRows(_) {
       pace = pace.after_failure(map.frame)
       continue
     }
@@ -221,4 +222,62 @@ test "strips give a plain search's tops, and the whole map's crowns and gaps" (s
   (lines, distance) = ([Line("a", [west, east])], 9.0 * map.frame.cell_size * rng.float())
   expect scan_to_the_end(map, settings, pace, lines, distance)
     == forest_of(map, settings, lines, distance)
+}
+
+// ## Nests
+
+test "nests have their plain places and the whole map's trees, and change nothing else" (
+  seed: u32,
+) {
+  var rng = random.new(seed)
+  map = if rng.chance(0.5) { tall_map(edit rng) } else { stroked_map(edit rng) }
+  (frame, gap_cells, reach) = (map.frame, rng.below(12), rng.below([6, 40][rng.below(2)]))
+  settings = Settings {
+    ..usual_settings,
+    smoothing_passes: rng.below(2),
+    window_slope: rng.below(2) * 100,
+    crown_floor: rng.below(100),
+    min_gap_area: frame.area(gap_cells).to_int() else panic("the area is small"),
+    nest_reach: F64(reach) / 4.0 * frame.cell_size,
+  }
+
+  nests: List<Quarters> = List.filled_by(rng.between(1, 60), _ => {
+    (rng.between(-1, 4 * frame.columns), rng.between(-1, 4 * frame.rows))
+  })
+
+  whole = forest_of(map, settings)
+  surface = maps.surface_of(map, settings.smoothing_passes, 500, gap_cells, frame.rows).0
+  crown_at = plain.crown_cells(surface, whole.trees, settings.crown_floor)
+  in_gaps = Set.of(whole.gaps.flat_map(gap => gap_places(frame, gap)))
+  nest_places = nests.map(at => plain.nest_place(map, crown_at, in_gaps, at, reach))
+
+  points = nests.map(((x, y)) => frame.point(F64(x) / 4.0, F64(y) / 4.0))
+  line = Line("a", [frame.point(0.0, 90.0 * rng.float()), frame.point(5.0, 90.0 * rng.float())])
+  (lines, distance) = ([line].first_items(rng.below(2)).list(), 9.0 * frame.cell_size * rng.float())
+  expect scan_to_the_end(map, settings, small_pace(edit rng), lines, distance, points)
+    == Forest { ..forest_of(map, settings, lines, distance), nest_places }
+}
+
+test "a nest reaches a crown across many seams, without a second reading" {
+  step = each(-10, 10)
+  settings = Settings { ..usual_settings, smoothing_passes: 0, nest_reach: 100.0 }
+  pace = Pace { ..creeping_pace, spare_rows: 6 }
+  for row in 60..70 {
+    map = column_by(150, at => if at == 5 or at == row + step { 2000 } else { 0 })
+    nests = [0.5, 0.5 - F64(step) / 1000.0].map(south => map.frame.point(0.5, F64(row) + south))
+    forest = scan(map, settings, pace, nests: nests)
+    expect forest.nest_places == [:near_crown(forest.trees[1]), :in_gap]
+  }
+}
+
+test "a nest at the foot of a long slope needs more rows, even if no line is near its tree" {
+  (slope, row) = each((1, 0.5), (-1, 99.5))
+  map = map_by(2, 100, 30.0, (_, at) => 3000 + slope * 10 * at)
+  lines = [Line("a", [map.frame.point(50.0, 0.0), map.frame.point(51.0, 0.0)])]
+  nests = [map.frame.point(0.5, row)]
+  settings = Settings { ..usual_settings, smoothing_passes: 0 }
+  expect scan(map, settings, brisk_pace, lines).trees.is_empty()
+  expect scan(map, settings, brisk_pace, lines, nests: nests) fails TooFewRows {}
+  expect scan_to_the_end(map, settings, brisk_pace, lines, nests: nests).nest_places
+    == [:in_crown(forest_of(map, settings).trees[0])]
 }

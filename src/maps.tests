@@ -87,9 +87,10 @@ pub fn scan(
   pace: Pace,
   lines: [Line] = [],
   distance: F64 = 1.0,
+  nests: [Point] = [],
 ) -> Forest {
   var strips = Strips(map.frame, lines.list(), distance)
-  var scanning = Scan(strips, settings, pace)
+  var scanning = Scan(strips, settings, pace, nests)
   for row in 0..map.frame.rows { scanning.add([map.row(row).list()], edit strips) }
   scanning.finish()
 }

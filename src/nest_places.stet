@@ -1,4 +1,4 @@
-// Finds the tree that each nest is in or near.
+// Finds each nest's place, and the tree that it's in or near.
 //
 // The ground around a nest is flooded as a plot. That gives each cell its owner in the whole map,
 // unless the stranger gets it (plot.stet). If the answer depends on such a cell, or on one outside
@@ -6,6 +6,7 @@
 import parallel
 import ./crowns { Canopy, Crown, Tiling }
 import ./flood { Flood }
+import ./gaps { Gap }
 import ./grid { Frame, Point, TooFewRows, no_data }
 import ./lines { first_nearest, slack }
 import ./plot { Plot, Tile }
@@ -13,10 +14,10 @@ import ./plot { Plot, Tile }
 pub type NestPlace = off_map | no_data | in_crown(Crown) | near_crown(Crown) | in_gap | no_crown
 
 // A nest's cell, and how many meters east and south of that cell's center it is.
-pub data Spot { column: Int, row: Int, east: F64, south: F64 }
+data Spot { column: Int, row: Int, east: F64, south: F64 }
 
 // A point on a border is in the cell east or south of it. This is none if that's off the map.
-pub fn spot_of(frame: Frame, point: Point) -> Spot? {
+fn spot_of(frame: Frame, point: Point) -> Spot? {
   (corner, size) = (frame.point(0.0, 0.0), frame.cell_size)
   column = try ((point.x - corner.x + slack) / size).floor().to_int(0, frame.columns - 1)
   row = try ((corner.y - point.y + slack) / size).floor().to_int(0, frame.rows - 1)
@@ -24,10 +25,77 @@ pub fn spot_of(frame: Frame, point: Point) -> Spot? {
   Spot { column, row, east: point.x - center.x, south: center.y - point.y }
 }
 
-// Returns each nest's place, which is `no_crown` for one in a gap. The canopy's bounds have to hold
-// all the map's cells that are within `reach` meters of a nest, and `first_number` is that of the
-// first top in them. It fails with `TooFewRows` if a place depends on something out of bounds.
-pub fn find_places(
+// Places the nests as a scan comes to their rows. `spots` has those that are on the map, in reading
+// order, each with its position in `places`.
+pub type Locator { frame: Frame, reach: F64, spots: List<(Spot, Int)>, places: List<NestPlace> }
+
+pub fn Locator.new(frame: Frame, points: [Point], reach: F64) -> Locator {
+  var spots = List<(Spot, Int)>()
+  for nest, point in points {
+    if spot_of(frame, point) is some(spot) { spots.push((spot, nest)) }
+  }
+
+  spots.sort_by(((spot, _)) => (spot.row, spot.column))
+  Locator { frame, reach, spots, places: List.filled(points.size, NestPlace.off_map) }
+}
+
+// No cell that's more rows than this from a nest's own is within its reach.
+pub fn Locator.rows_in_reach(self) -> Size {
+  if @spots.is_empty() {
+    0
+  } else {
+    (@reach / @frame.cell_size + 1.0).to_int_clamped(0, @frame.rows)
+  }
+}
+
+// Places the nests in the canopy's rows `north..south`. `first_number` is that of the first top in
+// its bounds.
+pub fn Locator.place_rows(
+  edit self,
+  canopy: Canopy,
+  north: Int,
+  south: Int,
+  first_number: Int,
+  tiling: Tiling,
+) {
+  require max(canopy.first_row + north - @rows_in_reach(), 0)
+    >= canopy.first_row + canopy.bounds.north
+  require min(canopy.first_row + south + @rows_in_reach(), @frame.rows)
+    <= canopy.first_row + canopy.bounds.south
+  claim if canopy.is_whole_map { succeeds }
+
+  start = @spots.partition_point(((spot, _)) => spot.row < canopy.first_row + north)
+  end = @spots.partition_point(((spot, _)) => spot.row < canopy.first_row + south)
+  if start == end { return }
+
+  spots = @spots[start..end].map(((spot, _)) => Spot { ..spot, row: spot.row - canopy.first_row })
+  for index, place in find_places(canopy, spots, @reach, first_number, tiling) {
+    @places[@spots[start + index].1] = place
+  }
+}
+
+// Returns the places in the order of the points. A gap is only known once all of it has been read.
+pub fn Locator.finish(take self, gaps: [Gap]) -> List<NestPlace> {
+  treeless = @spots
+    .filter(((_, nest)) => @places[nest] is :no_crown)
+    .map(((spot, nest)) => (@frame.cell(spot.column, spot.row), nest))
+  if treeless.is_empty() { return take @places }
+
+  for gap in gaps {
+    for run in gap.runs {
+      for (cell, nest) in treeless[treeless.partition_point(((cell, _)) => cell < run.start)..] {
+        if cell >= run.end { break }
+        @places[nest] = :in_gap
+      }
+    }
+  }
+
+  take @places
+}
+
+// Returns each nest's place, which is `no_crown` for one in a gap. It fails with `TooFewRows` if a
+// place or a nest's crown depends on something that's out of bounds.
+fn find_places(
   canopy: Canopy,
   spots: [Spot],
   reach: F64,
