@@ -13,6 +13,13 @@ import ./plot { Plot, Tile }
 
 pub type NestPlace = off_map | no_data | in_crown(Crown) | near_crown(Crown) | in_gap | no_crown
 
+pub fn NestPlace.tree(self) -> Crown? {
+  match self {
+    :in_crown(tree) | :near_crown(tree) => tree
+    :off_map | :no_data | :in_gap | :no_crown => none
+  }
+}
+
 // A nest's cell, and how many meters east and south of that cell's center it is.
 data Spot { column: Int, row: Int, east: F64, south: F64 }
 

@@ -1,6 +1,7 @@
-// Finds the legs of the survey lines that are near a cell. A cell is near if its center is.
+// Finds the legs of the survey lines that are near a cell or a point. A cell is near if its center
+// is.
 //
-// The map is divided into square blocks, and each lists the legs that may be near one of its cells.
+// The map is divided into square blocks, and each lists the legs that may be near any part of it.
 // Legs are listed and measured in groups of eight, one in each lane of a vector.
 import masks
 import cpu/simd512
@@ -179,24 +180,55 @@ pub data Stretch { row: Int, west: Int, east: Int, line: Int, groups: [Int] }
 pub inline fn Strips.each_stretch(self, row: Int, west: Int, east: Int, visit: fn(Stretch)) {
   first_block = row / block_side * @blocks_across()
   for block in west / block_side..east.ceil_div(block_side) {
-    var rest = @listed[@starts[first_block + block]..@starts[first_block + block + 1]]
-    while rest.first() is some(first) {
-      line = @groups[first].line
-      count = rest.find_where(group => @groups[group].line != line) else rest.size
-      (from, to) = (max(west, block * block_side), min(east, (block + 1) * block_side))
-      visit(Stretch { row, west: from, east: to, line, groups: rest[..count] })
-      rest = rest[count..]
-    }
+    (from, to) = (max(west, block * block_side), min(east, (block + 1) * block_side))
+    @each_line(@groups_of(first_block + block), (line, groups) => {
+      visit(Stretch { row, west: from, east: to, line, groups })
+    })
   }
+}
+
+inline fn Strips.groups_of(self, block: Int) -> [Int] {
+  @listed[@starts[block]..@starts[block + 1]]
+}
+
+// Visits each line that has some of these groups, with those that it has.
+inline fn Strips.each_line(self, groups: [Int], visit: fn(Int, [Int])) {
+  var rest = groups
+  while rest.first() is some(first) {
+    line = @groups[first].line
+    count = rest.find_where(group => @groups[group].line != line) else rest.size
+    visit(line, rest[..count])
+    rest = rest[count..]
+  }
+}
+
+// Lists the lines that are near a point, in order, with its position beside each. The strips have
+// to cover the whole map.
+pub fn Strips.lines_near(self, point: Point) -> List<(Int, Position)> {
+  // Only the map has blocks, so a point that's off it is measured from every leg.
+  (x, y) = in_cells(@frame, point)
+  groups = if x.floor().to_int(0, @frame.columns - 1) is some(column)
+      and y.floor().to_int(0, @frame.rows - 1) is some(row) {
+    @groups_of(row / block_side * @blocks_across() + column / block_side).list()
+  } else {
+    List.filled_by(@groups.size, number => number)
+  }
+
+  var near = List<(Int, Position)>()
+  @each_line(groups, (line, own) => {
+    if @position_beside(own, point) is some(position) { near.push((line, position)) }
+  })
+
+  near
 }
 
 inline fn Strips.center(self, stretch: Stretch, column: Int) -> Point {
   @frame.point(F64(column) + 0.5, F64(stretch.row) + 0.5)
 }
 
-inline fn Strips.least_square(self, stretch: Stretch, point: Point) -> F64 {
+inline fn Strips.least_square(self, groups: [Int], point: Point) -> F64 {
   var by_lane = [F64.infinity(); 8]
-  for number in stretch.groups {
+  for number in groups {
     group = @groups[number]
     for k in 0..8 {
       by_lane[k] = lesser(by_lane[k], group.squared_offset(k, point))
@@ -225,16 +257,20 @@ inline fn Group.within(self, point: Point, limit: F64) -> u64 {
   found & u8.wrap((1 << @leg_count) - 1)
 }
 
-// Where the cell is beside its nearest leg, if that's near. If legs tie, the first one wins.
-pub simd fn Strips.position(self, stretch: Stretch, column: Int) -> Position? {
+pub inline fn Strips.position(self, stretch: Stretch, column: Int) -> Position? {
+  @position_beside(stretch.groups, @center(stretch, column))
+}
+
+// Where the point is beside the nearest leg of one line's groups, if that's near. If legs tie, the
+// first one wins.
+simd fn Strips.position_beside(self, groups: [Int], point: Point) -> Position? {
   simd512.enable()
-  point = @center(stretch, column)
-  least = @least_square(stretch, point)
+  least = @least_square(groups, point)
   if least > rounded_up(@reach() * @reach()) { return none }
 
   var best: Position? = none
   tied_offset = least.sqrt() + slack
-  for number in stretch.groups {
+  for number in groups {
     group = @groups[number]
     var rivals = group.within(point, rounded_up(tied_offset * tied_offset))
     while rivals != 0 {
@@ -282,7 +318,7 @@ pub simd fn Strips.count_near(self, stretch: Stretch) -> Int {
   var count = 0, column = stretch.west
   while column < stretch.east {
     // Cells that are closer to this one than the strip's edge is are on the same side of it.
-    offset = @least_square(stretch, @center(stretch, column)).sqrt()
+    offset = @least_square(stretch.groups, @center(stretch, column)).sqrt()
     clearance = ((offset - @reach()).abs() - rounding * @reach()) / @frame.cell_size
     alike = clearance.to_int_clamped(1, stretch.east - column)
     if @first_leg(stretch, column) is not none { count += alike }

@@ -1,9 +1,12 @@
 // Checks what's near a line against whole numbers, in which a rim or a tie is exact.
 import random
+import ./census { take_census }
 import ./forest { Forest, Settings }
 import ./grid { Grid, no_data }
 import ./lines { Side }
 import ./maps { forest_of, gap_places, map_by, place_of, places, usual_settings }
+import ./nest_places { NestPlace }
+import ./nests { Nest }
 import ./survey { Survey, survey_lines }
 
 // A place in half cells, east and north of the map's south-west corner.
@@ -193,4 +196,42 @@ test "a survey lists exactly the near trees and gaps, and counts the near holes"
 
   expect survey.runs_off_map
     == nodes.any(((x, y)) => min(x, y) < distance or max(x, y) > 2 * map_side - distance)
+}
+
+test "a nest counts for exactly its first nearest line, on the map or off it" (seed: u32) {
+  var rng = random.new(seed)
+  (ground, distance) = (grounds[rng.below(3)], rng.between(1, 20))
+  var walks = List.filled_by(rng.between(1, 3), _ => any_walk(edit rng))
+  walks.push(walks[0].reversed())  // This one ties with the first everywhere.
+  frame = ground.map((_, _) => 0).frame
+  lines = walks.map(nodes => Line("a", nodes.map(node => ground.point(node))))
+  var strips = Strips(frame, lines, ground.meters(F64(distance)))
+  strips.cover(frame.rows)
+
+  nodes = List.filled_by(
+    400,
+    _ => (rng.between(-20, 2 * map_side + 20), rng.between(-20, 2 * map_side + 20)),
+  )
+  nests = nodes.map(node => Nest { name: "n", point: ground.point(node) })
+  census = take_census(nests, nests.map(_ => NestPlace.off_map), strips)
+  for nest, node in nodes {
+    views = walks.map(walk => first_nearest(near_views(walk, node, distance)))
+    nearest = first_nearest(views.filter_map(view => view))
+    own = if nearest is none { none } else { views.find(nearest) }
+    expect census.rest.count(other => other == nest) == Int(own is none)
+    for line, all in census.by_line {
+      listed = all.filter(near => near.nest == nest)
+      expect listed.size == Int(own == line)
+      if own == line and nearest is some(view) { expect ground.is_at(listed[0].position, view) }
+    }
+  }
+
+  // On these walks, no two places differ by less than a micrometer unless they're the same.
+  expect census.rest.is_sorted()
+  for all in census.by_line {
+    for index in 1..all.size {
+      step = all[index].position.along - all[index - 1].position.along
+      expect step > 1e-7 or (step > -1e-7 and all[index - 1].nest < all[index].nest)
+    }
+  }
 }
