@@ -1,6 +1,7 @@
 // Counts each nest for one survey line, or for none.
 import parallel
 import ./crowns { Crown }
+import ./grid { Frame }
 import ./lines { Position, first_nearest, slack }
 import ./nest_places { NestPlace }
 import ./nests { Nest }
@@ -11,6 +12,7 @@ pub data NearNest { nest: Int, position: Position }
 
 // Each line's nests are in walking order. `rest` has those near no line, in the file's order.
 pub data Census {
+  frame: Frame,
   nests: List<Nest>,
   places: List<NestPlace>,
   by_line: List<List<NearNest>>,
@@ -33,7 +35,13 @@ pub fn take_census(take nests: List<Nest>, take places: List<NestPlace>, strips:
     }
   }
 
-  Census { nests, places, by_line: by_line.map(near => in_walking_order(near)), rest }
+  Census {
+    frame: strips.frame,
+    nests,
+    places,
+    by_line: by_line.map(near => in_walking_order(near)),
+    rest,
+  }
 }
 
 fn nearest_line(strips: Strips, nest: Nest) -> (Int, Position)? {

@@ -1,6 +1,6 @@
 // Lines up a table's columns. All but the last are aligned right, with two spaces between them.
 
-// The cells are ASCII, and are kept one after another in `text`.
+// The cells are ASCII, but for a row's last, and are kept one after another in `text`.
 pub type Table { headings: List<Text>, widths: List<Int>, text: Text = "", ends: List<Int> = [] }
 
 pub fn Table.new(take headings: List<Text>) -> Table {

@@ -98,7 +98,7 @@ pub type Scan {
 
 pub fn Scan.keeps_all_rows(self) -> Bool { @pace.keeps_all_rows(@surface.frame) }
 
-pub fn Scan.new(strips: Strips, settings: Settings, pace: Pace, nests: [Point] = []) -> Scan {
+pub fn Scan.new(strips: Strips, settings: Settings, pace: Pace, nests: [Point]) -> Scan {
   claim result.keeps_all_rows() == pace.keeps_all_rows(strips.frame)
 
   frame = strips.frame

@@ -5,11 +5,13 @@ import cli
 import io
 import system
 import ./ascii_grid
+import ./census { Census, take_census }
 import ./csv_report
 import ./forest { Forest, Pace, Scan, Settings }
-import ./grid { Frame, TooFewRows }
+import ./grid { Frame, Point, TooFewRows }
 import ./lines { Line, parse_lines }
 import ./map_reader { MapReader }
+import ./nests { Nest, parse_nests }
 import ./strips { Strips }
 import ./survey { Survey, survey_lines }
 import ./text_report
@@ -18,6 +20,7 @@ import ./window { Percent }
 type Meters = Decimal(2)
 type HeightOption = Meters where 0 <= it <= 327.67, "must be from 0 to 327.67"
 type Distance = Meters where it > 0, "must be more than 0"
+type Reach = Meters where 0 <= it <= 100, "must be from 0 to 100"
 type Format = text | csv
 
 // Finds the trees and canopy gaps in a map of canopy heights, and lists those near each survey
@@ -34,6 +37,8 @@ data Options {
   window_base: HeightOption = 1,  // a search window's radius, before the part for height
   window_slope: Percent = 10,  // how much of a tree's height is added to that radius
   crown_floor: Percent = 50,  // a crown ends below this much of its tree's height
+  nests: cli.File?,  // CSV with the columns nest, x and y. Each is tied to its tree and its line
+  nest_reach: Reach = 3,  // a nest that's in no crown belongs to one that's this near
 }
 
 Options is cli.Cli {
@@ -48,6 +53,8 @@ Options is cli.Cli {
   window_base as "--window-base METERS"
   window_slope as "--window-slope PERCENT"
   crown_floor as "--crown-floor PERCENT"
+  nests as "--nests FILE"
+  nest_reach as "--nest-reach METERS"
 }
 
 fn Options.settings(self) -> Settings {
@@ -59,13 +66,19 @@ fn Options.settings(self) -> Settings {
     tall_height: @tall.units,
     crown_floor: @crown_floor,
     min_gap_area: @min_gap,
+    nest_reach: F64(@nest_reach.units) / 100.0,
   }
 }
 
 // A file could be read, but what it holds is wrong.
 type BadInput { file: Text, reason: Text }
 
-fn read_forest(edit reader: MapReader, edit strips: Strips, settings: Settings) -> Forest {
+fn read_forest(
+  edit reader: MapReader,
+  edit strips: Strips,
+  settings: Settings,
+  nests: [Point],
+) -> Forest {
   // Each try keeps 16 times as many rows as the last, and a map has at most 16^14.
   claim MapReader.rewind.calls.size <= 14
 
@@ -77,7 +90,7 @@ fn read_forest(edit reader: MapReader, edit strips: Strips, settings: Settings) 
     invariant pace.keeps_all_rows(frame)
       or pace.spare_rows >= 1 << (4 * MapReader.rewind.calls.size)
 
-    var scan = Scan(strips, settings, pace)
+    var scan = Scan(strips, settings, pace, nests)
     _ = add_heights(edit reader, edit scan, edit strips) catch TooFewRows(_) {
       reader.rewind()
       pace = pace.after_failure(frame)
@@ -95,23 +108,30 @@ fn add_heights(edit reader: MapReader, edit scan: Scan, edit strips: Strips) {
   while reader.next() is some(pieces) { scan.add(pieces, edit strips) }
 }
 
-fn read_lines(file: cli.File) -> List<Line> {
+fn read_csv<T: Owned, E: Shown>(file: cli.File, parse: fn([u8]) -> List<T> fails E) -> List<T> {
   bytes = io.open(file.path()).read_all()  // This reads again if the file changes meanwhile.
-  parse_lines(bytes) catch e { fail BadInput { file: file.text(), reason: "{e}" } }
+  parse(bytes) catch e { fail BadInput { file: file.text(), reason: "{e}" } }
 }
 
-fn survey_map(options: Options, take lines: List<Line>) -> (Forest, List<Survey>) {
+fn survey_map(
+  options: Options,
+  take lines: List<Line>,
+  take nests: List<Nest>?,
+) -> (Forest, List<Survey>, Census?) {
   var reader = MapReader.open(options.heights.path())
   var strips = Strips(reader.frame(), lines, F64(options.distance.units) / 100.0)
-  forest = read_forest(edit reader, edit strips, options.settings())
+  points = if nests is some(all) { all.map(nest => nest.point) } else { [] }
+  forest = read_forest(edit reader, edit strips, options.settings(), points)
   surveys = survey_lines(forest, strips)
-  (forest, surveys)
+  census = nests.map(all => take_census(all, forest.nest_places, strips))
+  (forest, surveys, census)
 }
 
 fn run(options: Options) {
-  // The lines come first, so that a mistake in them shows before a long wait for the map.
-  lines = if options.lines is some(file) { read_lines(file) } else { [] }
-  (forest, surveys) = survey_map(options, lines) catch ascii_grid.Problem(problem) {
+  // The lines and nests come first, so that a mistake in them shows before a long wait for the map.
+  lines = if options.lines is some(file) { read_csv(file, bytes => parse_lines(bytes)) } else { [] }
+  nests = if options.nests is some(file) { read_csv(file, parse_nests) } else { none }
+  (forest, surveys, census) = survey_map(options, lines, nests) catch ascii_grid.Problem(problem) {
     fail BadInput { file: options.heights.text(), reason: problem.message() }
   }
 
@@ -120,7 +140,7 @@ fn run(options: Options) {
   // Its own writer can't be called beside a parallel loop, but it still fails if output was lost.
   tall = options.tall.units
   io.with_stdout(_ => match options.format {
-    :text => text_report.write_report(forest, surveys, tall, text => Stdout.write(text))
+    :text => text_report.write_report(forest, surveys, census, tall, text => Stdout.write(text))
     :csv => csv_report.write_report(forest, surveys, tall, text => Stdout.write(text))
   })
 }

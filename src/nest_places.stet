@@ -20,6 +20,17 @@ pub fn NestPlace.tree(self) -> Crown? {
   }
 }
 
+pub fn NestPlace.label(self) -> Str {
+  match self {
+    :off_map => "off map"
+    :no_data => "no data"
+    :in_crown(_) => "in crown"
+    :near_crown(_) => "near crown"
+    :in_gap => "in gap"
+    :no_crown => "no crown"
+  }
+}
+
 // A nest's cell, and how many meters east and south of that cell's center it is.
 data Spot { column: Int, row: Int, east: F64, south: F64 }
 

@@ -1,6 +1,7 @@
 // The report for people to read. Trees and gaps are numbered from 1, across the whole map.
 import parallel
 import printf
+import ./census { Census, NearNest }
 import ./columns { Table }
 import ./digits { add_fixed, add_meters }
 import ./forest { Forest }
@@ -9,16 +10,36 @@ import ./lines { Position }
 import ./survey { Survey }
 
 // With no surveys, it lists everything on the map.
-pub fn write_report(forest: Forest, surveys: [Survey], tall_height: Level, add: fn([u8])) {
+pub fn write_report(
+  forest: Forest,
+  surveys: [Survey],
+  census: Census?,
+  tall_height: Level,
+  add: fn([u8]),
+) {
   frame = forest.frame
   add("Map of {frame.columns} by {frame.rows} cells of {frame.cell_size} m: ")
   add("{counts(forest.tree_count, forest.tall_count, forest.gaps.size)}\n")
   if surveys.is_empty() { add(whole_map(forest, tall_height)) }
 
-  for batch in surveys.chunks(32) {
-    for section in parallel.map(batch, survey => line_section(forest, survey, tall_height)) {
-      add(section)
-    }
+  for first in 0..surveys.size by 32 {
+    sections = parallel.filled_by(min(surveys.size - first, 32), index => {
+      line = first + index
+      var out = line_section(forest, surveys[line], tall_height)
+      if census is some(all) {
+        add_line_nests(edit out, all, all.by_line[line], surveys[line].length, tall_height)
+      }
+
+      out
+    })
+
+    for section in sections { add(section) }
+  }
+
+  if census is some(all) and (surveys.is_empty() or not all.rest.is_empty()) {
+    add(
+      other_nests(all, if surveys.is_empty() { "Nests" } else { "Nests near no line" }, tall_height)
+    )
   }
 }
 
@@ -56,6 +77,41 @@ fn line_section(forest: Forest, survey: Survey, tall_height: Level) -> Text {
   out
 }
 
+fn add_line_nests(
+  edit out: Text,
+  census: Census,
+  nests: [NearNest],
+  length: F64,
+  tall_height: Level,
+) {
+  per_km = 1000.0 * F64(nests.size) / length
+  out.add("\nNests: {nests.size.with_commas()} ({per_km.to_fixed(1)} per km). ")
+  out.add(nest_tree_counts(census, nests.map(near => near.nest), tall_height))
+
+  var rows = Table(place_headings + nest_headings)
+  for near in nests {
+    rows.add((edit cell) => add_fixed(edit cell, near.position.along, 1))
+    rows.add((edit cell) => add_offset(edit cell, near.position))
+    add_nest(edit rows, census, near.nest)
+  }
+
+  rows.add_to(edit out)
+}
+
+fn other_nests(census: Census, title: Str, tall_height: Level) -> Text {
+  var out = "\n{title}: {census.rest.size.with_commas()}. ", rows = Table(nest_headings)
+  out.add(nest_tree_counts(census, census.rest, tall_height))
+  for nest in census.rest { add_nest(edit rows, census, nest) }
+  rows.add_to(edit out)
+  out
+}
+
+fn nest_tree_counts(census: Census, nests: [Int], tall_height: Level) -> Text {
+  trees = census.trees_of(nests)
+  tall_count = trees.count(tree => tree.is_tall(tall_height))
+  "Nest trees: {trees.size.with_commas()} ({tall_count.with_commas()} tall)\n"
+}
+
 fn counts(trees: Int, tall: Int, gaps: Int) -> Text {
   "{trees.with_noun("tree", "trees")} ({tall.with_commas()} tall), {gaps.with_noun("gap", "gaps")}"
 }
@@ -63,6 +119,7 @@ fn counts(trees: Int, tall: Int, gaps: Int) -> Text {
 const place_headings: List<Text> = ["along m", "offset m"]
 const tree_headings: List<Text> = ["tree", "x", "y", "height m", "crown m²", "notes"]
 const gap_headings: List<Text> = ["gap", "x", "y", "area m²", "notes"]
+const nest_headings: List<Text> = ["x", "y", "place", "tree", "height m", "crown m²", "nest"]
 
 fn add_offset(edit out: Text, position: Position) {
   start = out.size
@@ -85,8 +142,27 @@ fn add_gap(edit rows: Table, forest: Forest, index: Int) {
   rows.add((edit cell) => cell.add(notes(false, gap.is_at_edge)))
 }
 
+fn add_nest(edit rows: Table, census: Census, index: Int) {
+  (nest, place) = (census.nests[index], census.places[index])
+  add_point(edit rows, nest.point)
+  rows.add((edit cell) => cell.add(place.label()))
+  if place.tree() is some(tree) {
+    rows.add((edit cell) => cell.add_int(tree.number))
+    rows.add((edit cell) => add_meters(edit cell, tree.height))
+    rows.add((edit cell) => add_fixed(edit cell, census.frame.area(tree.cell_count), 2))
+  } else {
+    for _ in 0..3 { rows.add((edit cell) => cell.add("")) }
+  }
+
+  rows.add((edit cell) => cell.add(printf.replace_control_chars(nest.name)))
+}
+
 fn add_number_and_point(edit rows: Table, number: Int, point: Point) {
   rows.add((edit cell) => cell.add_int(number))
+  add_point(edit rows, point)
+}
+
+fn add_point(edit rows: Table, point: Point) {
   rows.add((edit cell) => add_fixed(edit cell, point.x, 2))
   rows.add((edit cell) => add_fixed(edit cell, point.y, 2))
 }
