@@ -24,6 +24,16 @@ pub fn Census.trees_of(self, nests: [Int]) -> List<Crown> {
   Map.of(nests.filter_map(nest => @places[nest].tree()), tree => (tree.number, tree)).values()
 }
 
+// How many nests each tree has, by its number, whichever lines they count for.
+pub fn Census.counts_by_tree(self) -> Map<Int, Int> {
+  var counts = Map<Int, Int>()
+  for place in @places {
+    if place.tree() is some(tree) { counts.increment(tree.number) }
+  }
+
+  counts
+}
+
 // The strips have to cover the whole map.
 pub fn take_census(take nests: List<Nest>, take places: List<NestPlace>, strips: Strips) -> Census {
   var by_line = List.filled(strips.lines.size, List<NearNest>()), rest = List<Int>()

@@ -1,7 +1,9 @@
-// The report for a spreadsheet or a GIS, with a row for each tree and gap near each line. The last
-// column holds a treetop's point or a gap's outline, as well-known text in the map's coordinates.
+// The report for a spreadsheet or a GIS, with a row for each tree, gap and nest near each line. The
+// last column holds a point or a gap's outline, as well-known text in the map's coordinates.
 import csv
 import parallel
+import ./census { Census }
+import ./crowns { Crown }
 import ./digits { add_coordinate, add_fixed, add_meters }
 import ./forest { Forest }
 import ./grid { Frame, Level, Point }
@@ -10,27 +12,37 @@ import ./outline { Corner, outline }
 import ./survey { Survey }
 
 const headings =
-  "line,along_m,along_end_m,offset_m,side,kind,id,x,y,height_m,area_m2,is_tall,is_at_edge,wkt\n"
+  "line,along_m,along_end_m,offset_m,side,kind,id,x,y,height_m,area_m2,is_tall,is_at_edge,"
+
+// Each tree's number of nests. Without a file of nests, it's none, and they have no columns.
+type NestCounts = Map<Int, Int>?
 
 // With no surveys, it lists everything on the map, and leaves the columns about a line empty.
 // Rows go to `add` as they're made, since one outline can take many megabytes.
 pub fn write_report(
   forest: Forest,
   surveys: [Survey],
+  census: Census?,
   tall_height: Level,
   add: nonblocking fn([u8]),
 ) {
+  nest_counts = census.map(all => all.counts_by_tree())
   add(headings)
+  add(if census is none { "wkt\n" } else { "tree_id,place,nest_count,wkt\n" })
   if surveys.is_empty() {
     write_unplaced(forest.frame, forest.trees.size, 1024, add, (edit out, edit spot, index) => {
-      add_tree(edit out, edit spot, forest, index, tall_height)
+      add_tree(edit out, edit spot, forest, index, tall_height, nest_counts)
     })
 
     write_unplaced(forest.frame, forest.gaps.size, 128, add, (edit out, edit spot, index) => {
-      add_gap(edit out, edit spot, forest, index)
+      add_gap(edit out, edit spot, forest, index, census is not none)
     })
   } else {
-    write_surveys(forest, surveys, tall_height, add)
+    write_surveys(forest, surveys, census, nest_counts, tall_height, add)
+  }
+
+  if census is some(all) {
+    for nest in all.rest { add(nest_row(all, nest, "", none, tall_height)) }
   }
 }
 
@@ -69,17 +81,25 @@ fn write_unplaced(
   }
 }
 
-fn write_surveys(forest: Forest, surveys: [Survey], tall_height: Level, add: fn([u8])) {
+fn write_surveys(
+  forest: Forest,
+  surveys: [Survey],
+  census: Census?,
+  nest_counts: NestCounts,
+  tall_height: Level,
+  add: fn([u8]),
+) {
   // A river or a clearing may be near every line, and is slow to outline.
   near_gaps = Set.of(surveys.flat_map(survey => survey.gaps.map(near => near.gap))).keys().sorted()
   gap_cells = parallel.map(near_gaps, gap => {
     var out = "", spot = Spot {}
-    add_gap(edit out, edit spot, forest, gap)
+    add_gap(edit out, edit spot, forest, gap, census is not none)
     out
   })
 
-  for batch in surveys.chunks(32) {
-    tree_rows = parallel.map(batch, survey => tree_rows(forest, survey, tall_height))
+  for first in 0..surveys.size by 32 {
+    batch = surveys[first..].first_items(32)
+    tree_rows = parallel.map(batch, survey => tree_rows(forest, survey, tall_height, nest_counts))
     for index, survey in batch {
       add(tree_rows[index])
       rows = Rows(forest.frame, survey.name)
@@ -93,17 +113,23 @@ fn write_surveys(forest: Forest, surveys: [Survey], tall_height: Level, add: fn(
 
         add(out)
       }
+
+      if census is some(all) {
+        for near in all.by_line[first + index] {
+          add(nest_row(all, near.nest, survey.name, near.position, tall_height))
+        }
+      }
     }
   }
 }
 
-fn tree_rows(forest: Forest, survey: Survey, tall_height: Level) -> Text {
+fn tree_rows(forest: Forest, survey: Survey, tall_height: Level, nest_counts: NestCounts) -> Text {
   rows = Rows(forest.frame, survey.name)
   var out = "", spot = Spot {}
   for near in survey.trees {
     rows.add(edit out, (edit row) => {
       add_place(edit row, near.position.along, none, near.position)
-      add_tree(edit row, edit spot, forest, near.tree, tall_height)
+      add_tree(edit row, edit spot, forest, near.tree, tall_height, nest_counts)
     })
   }
 
@@ -160,22 +186,69 @@ fn add_place(edit out: Text, from: F64, to: F64?, nearest: Position) {
   )
 }
 
-fn add_tree(edit out: Text, edit spot: Spot, forest: Forest, index: Int, tall_height: Level) {
+fn add_tree(
+  edit out: Text,
+  edit spot: Spot,
+  forest: Forest,
+  index: Int,
+  tall_height: Level,
+  nest_counts: NestCounts,
+) {
   (frame, tree) = (forest.frame, forest.trees[index])
   spot.move_to(frame.center(tree.top))
   out.add("tree,{tree.number},{spot.x},{spot.y},")
+  add_crown(edit out, frame, tree, tall_height)
+  if nest_counts is some(counts) { out.add(",,{counts.get(tree.number) else 0},") }
+  out.add("POINT ({spot.x} {spot.y})")
+}
+
+inline fn add_crown(edit out: Text, frame: Frame, tree: Crown, tall_height: Level) {
   add_meters(edit out, tree.height)
   out.push(',')
   add_fixed(edit out, frame.area(tree.cell_count), 2)
-  out.add(",{tree.is_tall(tall_height)},{tree.is_at_edge},POINT ({spot.x} {spot.y})")
+  out.add(",{tree.is_tall(tall_height)},{tree.is_at_edge},")
 }
 
-fn add_gap(edit out: Text, edit spot: Spot, forest: Forest, index: Int) {
+// The library always writes this row, since a nest may have any name, and any point on any map.
+fn nest_row(
+  census: Census,
+  index: Int,
+  line: Str,
+  position: Position?,
+  tall_height: Level,
+) -> Text {
+  (nest, place) = (census.nests[index], census.places[index])
+  var before = "", after = "", spot = Spot {}
+  if position is some(at) { add_place(edit before, at.along, none, at) } else { before.add(",,,,") }
+  before.add("nest")
+
+  spot.move_to(nest.point)
+  after.add("{spot.x},{spot.y},")
+  if place.tree() is some(tree) {
+    add_crown(edit after, census.frame, tree, tall_height)
+    after.add_int(tree.number)
+  } else {
+    after.add(",,,,")
+  }
+
+  after.add(",{place.label()},,POINT ({spot.x} {spot.y})")
+
+  var out = csv.Writer.for_people(',', line_ending: :lf)
+  out.write_cell(line)
+  for cell in before.split(',') { out.write_cell(cell) }
+  out.write_cell(nest.name)
+  for cell in after.split(',') { out.write_cell(cell) }
+  out.take_text()
+}
+
+fn add_gap(edit out: Text, edit spot: Spot, forest: Forest, index: Int, has_nest_columns: Bool) {
   (frame, gap) = (forest.frame, forest.gaps[index])
   spot.move_to(frame.center(gap.marker()))
   out.add("gap,{index + 1},{spot.x},{spot.y},,")
   add_fixed(edit out, frame.area(gap.cell_count), 2)
-  out.add(",,{gap.is_at_edge},\"POLYGON (")
+  out.add(",,{gap.is_at_edge},")
+  if has_nest_columns { out.add(",,,") }
+  out.add("\"POLYGON (")
   for number, ring in outline(frame, gap) {
     out.add(if number == 0 { "(" } else { ", (" })
     for corner in ring {

@@ -141,7 +141,7 @@ fn run(options: Options) {
   tall = options.tall.units
   io.with_stdout(_ => match options.format {
     :text => text_report.write_report(forest, surveys, census, tall, text => Stdout.write(text))
-    :csv => csv_report.write_report(forest, surveys, tall, text => Stdout.write(text))
+    :csv => csv_report.write_report(forest, surveys, census, tall, text => Stdout.write(text))
   })
 }
 

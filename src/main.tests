@@ -1,4 +1,5 @@
 // These tests run the real main on a simulated machine.
+import csv
 import sim
 import tasks
 import server/scenarios { CommandResult, run_command }
@@ -449,11 +450,87 @@ test "each of many lines gets its own nest" with scenarios {
       expect section.starts_with("L{n},") and section.ends_with(" N{n}\n")
       expect section.contains("\nNests: 1 (1000.0 per km). ")
     }
+
+    rows = csv.rows(run_command("map.asc lines.csv --nests nests.csv --format csv").stdout, ',')
+    expect rows[1..].map(row => "{row[0]} {row[6]}") == List.filled_by(70, n => "L{n} N{n}")
   })
 }
 
 test "a nest's name can't control the terminal" with scenarios {
   with_nests(nest_map, "nest,x,y\n\"a\u{1b}\nb\",0,0\n", small_lines, () => {
     expect run_command("map.asc --nests nests.csv").stdout.ends_with("  a\u{fffd}\u{fffd}b\n")
+  })
+}
+
+test "CSV has each nest after its line's gaps, and counts a tree's nests on any line"
+    with scenarios {
+  lines = "line,x,y\nWest,1006,2004\nWest,1006,2010\nEast,1012,2010\nEast,1012,2004\n"
+  nests = """
+    Y,age,Nest,X
+    2007,old,Between,1009
+    2009,fresh,"Big, fresh",1009.5
+    2007,old,Twin,1003
+    2009.25,old,Small,1015
+    2013,old,Far,1001
+    2001,old,Low,1001
+    """
+  stdout = """
+    line,along_m,along_end_m,offset_m,side,kind,id,x,y,height_m,area_m2,is_tall,is_at_edge,tree_id,place,nest_count,wkt
+    West,5.00,,1.00,left,tree,1,1005,2009,40.00,120.00,true,true,,,4,POINT (1005 2009)
+    West,3.00,,3.00,right,nest,Between,1009,2007,40.00,120.00,true,true,1,in crown,,POINT (1009 2007)
+    West,3.00,,3.00,left,nest,Twin,1003,2007,40.00,120.00,true,true,1,in crown,,POINT (1003 2007)
+    East,1.00,,3.00,left,tree,2,1015,2009,18.00,28.00,false,false,,,1,POINT (1015 2009)
+    East,0.00,6.00,1.00,left,gap,1,1015,2001,,88.00,,true,,,,"POLYGON ((1012 2012, 1016 2012, 1016 2010, 1018 2010, 1018 2008, 1016 2008, 1016 2006, 1012 2006, 1012 2004, 1010 2004, 1010 2000, 1020 2000, 1020 2014, 1012 2014, 1012 2012), (1016 2002, 1014 2002, 1014 2004, 1016 2004, 1016 2002))"
+    East,0.75,,3.00,left,nest,Small,1015,2009.25,18.00,28.00,false,false,2,in crown,,POINT (1015 2009.25)
+    East,1.00,,2.50,right,nest,"Big, fresh",1009.5,2009,40.00,120.00,true,true,1,in crown,,POINT (1009.5 2009)
+    ,,,,,nest,Far,1001,2013,40.00,120.00,true,true,1,in crown,,POINT (1001 2013)
+    ,,,,,nest,Low,1001,2001,,,,,,no crown,,POINT (1001 2001)
+
+    """
+  with_nests(nest_map, nests, lines, () => {
+    expect run_command(
+      "map.asc lines.csv --nests nests.csv --distance 4 --format csv --smooth 0"
+    ).stdout == stdout
+  })
+}
+
+test "CSV without lines has the nests last, with ties and the reach as in the text" with scenarios {
+  map = "ncols 13\nnrows 1\nxllcorner 0\nyllcorner 0\ncellsize 1\n20 18 0 0 0 0 31 33 35 0 0 0 0\n"
+  nests = """
+    nest,x,y
+    tie,4,0.5
+    nearer east,4.01,0.5
+    at the reach,11,0.5
+    past the reach,11.01,0.5
+    """
+  stdout = """
+    line,along_m,along_end_m,offset_m,side,kind,id,x,y,height_m,area_m2,is_tall,is_at_edge,tree_id,place,nest_count,wkt
+    ,,,,,tree,1,0.5,0.5,20.00,2.00,false,true,,,1,POINT (0.5 0.5)
+    ,,,,,tree,2,8.5,0.5,35.00,3.00,true,true,,,2,POINT (8.5 0.5)
+    ,,,,,nest,tie,4,0.5,20.00,2.00,false,true,1,near crown,,POINT (4 0.5)
+    ,,,,,nest,nearer east,4.01,0.5,35.00,3.00,true,true,2,near crown,,POINT (4.01 0.5)
+    ,,,,,nest,at the reach,11,0.5,35.00,3.00,true,true,2,near crown,,POINT (11 0.5)
+    ,,,,,nest,past the reach,11.01,0.5,,,,,,no crown,,POINT (11.01 0.5)
+
+    """
+  with_nests(map, nests, small_lines, () => {
+    expect run_command("map.asc --nests nests.csv --nest-reach 2.5 --format csv --smooth 0").stdout
+      == stdout
+  })
+}
+
+test "an odd name or a negative point keeps its cell, and can't run as a formula" with scenarios {
+  name = each("=A1", "-x", "a,b", "a\"b", "a\nb", "a;@b", "é")
+  cell = "\"{name.replace("\"", "\"\"")}\""
+  lines = "line,x,y\n{cell},1014,2004\n{cell},1014,2010\n"
+  with_nests(nest_map, "nest,x,y\n{cell},1005,2009\nfar,-5,-0.5\n", lines, () => {
+    report = run_command("map.asc lines.csv --nests nests.csv --smooth 0 --format csv").stdout
+    rows = csv.rows(report, ',')
+    expect rows.all(row => row.size == 17)
+    expect rows[1..].map(row => (row[5], row[15]))
+      == [("tree", "1"), ("tree", "0"), ("gap", ""), ("nest", ""), ("nest", "")]
+    expect rows[4][6] == rows[1][0] and csv.unescape_formula(rows[4][6]) == name
+    expect not rows[4][6].starts_with("=")
+    expect rows[5].join("|") == "|||||nest|far|-5|-0.5||||||off map||POINT (-5 -0.5)"
   })
 }
