@@ -6,6 +6,7 @@ The first run writes the maps, which take 5 GB, in FOLDER.
 """
 import hashlib
 import os
+import random
 import subprocess
 import sys
 import time
@@ -16,6 +17,8 @@ RUNS = {
     "csv": ["coarse.asc", "coarse.csv", "--format", "csv"],
     "whole csv": ["coarse.asc", "--format", "csv"],
     "0.5 m text": ["fine.asc", "fine.csv"],
+    "nests": ["coarse.asc", "coarse.csv", "--nests", "coarse_nests.csv"],
+    "0.5 m nests": ["fine.asc", "fine.csv", "--nests", "fine_nests.csv"],
 }
 
 
@@ -25,6 +28,13 @@ def make_maps():
             subprocess.run(["cc", "-O2", "-o", "make_load", SOURCE, "-lm"], check=True)
             files = [f"{name}.asc", f"{name}.csv"]
             subprocess.run(["./make_load", "20000", "10000", *settings, *files], check=True)
+
+        rng, size = random.Random(1), float(settings[0])
+        with open(f"{name}_nests.csv", "w") as file:
+            file.write("nest,x,y\n")
+            for nest in range(5000):
+                x, y = 588000 + rng.uniform(0, 20000 * size), 547000 + rng.uniform(0, 10000 * size)
+                file.write(f"N{nest},{x:.2f},{y:.2f}\n")
 
 
 def run(command):
@@ -55,5 +65,5 @@ for name, arguments in RUNS.items():
     for program in programs:
         seconds, megabytes = min(run([program, *arguments]) for _ in range(3))
         digests.add(digest := digest_of_output())
-        print(f"{name:10} {seconds:6.3f} s {megabytes:5} MB  {digest}  {os.path.basename(program)}")
+        print(f"{name:11} {seconds:6.3f} s {megabytes:5} MB  {digest}  {os.path.basename(program)}")
     assert len(digests) == 1, "the outputs differ"

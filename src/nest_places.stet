@@ -7,9 +7,10 @@ import parallel
 import ./crowns { Canopy, Crown, Tiling }
 import ./flood { Flood }
 import ./gaps { Gap }
-import ./grid { Frame, Point, TooFewRows, no_data }
+import ./grid { Frame, Height, Level, Point, TooFewRows, no_data }
 import ./lines { first_nearest, slack }
 import ./plot { Plot, Tile }
+import ./sliding
 
 pub type NestPlace = off_map | no_data | in_crown(Crown) | near_crown(Crown) | in_gap | no_crown
 
@@ -122,7 +123,7 @@ fn find_places(
 ) -> List<NestPlace> {
   claim if canopy.is_whole_map { succeeds }
 
-  tops = find_tops(canopy, spots, reach, tiling.margin.ceil_div(2))
+  tops = find_tops(canopy, spots, reach, tiling.margin.ceil_div(3))
   crowns = grow_crowns(canopy, tops.filter_map(found => found?.top), first_number, tiling)
   List.filled_by(spots.size, index => {
     if tops[index] is some(found) {
@@ -175,7 +176,9 @@ fn find_tops(canopy: Canopy, spots: [Spot], reach: F64, first_margin: Size) -> L
     // A plot that covers the whole map leaves no doubt.
     is_stuck = not doubts.is_empty() and 2 * margin >= canopy.bounds.south
     if is_stuck and not canopy.is_whole_map { fail TooFewRows {} }
-    margin *= 4
+
+    // A doubt that outlasts three small plots is likely to need a far larger one.
+    margin *= if margin < 4 * first_margin { 2 } else { 4 }
   }
 
   tops
@@ -245,7 +248,9 @@ fn near_cells(
 
       half = ((radius * radius - south * south).sqrt() / size + 1.0).to_int_clamped(0, bounds.east)
       heights = canopy.map.row(row)
-      for column in max(spot.column - half, 0)..min(spot.column + half + 1, heights.size) {
+      (west, east) = (max(spot.column - half, 0), min(spot.column + half + 1, heights.size))
+      if not has_canopy(heights, west, east, canopy.lowest) { continue }
+      for column in west..east {
         if heights[column] < canopy.lowest { continue }
         distance = south.hypot(F64(column - spot.column) * size - spot.east)
         if distance > radius { continue }
@@ -262,6 +267,11 @@ fn near_cells(
   }
 
   cells
+}
+
+// A nest in a wide clearing has millions of cells within a long reach.
+simd fn has_canopy(heights: [Height], west: Size, east: Size, lowest: Level) -> Bool {
+  sliding.has_higher(heights, west, east, i16(lowest - 1))
 }
 
 fn grow_crowns(

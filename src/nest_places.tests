@@ -98,3 +98,9 @@ test "nests have the places that a plain look at every cell gives" (
   crown_at = plain.crown_cells(map, crowns, floor_percent)
   expect found == nests.map(at => plain.nest_place(map, crown_at, Set(), at, reach))
 }
+
+test "a cell of exactly the canopy's height can be the one that a nest reaches" {
+  map = map_by(40, 1, 1.0, (column, _) => if column == 30 { 500 } else { 499 })
+  expect place_in(map, 0.5, 0.5, 30.0) == "near 1"
+  expect place_in(map, 30.5, 0.5, 0.0) == "in 1"
+}
