@@ -163,16 +163,19 @@ test "a file that's overwritten during a run never gives a mixed report" with sc
   blanks = "\n".repeat(100_000)
   map = small_map.replace("cellsize 2", "cellsize 2{blanks}")
   lines = small_lines.replace("\nB", "{blanks}B")
+  nests = "nest,x,y\nA,1005,2007{blanks}B,1017,2005\n"
   (name, first, edited) = each(
     ("map.asc", map, map.replace("1000", "1002").replace("40", "48")),
     ("lines.csv", lines, lines.replace("1004", "1002").replace("2010", "2011")),
+    ("nests.csv", nests, nests.replace("1005", "1003").replace("2005", "2006")),
   )
 
+  command = "map.asc lines.csv" + if name == "nests.csv" { " --nests nests.csv" } else { "" }
   second = each(edited, edited + blanks, edited.replace(blanks, "\n"))
   with_tool(() => {
     reports = [first, second].map(text => {
       scenarios.write_file(name, text)
-      run_command("map.asc lines.csv")
+      run_command(command)
     })
 
     expect reports[0] != reports[1] and reports.all(report => report.exit_code == 0)
@@ -186,7 +189,7 @@ test "a file that's overwritten during a run never gives a mixed report" with sc
       (report, change) = sim.pause_at_file_operation(
         operation,
         1m,
-        () => run_command("map.asc lines.csv"),
+        () => run_command(command),
         _ => {
           _ = tasks.sleep(1s)
           scenarios.write_file(name, second)

@@ -34,3 +34,15 @@ def count_rows(*arguments):
 TREE, GAP = ("tree", "40.25", "169.00"), ("gap", "", "16.00")
 assert count_rows() == {TREE: PLOTS**2, GAP: PLOTS**2}
 assert count_rows("lines.csv", "--distance", "25") == {TREE: 3 * PLOTS, GAP: 2 * PLOTS}
+
+# Every fifth plot has a nest: in its crown, in its gap or on missing data, by turns.
+with open("nests.csv", "w") as file:
+    file.write("nest,x,y\n")
+    for nest in range(7998):
+        (row, column), inset = divmod(5 * nest, PLOTS), (7, 2, 22)[nest % 3]
+        file.write(f"N{nest},{column * PLOT + inset},{SIDE - row * PLOT - inset}\n")
+
+for reach, trees in (("3", 2666), ("100", 2 * 2666)):
+    nests = {("nest", *TREE[1:]): trees, ("nest", "", ""): 7998 - trees}
+    found = count_rows("lines.csv", "--nests", "nests.csv", "--nest-reach", reach)
+    assert found == {TREE: 3 * PLOTS, GAP: 2 * PLOTS} | nests, found

@@ -34,15 +34,24 @@ def report(rows, *options):
 with open("lines.csv", "w") as file:
     file.write("line,x,y\n" + "".join(f"A,{n * 7 + n % 3},{n * 4}\n" for n in range(600)))
 
+with open("nests.csv", "w") as file:
+    file.write("nest,x,y\nfoot,101.5,0.5\n")
+    file.writelines(f"{n},{n * 37 % COLUMNS}.25,{n / 2}\n" for n in range(2 * ROWS))
+
 rows = rough_rows(lambda height: f"{height:.2f}")
 assert report(rows, "--format", "csv").count("POLYGON") > 900
 assert "Line A" in report(rows, "lines.csv")
+assert "near crown" in report(rows, "lines.csv", "--nests", "nests.csv", "--nest-reach", "100")
 
 # A ridge that falls from north to south is one crown. It's longer than the rows that are kept, so
 # the file has to be read again.
 for y, row in enumerate(rows):
     row[100:103] = ["0", f"{90 - y / 100:.2f}", "0"]
 assert f",90.00,{ROWS}.00,true,true," in report(rows, "--format", "csv", "--smooth", "0")
+
+# So it does for a nest at the ridge's foot, though no line is near its top.
+found = report(rows, "lines.csv", "--nests", "nests.csv", "--format", "csv", "--smooth", "0")
+assert f",foot,101.5,0.5,90.00,{ROWS}.00,true,true," in found
 
 # The second reading uses the blocks near the lines that the first one listed.
 with open("lines.csv", "a") as file:
