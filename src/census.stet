@@ -36,8 +36,17 @@ pub fn Census.counts_by_tree(self) -> Map<Int, Int> {
 
 // The strips have to cover the whole map.
 pub fn take_census(take nests: List<Nest>, take places: List<NestPlace>, strips: Strips) -> Census {
+  // Every nest is listed exactly once, and nothing else is.
+  claim result.nests.size == (old nests).size and result.by_line.size == strips.lines.size
+  claim every nest: Int {
+    times_listed(result.by_line, result.rest, nest) == Int(0 <= nest < (old nests).size)
+  }
+
   var by_line = List.filled(strips.lines.size, List<NearNest>()), rest = List<Int>()
   for nest, nearest in parallel.map(nests, nest => nearest_line(strips, nest)) {
+    invariant by_line.size == strips.lines.size
+    invariant every other: Int { times_listed(by_line, rest, other) == Int(0 <= other < nest) }
+
     if nearest is some((line, position)) {
       by_line[line].push(NearNest { nest, position })
     } else {
@@ -54,6 +63,10 @@ pub fn take_census(take nests: List<Nest>, take places: List<NestPlace>, strips:
   }
 }
 
+spec fn times_listed(by_line: [List<NearNest>], rest: [Int], nest: Int) -> Int {
+  by_line.sum(all => all.count(near => near.nest == nest)) + rest.count_of(nest)
+}
+
 fn nearest_line(strips: Strips, nest: Nest) -> (Int, Position)? {
   if strips.lines.is_empty() { return none }  // Then no row is covered.
 
@@ -63,6 +76,10 @@ fn nearest_line(strips: Strips, nest: Nest) -> (Int, Position)? {
 
 // Nests that are level with each other go in the file's order, whichever way their floats round.
 fn in_walking_order(nests: [NearNest]) -> List<NearNest> {
+  claim every nest: Int {
+    result.count(near => near.nest == nest) == nests.count(near => near.nest == nest)
+  }
+
   var sorted = nests.sorted_by(near => near.position.along), start = 0
   for end in 1..sorted.size + 1 {
     if end == sorted.size or sorted[end].position.along > sorted[end - 1].position.along + slack {

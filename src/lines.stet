@@ -15,6 +15,18 @@ pub const slack = 1e-6
 
 // The position of the first distance that ties with the least.
 pub fn first_nearest(distances: [F64]) -> Int? {
+  claim if result is some(first) {
+    0 <= first < distances.size
+      and every distance in distances { distances[first] <= distance + slack }
+  }
+
+  // Each one before it loses to another by more than the slack.
+  claim if result is some(first) {
+    every earlier in distances[..first] {
+      any distance in distances { earlier > distance + slack }
+    }
+  }
+
   least = try distances.min()
   distances.find_where(distance => distance <= least + slack)
 }
