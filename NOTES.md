@@ -69,5 +69,6 @@ None.
 - Less than a micrometer is no difference at a border, at the reach or the distance, or in a tie. A
   cell or a line ties if it's that close to the very nearest, and a nest in walking order if it's that
   close to the one before it.
+- Counts in the text have commas, as in `Nests: 1,200`.
 - A tree's `nest_count` is of all its nests, whichever line they count for, and is 0 if it has none.
 - A nest's point is written like any other, to two decimals in text and at most four in CSV.

@@ -1,13 +1,14 @@
 # treetops
 
 Picks individual trees out of a forest height map, and reports the tall crowns and canopy gaps along
-each survey line.
+each survey line. It also ties each nest that a team found to its tree and its line.
 
     stet build -o tmp/treetops
     python3 demo/make_forest.py > tmp/forest.asc
     tmp/treetops tmp/forest.asc demo/lines.csv --distance 3
     tmp/treetops tmp/forest.asc demo/lines.csv --format csv > tmp/near_lines.csv
     tmp/treetops tmp/forest.asc > tmp/whole_map.txt
+    tmp/treetops tmp/forest.asc demo/lines.csv --distance 3 --nests demo/nests.csv
 
 The first report begins like this:
 
@@ -27,11 +28,22 @@ The first report begins like this:
     along m  offset m  gap          x          y  area m²  notes
     5.5-5.5     2.5 R    5  588039.50  547152.50   143.00
 
+In the last report, that line's section goes on:
+
+    Nests: 3 (12.5 per km). Nest trees: 2 (2 tall)
+
+    along m  offset m          x          y     place  tree  height m  crown m²  nest
+       16.2     1.1 R  588046.20  547158.90  in crown    92     30.87    133.00  K1
+       91.7     1.3 L  588121.70  547161.30  in crown    86     49.69    272.00  K2
+      101.0     2.4 L  588131.00  547162.40  in crown    86     49.69    272.00  K3
+
 ## Input
 - **The map** is an Esri ASCII grid (AAIGrid in GDAL and QGIS) of heights above the ground. Heights
   and coordinates are in meters, and cells are square. `-` reads it from standard input.
 - **The lines** are CSV with the columns `line`, `x` and `y`, in the map's coordinates. Each row is a
   point, in walking order. Without this file, every tree and gap on the map is listed.
+- **The nests,** given by `--nests FILE`, are CSV with the columns `nest`, `x` and `y`. Each needs a
+  name of its own.
 
 ## Output
 `along` is the distance from the line's start, and `offset` is the distance from the line, to the
@@ -41,6 +53,11 @@ data. A cell is near if its center is, so keep `--distance` at least as large as
 
 With `--format csv`, the column `wkt` has each treetop's point and each gap's outline, for a GIS to
 draw, and warnings go to standard error.
+
+With `--nests`, each line's section ends with its nests, and those near no line come last. Nest trees
+are the different trees of those nests. In CSV, each nest has a row of kind `nest`, with its own point
+and its tree's height, area, and tall and edge marks. The columns `tree_id` and `place` are for nests,
+and `nest_count` is for trees. NOTES.md has the rules for borders and ties.
 
 The exit code is 1 if a file's contents are wrong, and 2 for a wrong option, an unreadable file, a map
 that's overwritten while it's read, or output that can't be written.
@@ -54,6 +71,8 @@ that's overwritten while it's read, or output that can't be written.
 | A treetop is a canopy cell with no higher cell in a circle around it, whose radius grows with its height. A flat top is one tree. | `--window-base 1` (m), plus `--window-slope 10` (% of the height) |
 | Crowns grow downhill, highest cells first, until they meet or reach their floor. | `--crown-floor 50` (% of the height) |
 | Trees and gaps near each line are listed, and tall trees are marked. | `--distance 25` (m), `--tall 30` (m) |
+| A nest's tree is the one whose crown it's in, or else the nearest crown within reach. | `--nest-reach 3` (m, up to 100) |
+| A nest counts for the nearest line that it's near. | `--distance 25` (m) |
 
 The defaults haven't been calibrated on field data, so try them on a plot that you know.
 
@@ -67,9 +86,13 @@ cache. `python3 bench/time.py FOLDER PROGRAM` makes the maps and times them.
 | The same | The whole map, as CSV | 0.9 s | 120 MB |
 | 0.5 m cells, 20 digits, 4 GB | 100 lines of 2 km, as text | 0.9 s | 90 MB |
 
-A file is scanned in strips, and only the crowns that are listed are grown. If a crown or a flat top
-reaches too far beyond its strip, the file is read again, with more or all of the map in memory at two
-bytes a cell. A pipe can't be read again, so its whole map is always kept.
+5,000 nests all over the map add about half to the time of a report on lines, and a few MB.
+
+A file is scanned in strips, and only the crowns that are listed are grown, with the ground around
+each nest. So nests that are dense all over a map take about as long as listing all of it. If a crown,
+a flat top or the slope above a nest reaches too far beyond its strip, the file is read again, with
+more or all of the map in memory at two bytes a cell. A pipe can't be read again, so its whole map is
+always kept.
 
 Some maps are much slower than a forest. These have 4,000 by 4,000 cells, and a slope or a flat of
 that size takes about 260 MB.
@@ -77,6 +100,7 @@ that size takes about 260 MB.
 | Map | Time |
 |-|-|
 | One long slope | 1 s |
+| One long slope or one flat top in 1 m cells, with 5,000 nests, in up to 380 MB | 2 s or 5 s |
 | One flat top, in cells of 1 m, 10 cm or 3 cm | 3 s, 15 s, or over a minute |
 | One gap in 0.5 m cells, with 200,000 GPS points and a `--distance` of 25 or 200 | 5 s, or over a minute |
 
@@ -93,12 +117,15 @@ A large map is searched in strips of rows, and its crowns are grown in plots of 
   told are ready.
 - **No two crowns in one plot count the same cell.**
 - **A map is read only once from a pipe, and at most 15 times from a file.**
+- **Each nest is put in exactly one list:** a line's, or that of the nests near no line.
 
 The proofs stop there. These are only tested:
 - Reading the map and the options, smoothing, and working out which rows are ready.
 - That the strips together give the whole map's tops, and that the report prints each in its place.
 - That crowns of different plots never share a cell, and that a crown runs downhill and gets all the
   cells that it should.
+- Each nest's place and tree, which line it counts for, its order there, that the reports print each
+  list whole, and that nests change nothing else.
 - Everything about gaps and survey lines, and that a run comes to an end.
 
 **Tested** on drawn and generated maps, against slow and plain versions:
@@ -108,10 +135,13 @@ The proofs stop there. These are only tested:
   code, in tiles, or only near the lines gives the same areas as flooding the whole map.
 - What's near each line, beside which leg and on which side. A model in whole numbers checks the cells
   that are exactly at the distance, equally near two legs, or beyond a bend or a turning point.
+- Each nest's place and tree, against a look at every cell of the whole map's flood, and its line,
+  against the model in whole numbers. Many of the nests are on a border, at the reach or in a tie.
 - Reading heights with vector code, smoothing, the gaps, their outlines, and how numbers are written.
-- A search and a flood in Python check the built program's tops and crowns, with its real vector code.
+- A search and a flood in Python check the built program's tops, crowns and nests, with its real
+  vector code.
 
 Refusing damaged files and the reports' layout are tested by examples. A simulation overwrites each
 input file at each point in a run, and checks that no report mixes old and new. Indexes and arithmetic
 that the compiler can't prove safe are checked at run time, and so is that a strip has enough rows
-around it for the widest window.
+around it for the widest window and for a nest's reach.
