@@ -104,3 +104,8 @@ test "a cell of exactly the canopy's height can be the one that a nest reaches" 
   expect place_in(map, 0.5, 0.5, 30.0) == "near 1"
   expect place_in(map, 30.5, 0.5, 0.0) == "in 1"
 }
+
+test "a tree far up a slope still wins its tie with one that's found in a smaller plot" {
+  map = map_by(105, 1, 1.0, (column, _) => if 100 < column < 104 { 0 } else { 3000 - column })
+  expect place_in(map, 102.5, 0.5, 3.0) == "near 1"
+}
