@@ -1,7 +1,9 @@
 # Notes
 
 ## Open questions
-None.
+- Should a filled speck count for gaps? The ticket on specks doesn't name them, and rule 5 says that
+  ground with no data is never a gap, so `--fill-specks` changes no gap. A speck in a clearing is still
+  a hole in its outline, and still marks the gap as `edge`. To change that, rule 5 has to change.
 
 ## Rules that must always hold
 1. A treetop has no higher cell within its own window, and a taller tree never has a narrower one.
@@ -17,6 +19,7 @@ None.
 10. A nest's tree has the same number, height and crown as in the whole map's report, whatever lines
     and distance are given.
 11. Nests never change a treetop, a crown, a gap, or which of them a line lists.
+12. Filling never changes a measured height, and gives a height to nothing but a speck.
 
 ## Other rules
 - Heights are rounded to centimeters. One below 0 is read as 0, and one beyond 327.67 m either way is
@@ -72,3 +75,15 @@ None.
 - Counts in the text have commas, as in `Nests: 1,200`.
 - A tree's `nest_count` is of all its nests, whichever line they count for, and is 0 if it has none.
 - A nest's point is written like any other, to two decimals in text and at most four in CSV.
+
+### Specks, with `--fill-specks`
+- A speck is a cell with no data that has measured heights in at least six of its eight neighbors. One
+  that's off the map isn't measured, and neither is another speck. So a straight line of missing cells,
+  one cell wide, is filled however long it is.
+- A speck gets the mean of its measured neighbors as they were read, in whole centimeters, and half a
+  centimeter rounds up.
+- A filled speck has data for smoothing, treetops, crowns and their `edge` marks, a line's warning and
+  a nest's place. For gaps it has none (rule 5), so a nest on it is never `in gap`.
+- A speck that's filled lower than the canopy, and shares a side with a gap, keeps that height through
+  smoothing, as a measured cell there would. So smoothing can't raise it into a tree in a clearing.
+- The count of specks is of the whole map, whatever lines are given, and only the text report has it.
