@@ -1,7 +1,7 @@
 // Slow and obvious versions of the searches, which share no logic with the real ones.
 import ./crowns { Crown }
 import ./grid { Grid, Level }
-import ./maps { places }
+import ./maps { map_by, places }
 import ./nest_places { NestPlace }
 import ./window { Percent, Window }
 
@@ -126,4 +126,20 @@ pub fn nest_place(
 pub fn crown_cells(map: Grid, crowns: [Crown], floor_percent: Percent) -> Map<Place, Crown> {
   taken = owners(map, crowns.map(crown => map.frame.place_of(crown.top)), floor_percent)
   Map.of_pairs(taken.map((place, index) => (place, crowns[index])))
+}
+
+// The map with its specks filled, by the ticket's words.
+pub fn filled(map: Grid) -> Grid {
+  (columns, rows) = (map.frame.columns, map.frame.rows)
+  map_by(columns, rows, map.frame.cell_size, (column, row) => {
+    var measured = List<Int>()
+    for y in max(row - 1, 0)..min(row + 2, rows) {
+      for x in max(column - 1, 0)..min(column + 2, columns) {
+        if map.at(x, y) >= 0 { measured.push(map.at(x, y)) }
+      }
+    }
+
+    if map.at(column, row) >= 0 or measured.size < 6 { return map.at(column, row) }
+    (F64(measured.sum()) / F64(measured.size)).round().to_int() else panic("a mean is small")
+  })
 }
