@@ -23,6 +23,7 @@ pub data Settings {
   crown_floor: Percent,
   min_gap_area: Size,     // This is in square meters.
   nest_reach: F64 = 0.0,  // This is in meters.
+  fills_specks: Bool = false,
 }
 
 // The trees, the gaps and the runs of missing data are each in reading order. If there are survey
@@ -35,6 +36,7 @@ pub data Forest {
   gaps: List<Gap>,
   missing: List<Run>,
   nest_places: List<NestPlace>,  // These are in the nests' own order, and hold their trees.
+  speck_count: Int? = none,      // This is none unless specks are filled.
 }
 
 // How a scan divides its work, which changes no answer. `spare_rows` are kept for crowns on each
@@ -107,6 +109,7 @@ pub fn Scan.new(strips: Strips, settings: Settings, pace: Pace, nests: [Point]) 
     canopy_height: settings.canopy_height,
     min_gap_cells: cells_to_cover(frame, settings.min_gap_area),
     lists_missing: not strips.lines.is_empty(),
+    fills_specks: settings.fills_specks,
   }
 
   window = Window(settings.window_base, settings.window_slope, frame.cell_size)
@@ -241,6 +244,7 @@ fn Scan.drop_rows(edit self) {
 pub fn Scan.finish(take self) -> Forest {
   require @grown_rows == @backlog.frame.rows
 
+  speck_count = if @settings.fills_specks { @surface.speck_count } else { none }
   (gaps, missing) = (take @surface).finish()
   Forest {
     frame: @backlog.frame,
@@ -250,5 +254,6 @@ pub fn Scan.finish(take self) -> Forest {
     nest_places: (take @locator).finish(gaps),
     gaps,
     missing,
+    speck_count,
   }
 }

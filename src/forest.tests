@@ -281,3 +281,54 @@ test "a nest at the foot of a long slope needs more rows, even if no line is nea
   expect scan_to_the_end(map, settings, brisk_pace, lines, nests: nests).nest_places
     == [:in_crown(forest_of(map, settings).trees[0])]
 }
+
+// ## Specks
+
+const filling = Settings { ..usual_settings, fills_specks: true }
+
+// Blanks about one cell in eight, so that many have just six measured neighbors, or just five.
+fn peppered(map: Grid, edit rng: random.Rng) -> Grid {
+  map_by(map.frame.columns, map.frame.rows, map.frame.cell_size, (column, row) => {
+    if rng.chance(0.12) { no_data } else { map.at(column, row) }
+  })
+}
+
+test "where there are no gaps, a filled speck is just like a measured cell" (recipe: Recipe) {
+  var rng = random.new(recipe.seed)
+  map = peppered(recipe.map(), edit rng)
+  frame = map.frame
+  settings = Settings { ..filling, smoothing_passes: rng.below(4), min_gap_area: 1_000_000 }
+  line = Line("a", [frame.point(0.0, 0.0), frame.point(40.0, 14.0)])
+  (lines, distance) = ([line].first_items(rng.below(2)).list(), 5.0 * frame.cell_size)
+  nests = List.filled_by(10, _ => {
+    frame.point(F64(frame.columns) * rng.float(), F64(frame.rows) * rng.float())
+  })
+
+  (by_hand, pace) = (plain.filled(map), small_pace(edit rng))
+  speck_count = places(frame).count(((x, y)) => by_hand.at(x, y) != map.at(x, y))
+  unfilled = Settings { ..settings, fills_specks: false }
+  expect scan_to_the_end(map, settings, pace, lines, distance, nests)
+    == Forest { ..scan_to_the_end(by_hand, unfilled, pace, lines, distance, nests), speck_count }
+}
+
+test "filling changes no gap, and gives the same in strips as on the whole map" (seed: u32) {
+  var rng = random.new(seed)
+  map = peppered(tall_map(edit rng), edit rng)
+  settings = Settings {
+    ..filling,
+    smoothing_passes: rng.below(4),
+    canopy_height: rng.between(0, 1500),
+    crown_floor: rng.below(100),
+    min_gap_area: 900 * rng.below(30),
+  }
+
+  forest = scan_to_the_end(map, settings, small_pace(edit rng))
+  expect forest == forest_of(map, settings)
+  expect forest.gaps == forest_of(map, Settings { ..settings, fills_specks: false }).gaps
+}
+
+test "a speck neither joins two pits into a gap, nor makes one large enough" {
+  map = drawn(each("44444 40004 40?04 40004 44444", "4444444 4004004 400?004 4004004 4444444"))
+  forest = forest_of(map, Settings { ..filling, canopy_height: 2000, min_gap_area: 9 })
+  expect forest.speck_count == 1 and forest.gaps.is_empty()
+}

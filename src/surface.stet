@@ -2,14 +2,24 @@
 // the tall trees around a gap into it, so a gap is found in the measured heights, and keeps them.
 // That also keeps treetops and crowns out of it.
 //
+// If specks are filled, that comes before smoothing. Gaps are still found in the measured heights,
+// since ground with no data is never called a gap.
+//
 // Rows are added in the south and dropped in the north, so the whole map needn't be in memory.
 import parallel
 import ./backlog { Backlog }
 import ./gaps { Band, Gap, Joiner, Run }
-import ./grid { Frame, Grid, Height, Level, no_data }
+import ./grid { Cell, Frame, Grid, Height, Level, no_data }
 import ./smooth { smooth_into }
+import ./specks { fill_specks }
 
-pub data Rules { passes: Size, canopy_height: Level, min_gap_cells: i128, lists_missing: Bool }
+pub data Rules {
+  passes: Size,
+  canopy_height: Level,
+  min_gap_cells: i128,
+  lists_missing: Bool,
+  fills_specks: Bool = false,
+}
 
 // `grid` holds the map's rows from `first_row` up to `end_row`, and has spare heights after those.
 pub type Surface {
@@ -19,6 +29,7 @@ pub type Surface {
   pub readonly grid: Grid,
   pub readonly first_row: Int = 0,
   pub readonly end_row: Int = 0,
+  pub readonly speck_count: Int = 0,
   missing: List<Run> = [],
 }
 
@@ -28,7 +39,7 @@ pub fn Surface.new(frame: Frame, rules: Rules) -> Surface {
 }
 
 // How many measured rows a row depends on, to its north and to its south.
-pub fn Surface.halo(self) -> Size { max(@rules.passes, 1) }
+pub fn Surface.halo(self) -> Int { max(@rules.passes + Int(@rules.fills_specks), 1) }
 
 // Adds the rows up to `end_row`. A core takes `band_rows` of them at once.
 pub fn Surface.extend(edit self, backlog: Backlog, end_row: Int, band_rows: Size) {
@@ -45,21 +56,55 @@ pub fn Surface.extend(edit self, backlog: Backlog, end_row: Int, band_rows: Size
     first = max(north - halo, 0)
     grid = backlog.grid(first, min(south + halo, frame.rows))
     band = Band { grid, north: north - first, south: south - first, offset: first * stride }
-    smooth_into(band.grid, rules.passes, band.north, edit out)
+    specks = smooth_band(band, rules, edit out)
     runs = band.low_runs(rules.canopy_height)
     patches = band.patches(runs.open, rules.min_gap_cells, (run, heights) => {
       out[run.start - frame.cell(-1, north)..][..heights.size].copy_from(heights)
     })
 
-    (patches, if rules.lists_missing { runs.missing } else { [] })
+    (patches, if rules.lists_missing { without(take runs.missing, specks) } else { [] }, specks)
   })
 
-  for (patches, missing) in take found {
+  for (patches, missing, specks) in take found {
     @missing.extend(missing)
+    @speck_count += specks.size
     @joiner.add(patches, (run, heights) => {
       @grid.heights[run.start - offset..run.end - offset].copy_from(heights)
     })
   }
+}
+
+// Fills `out` with the band's smoothed rows. Returns the specks that were filled in those rows, as
+// cells of the whole map.
+fn smooth_band(band: Band, rules: Rules, edit out: [Height]) -> List<Cell> {
+  if not rules.fills_specks {
+    smooth_into(band.grid, rules.passes, band.north, edit out)
+    return []
+  }
+
+  filled = fill_specks(band.grid)
+  smooth_into(filled.grid, rules.passes, band.north, edit out)
+  (start, end) = (band.grid.frame.cell(0, band.north), band.grid.frame.cell(0, band.south))
+  filled.specks.filter(cell => start <= cell < end).map(cell => cell + band.offset)
+}
+
+// Cuts the cells out of the runs that have them. Both are in reading order.
+fn without(take runs: List<Run>, cells: [Cell]) -> List<Run> {
+  if cells.is_empty() { return runs }
+
+  var rest = List<Run>(), next = 0
+  for run in runs {
+    var start = run.start
+    while next < cells.size and cells[next] < run.end {
+      if start < cells[next] { rest.push(Run { start, end: cells[next] }) }
+      start = cells[next] + 1
+      next += 1
+    }
+
+    if start < run.end { rest.push(Run { start, end: run.end }) }
+  }
+
+  rest
 }
 
 fn Surface.make_room(edit self, end_row: Int) {
