@@ -33,6 +33,7 @@ data Options {
   tall: HeightOption = 30,  // mark trees of at least this height as tall
   canopy_height: HeightOption = 5,  // anything lower is open ground
   min_gap: Size = 10,  // the smallest gap, in square meters
+  fill_specks: Bool,  // give a cell with no data the mean of its neighbors, if six are measured
   smooth: Size = 1,  // how many times to smooth the heights
   window_base: HeightOption = 1,  // a search window's radius, before the part for height
   window_slope: Percent = 10,  // how much of a tree's height is added to that radius
@@ -49,6 +50,7 @@ Options is cli.Cli {
   tall as "--tall METERS"
   canopy_height as "--canopy-height METERS"
   min_gap as "--min-gap AREA"
+  fill_specks as "--fill-specks"
   smooth as "--smooth PASSES"
   window_base as "--window-base METERS"
   window_slope as "--window-slope PERCENT"
@@ -67,6 +69,7 @@ fn Options.settings(self) -> Settings {
     crown_floor: @crown_floor,
     min_gap_area: @min_gap,
     nest_reach: F64(@nest_reach.units) / 100.0,
+    fills_specks: @fill_specks,
   }
 }
 

@@ -537,3 +537,190 @@ test "an odd name or a negative point keeps its cell, and can't run as a formula
     expect rows[5].join("|") == "|||||nest|far|-5|-0.5||||||off map||POINT (-5 -0.5)"
   })
 }
+
+// ## Specks
+
+const speck_map = """
+  ncols 7
+  nrows 7
+  xllcorner 0
+  yllcorner 0
+  cellsize 1
+  NODATA_value -9999
+  0 0 0 0 0 0 0
+  0 20 22 24 22 20 0
+  0 22 27 -9999 27 22 0
+  0 24 29 32 29 24 0
+  0 22 27 29 27 22 0
+  0 20 22 24 22 20 0
+  0 0 0 0 0 0 0
+  """
+
+test "a filled speck adds to its crown, and no longer marks it as edge" with scenarios {
+  filled = """
+    Map of 7 by 7 cells of 1 m: 1 tree (1 tall), 1 gap, 1 speck filled
+
+    tree     x     y  height m  crown m²  notes
+       1  3.50  3.50     32.00     25.00  tall
+
+    gap     x     y  area m²  notes
+      1  3.50  6.50    24.00  edge
+
+    """
+  unfilled = """
+    Map of 7 by 7 cells of 1 m: 1 tree (1 tall), 1 gap
+
+    tree     x     y  height m  crown m²  notes
+       1  3.50  3.50     32.00     24.00  tall, edge
+
+    gap     x     y  area m²  notes
+      1  3.50  6.50    24.00  edge
+
+    """
+  with_nests(speck_map, "", "", () => {
+    expect run_command("map.asc --fill-specks --smooth 0") == CommandResult { stdout: filled }
+    expect run_command("map.asc --smooth 0") == CommandResult { stdout: unfilled }
+  })
+}
+
+test "half a centimeter rounds up, and a speck can be a top" with scenarios {
+  map = """
+    ncols 5
+    nrows 5
+    xllcorner 0
+    yllcorner 0
+    cellsize 1
+    NODATA_value -9999
+    15 15 15 15 15
+    15 20.01 20 20.01 15
+    15 20 nan 20 15
+    15 20.01 20 20.01 15
+    15 15 15 15 15
+    """
+  stdout = """
+    Map of 5 by 5 cells of 1 m: 1 tree (0 tall), 0 gaps, 1 speck filled
+
+    tree     x     y  height m  crown m²  notes
+       1  2.50  2.50     20.01     25.00  edge
+
+    """
+  with_nests(map, "", "", () => {
+    expect run_command("map.asc --smooth 0 --fill-specks") == CommandResult { stdout }
+  })
+}
+
+test "a line is only warned of the cells that weren't filled" with scenarios {
+  map = """
+    ncols 14
+    nrows 6
+    xllcorner 0
+    yllcorner 0
+    cellsize 1
+    NODATA_value -9999
+    20 20 20 -9999 20 20 20 20 20 20 20 20 20 20
+    20 20 20 20 20 20 20 20 20 20 20 20 20 20
+    20 -9999 -9999 -9999 20 -9999 -9999 20 20 -9999 -9999 -9999 -9999 20
+    20 20 20 20 20 -9999 -9999 20 20 20 -9999 20 20 20
+    20 20 20 20 20 20 20 20 20 20 20 20 20 20
+    20 20 20 20 20 20 25 20 20 20 20 20 20 20
+    """
+  stdout = """
+    Map of 14 by 6 cells of 1 m: 1 tree (0 tall), 0 gaps, 5 specks filled
+
+    Line A, 10.0 m long: 1 tree (0 tall), 0 gaps
+    Warning: the map has no data for 7.00 m² near this line
+
+    along m  offset m  tree     x     y  height m  crown m²  notes
+        4.5     1.9 R     1  6.50  0.50     25.00     76.00  edge
+
+    """
+  with_nests(map, "", "line,x,y\nA,2,2.4\nA,12,2.4\n", () => {
+    expect run_command("map.asc lines.csv --fill-specks --smooth 0 --distance 2 --window-base 20")
+      == CommandResult { stdout }
+  })
+}
+
+test "a nest on a filled speck has its tree, and CSV has the same columns" with scenarios {
+  text = """
+    Map of 7 by 7 cells of 1 m: 1 tree (0 tall), 1 gap, 1 speck filled
+
+    Line A, 5.0 m long: 1 tree (0 tall), 1 gap
+
+    along m  offset m  tree     x     y  height m  crown m²  notes
+        2.5     0.0       1  3.50  3.50     28.94     21.00
+
+    along m  offset m  gap     x     y  area m²  notes
+    0.0-5.0     0.5 R    1  3.50  6.50    24.00  edge
+
+    Nests: 1 (200.0 per km). Nest trees: 1 (0 tall)
+
+    along m  offset m     x     y     place  tree  height m  crown m²  nest
+        2.4     0.9 L  3.40  4.40  in crown     1     28.94     21.00  K1
+
+    """
+  rows = """
+    line,along_m,along_end_m,offset_m,side,kind,id,x,y,height_m,area_m2,is_tall,is_at_edge,tree_id,place,nest_count,wkt
+    A,2.50,,0.00,,tree,1,3.5,3.5,28.94,21.00,false,false,,,1,POINT (3.5 3.5)
+    A,0.00,5.00,0.50,right,gap,1,3.5,6.5,,24.00,,true,,,,"POLYGON ((0 0, 7 0, 7 7, 0 7, 0 0), (6 1, 1 1, 1 6, 6 6, 6 1))"
+    A,2.40,,0.90,left,nest,K1,3.4,4.4,28.94,21.00,false,false,1,in crown,,POINT (3.4 4.4)
+
+    """
+  with_nests(speck_map, "nest,x,y\nK1,3.4,4.4\n", "line,x,y\nA,1,3.5\nA,6,3.5\n", () => {
+    expect run_command("map.asc lines.csv --fill-specks --distance 1 --nests nests.csv")
+      == CommandResult { stdout: text }
+    expect run_command(
+      "--fill-specks map.asc lines.csv --distance 1 --nests nests.csv --format csv"
+    ) == CommandResult { stdout: rows }
+  })
+}
+
+test "a cell on the rim isn't filled, and the count is still given" with scenarios {
+  map = """
+    ncols 3
+    nrows 3
+    xllcorner 0
+    yllcorner 0
+    cellsize 1
+    NODATA_value -9999
+    -9999 10 10
+    10 12 10
+    10 10 10
+    """
+  stdout = """
+    Map of 3 by 3 cells of 1 m: 1 tree (0 tall), 0 gaps, 0 specks filled
+
+    tree     x     y  height m  crown m²  notes
+       1  1.50  1.50     12.00      8.00  edge
+
+    """
+  with_nests(map, "", "", () => {
+    expect run_command("map.asc --fill-specks --smooth 0") == CommandResult { stdout }
+  })
+}
+
+test "a large count of specks has commas" with scenarios {
+  rows = ["9 ", "nan ", "9 "].map(word => word.repeat(1252)).join("")
+  with_nests("ncols 1252 nrows 3 xllcorner 0 yllcorner 0 cellsize 1\n{rows}", "", "", () => {
+    expect run_command("map.asc --fill-specks").stdout
+      .lines()[0]
+      .ends_with(" 0 gaps, 1,250 specks filled")
+  })
+}
+
+test "a filled speck in a clearing is still no part of the gap" with scenarios {
+  map = """
+    ncols 5 nrows 5 xllcorner 0 yllcorner 0 cellsize 1
+    20 20  20 20 20
+    20  1   1  1 20
+    20  1 nan  1 20
+    20  1   1  1 20
+    20 20  20 20 20
+    """
+  with_nests(map, "nest,x,y\na,2.5,2.5\n", "", () => {
+    command = "map.asc --fill-specks --min-gap 8 --nests nests.csv --nest-reach 0 --format csv"
+    expect run_command(command).stdout.lines().last_items(2) == [
+      `,,,,,gap,1,2.5,3.5,,8.00,,true,,,,"POLYGON ((1 1, 4 1, 4 4, 1 4, 1 1), (3 2, 2 2, 2 3, 3 3, 3 2))"`,
+      ",,,,,nest,a,2.5,2.5,,,,,,no crown,,POINT (2.5 2.5)",
+    ]
+  })
+}

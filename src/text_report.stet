@@ -19,7 +19,9 @@ pub fn write_report(
 ) {
   frame = forest.frame
   add("Map of {frame.columns} by {frame.rows} cells of {frame.cell_size} m: ")
-  add("{counts(forest.tree_count, forest.tall_count, forest.gaps.size)}\n")
+  add(counts(forest.tree_count, forest.tall_count, forest.gaps.size))
+  if forest.speck_count is some(count) { add(", {count.with_noun("speck", "specks")} filled") }
+  add("\n")
   if surveys.is_empty() { add(whole_map(forest, tall_height)) }
 
   for first in 0..surveys.size by 32 {
