@@ -332,3 +332,9 @@ test "a speck neither joins two pits into a gap, nor makes one large enough" {
   forest = forest_of(map, Settings { ..filling, canopy_height: 2000, min_gap_area: 9 })
   expect forest.speck_count == 1 and forest.gaps.is_empty()
 }
+
+test "smoothing doesn't raise a speck in a clearing into a tree" {
+  map = drawn("4444444 4444444 4400044 440?044 4400044 4444444 4444444")
+  settings = Settings { ..filling, smoothing_passes: each(0..5) }
+  expect not scan_to_the_end(map, settings).top_places().has((3, 3))
+}

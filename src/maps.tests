@@ -118,8 +118,16 @@ pub fn surface_of(
   canopy_height: Level,
   min_cells: Int,
   band_rows: Size = 3,
+  fills_specks: Bool = false,
 ) -> (Grid, List<Gap>) {
-  rules = surface.Rules { passes, canopy_height, min_gap_cells: min_cells, lists_missing: false }
+  rules = surface.Rules {
+    passes,
+    canopy_height,
+    min_gap_cells: min_cells,
+    lists_missing: false,
+    fills_specks,
+  }
+
   var made = surface.Surface(map.frame, rules)
   made.extend(backlog_of(map), map.frame.rows, band_rows)
   (copy made.grid, made.finish().0)

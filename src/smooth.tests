@@ -1,5 +1,6 @@
 import random
 import ./maps { Recipe, drawn, gap_places, map_by, places, surface_of }
+import ./plain
 
 // With no canopy height, there are no gaps.
 fn smooth(map: Grid, passes: Size) -> Grid { surface_of(map, passes, 0, 0).0 }
@@ -78,4 +79,24 @@ test "wide rows match a plain mean too" (seed: u32) {
   })
 
   expect smooth(map, 1) == plain_smooth(map)
+}
+
+test "specks are smoothed like other cells, except for a low one beside a gap" (recipe: Recipe) {
+  var rng = random.new(recipe.seed)
+  map = Recipe { ..recipe, has_holes: true }.map()
+  (passes, min_cells, by_hand) = (rng.below(4), rng.below(30), plain.filled(map))
+  (surface, gaps) = surface_of(map, passes, 2500, min_cells, rng.between(1, 5), fills_specks: true)
+  in_gaps = Set.of(gaps.flat_map(gap => gap_places(map.frame, gap)))
+
+  var expected = copy by_hand
+  for _ in 0..passes { expected = plain_smooth(expected) }
+  for (x, y) in places(map.frame) {
+    is_low_speck = map.at(x, y) == no_data and by_hand.at(x, y) < 2500
+    is_beside_gap = [(x, y - 1), (x - 1, y), (x + 1, y), (x, y + 1)].any(side => in_gaps.has(side))
+    if in_gaps.has((x, y)) or (is_low_speck and is_beside_gap) {
+      expected.heights[map.frame.cell(x, y)] = by_hand.at(x, y)
+    }
+  }
+
+  expect surface == expected
 }
