@@ -288,9 +288,12 @@ pub inline fn has_higher(heights: [Height], start: Size, end: Size, limit: Heigh
 // Whether any of `heights[start..end]` has no data. It loads past the run's end in the same way.
 pub inline fn has_no_data(heights: [Height], start: Size, end: Size) -> Bool {
   require start <= end <= heights.size
+  claim result or every cell in start..end { heights[cell] != no_data }
 
   var at = start
   while at < end and at + lanes <= heights.size {
+    invariant every cell in start..at { heights[cell] != no_data }
+
     missing = masks.bitmask_x16(k => heights[at + k] == no_data)
     if missing != 0 { return at + masks.first_set_bit(missing) < end }
     at += lanes
