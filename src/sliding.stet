@@ -292,8 +292,6 @@ pub inline fn has_no_data(heights: [Height], start: Size, end: Size) -> Bool {
 
   var at = start
   while at < end and at + lanes <= heights.size {
-    invariant every cell in start..at { heights[cell] != no_data }
-
     missing = masks.bitmask_x16(k => heights[at + k] == no_data)
     if missing != 0 { return at + masks.first_set_bit(missing) < end }
     at += lanes

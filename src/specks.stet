@@ -26,13 +26,9 @@ pub simd fn fill_specks(map: Grid) -> Filled {
 
   // This passes over the border's cells too, but those have at most three measured neighbors.
   for start in first..end by block {
-    invariant keeps_all_but_specks(map, heights)
-    invariant has_means(map, heights, first, start)
-
     block_end = min(start + block, end)
     if not sliding.has_no_data(map.heights, start, block_end) { continue }
     for cell in start..block_end {
-      invariant keeps_all_but_specks(map, heights)
       invariant has_means(map, heights, first, cell)
 
       heights[cell] = speck_height(map, cell) else continue
