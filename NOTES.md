@@ -78,8 +78,8 @@
 
 ### Specks, with `--fill-specks`
 - A speck is a cell with no data that has measured heights in at least six of its eight neighbors. One
-  that's off the map isn't measured, and neither is another speck. So a straight line of missing cells,
-  one cell wide, is filled however long it is.
+  that's off the map isn't measured, and neither is another speck. So a lone row or column of missing
+  cells is filled however long it is, except on the map's rim.
 - A speck gets the mean of its measured neighbors as they were read, in whole centimeters, and half a
   centimeter rounds up.
 - A filled speck has data for smoothing, treetops, crowns and their `edge` marks, a line's warning and

@@ -59,6 +59,11 @@ are the different trees of those nests. In CSV, each nest has a row of kind `nes
 and its tree's height, area, and tall and edge marks. The columns `tree_id` and `place` are for nests,
 and `nest_count` is for trees. NOTES.md has the rules for borders and ties.
 
+With `--fill-specks`, the text report's first line ends with a count for the whole map, such as
+`, 1,250 specks filled`. A filled speck can add to a crown or be its top. It doesn't mark a crown as
+`edge`, count toward a line's warning, or place a nest as `no data`. Gaps stay as they were measured, so
+a speck is never part of one, and still marks one that it touches as `edge`.
+
 The exit code is 1 if a file's contents are wrong, and 2 for a wrong option, an unreadable file, a map
 that's overwritten while it's read, or output that can't be written.
 
@@ -67,6 +72,7 @@ that's overwritten while it's read, or output that can't be written.
 | Step | Options, with their defaults |
 |-|-|
 | A gap is cells lower than the canopy that are joined by their sides. | `--canopy-height 5` (m), `--min-gap 10` (m²) |
+| If asked, a speck is given the mean of its measured neighbors. A speck is a cell with no data that has at least six of them. | `--fill-specks` (off) |
 | Heights outside the gaps are smoothed by a weighted 3 by 3 mean. | `--smooth 1` (passes) |
 | A treetop is a canopy cell with no higher cell in a circle around it, whose radius grows with its height. A flat top is one tree. | `--window-base 1` (m), plus `--window-slope 10` (% of the height) |
 | Crowns grow downhill, highest cells first, until they meet or reach their floor. | `--crown-floor 50` (% of the height) |
@@ -87,6 +93,8 @@ cache. `python3 bench/time.py FOLDER PROGRAM` makes the maps and times them.
 | 0.5 m cells, 20 digits, 4 GB | 100 lines of 2 km, as text | 0.9 s | 90 MB |
 
 5,000 nests all over the map add about half to the time of a report on lines, and a few MB.
+`--fill-specks` adds about 0.1 s if 1% of the cells are blank, and about 0.5 s if a fifth or all are.
+It can double the time for a map that's riddled with gaps.
 
 A file is scanned in strips, and only the crowns that are listed are grown, with the ground around
 each nest. So nests that are dense all over a map take about as long as listing all of it. If a crown,
@@ -116,6 +124,8 @@ A large map is searched in strips of rows, and its crowns are grown in plots of 
 - **No window, and no flat of more than eight cells, reaches beyond the rows** that the search was
   told are ready.
 - **No two crowns in one plot count the same cell.**
+- **In the rows that it's given, filling changes no measured height,** and gives a height to nothing but
+  a speck. Each speck gets the mean of its measured neighbors, and half a centimeter rounds up.
 - **A map is read only once from a pipe, and at most 15 times from a file.**
 - **Each nest is put in exactly one list:** a line's, or that of the nests near no line.
 
@@ -124,6 +134,8 @@ The proofs stop there. These are only tested:
 - That the strips together give the whole map's tops, and that the report prints each in its place.
 - That crowns of different plots never share a cell, and that a crown runs downhill and gets all the
   cells that it should.
+- That filling is given enough rows around each band, the count of specks, how their heights are used,
+  and that filling changes no gap.
 - Each nest's place and tree, which line it counts for, its order there, that the reports print each
   list whole, and that nests change nothing else.
 - Everything about gaps and survey lines, and that a run comes to an end.
@@ -137,9 +149,10 @@ The proofs stop there. These are only tested:
   that are exactly at the distance, equally near two legs, or beyond a bend or a turning point.
 - Each nest's place and tree, against a look at every cell of the whole map's flood, and its line,
   against the model in whole numbers. Many of the nests are on a border, at the reach or in a tie.
+- Filling specks in strips, against a map that's filled by hand, and the gaps against those without it.
 - Reading heights with vector code, smoothing, the gaps, their outlines, and how numbers are written.
 - A search and a flood in Python check the built program's tops, crowns and nests, with its real
-  vector code.
+  vector code. So does a map whose specks were filled in Python.
 
 Refusing damaged files and the reports' layout are tested by examples. A simulation overwrites each
 input file at each point in a run, and checks that no report mixes old and new. Indexes and arithmetic
