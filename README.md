@@ -113,31 +113,34 @@ that size takes about 260 MB.
 | One gap in 0.5 m cells, with 200,000 GPS points and a `--distance` of 25 or 200 | 5 s, or over a minute |
 
 ## What's proved and what's tested
-A large map is searched in strips of rows, and its crowns are grown in plots of about 512 by 512 cells.
+A map is worked through in parts. Specks are filled and tops are found in strips of rows. Crowns are
+grown in plots of about 512 by 512 cells, and a crown that's too wide for its plot is grown again in a
+larger one. The proofs about specks, tops and crowns are each about one strip or one plot.
 
 **Proved,** unless the program stops with an error:
-- **In each strip, the tops match a plain search** of the smoothed heights. Each top is a canopy cell
-  with no higher cell in its window, and each flat that has any such cell gets exactly one top, nearest
-  its middle.
+- **The tops match a plain search** of the smoothed heights. Each top is a canopy cell with no higher
+  cell in its window. Level cells that touch get exactly one top if any of them qualifies: the
+  qualifying cell that's nearest their middle.
 - **A window** is its circle, with the rim and the eight neighboring cells, and a taller tree's is
   never narrower.
-- **No window, and no flat of more than eight cells, reaches beyond the rows** that the search was
-  told are ready.
+- **A top isn't judged from unfinished rows.** Its window stays within the rows that are marked as
+  ready, and so does a flat top of more than eight cells.
 - **No two crowns in one plot count the same cell.**
-- **In the rows that it's given, filling changes no measured height,** and gives a height to nothing but
-  a speck. Each speck gets the mean of its measured neighbors, and half a centimeter rounds up.
+- **Filling changes no measured height,** and gives a height to nothing but a speck. Each speck gets
+  the mean of its measured neighbors, and half a centimeter rounds up.
 - **A map is read only once from a pipe, and at most 15 times from a file.**
-- **Each nest is put in exactly one list:** a line's, or that of the nests near no line.
+- **Each nest that was read is put in exactly one list:** a line's, or that of the nests near no line.
 
 The proofs stop there. These are only tested:
-- Reading the map and the options, smoothing, and working out which rows are ready.
-- That the strips together give the whole map's tops, and that the report prints each in its place.
-- That crowns of different plots never share a cell, and that a crown runs downhill and gets all the
-  cells that it should.
-- That filling is given enough rows around each band, the count of specks, how their heights are used,
-  and that filling changes no gap.
-- Each nest's place and tree, which line it counts for, its order there, that the reports print each
-  list whole, and that nests change nothing else.
+- Reading the map, the lines, the nests and the options, and smoothing.
+- That the parts add up to the whole map: each strip has the rows that it needs around it, only finished
+  rows are marked as ready, and crowns of different plots never share a cell.
+- That a crown runs downhill and gets all the cells that it should, and its `edge` mark.
+- That a cell on the map's rim is never filled, the count of specks, how their heights are used, and
+  that filling changes no gap.
+- Each nest's place and tree, which line it counts for, its order there, and that nests change nothing
+  else.
+- That the reports print every tree and nest that they should, with the right numbers.
 - Everything about gaps and survey lines, and that a run comes to an end.
 
 **Tested** on drawn and generated maps, against slow and plain versions:
