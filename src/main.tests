@@ -724,3 +724,54 @@ test "a filled speck in a clearing is still no part of the gap" with scenarios {
     ]
   })
 }
+
+// ## Smoothing by the cell size
+
+const rough_map = """
+  ncols 13
+  nrows 11
+  xllcorner 0
+  yllcorner 0
+  cellsize 0.1
+  27.59 28.37 27.99 28.92 29.58 29.29 30.25 28.25 28.89 28.08 27.73 27.85 27.74
+  28.26 28.77 30.51 29.69 27.92 29.48 28.86 28.91 30.24 28.82 27.16 28.61 27.69
+  27.26 27.90 28.50 29.26 29.14 29.66 31.11 28.96 28.83 29.08 29.88 28.08 29.35
+  27.35 28.01 29.16 28.79 29.19 30.16 30.42 29.89 29.46 30.56 29.52 28.65 29.37
+  27.80 29.09 29.85 29.59 29.34 30.20 29.53 29.44 28.98 30.64 28.88 29.88 28.82
+  28.35 29.53 29.58 29.75 28.74 30.02 30.72 30.35 30.64 30.83 29.69 30.58 27.35
+  28.33 26.94 29.98 29.68 31.15 29.63 28.34 30.94 28.73 28.59 29.18 29.46 28.11
+  28.55 27.34 30.58 29.43 29.78 30.27 29.98 29.96 28.94 29.39 29.55 29.67 28.30
+  28.27 28.91 29.46 29.45 29.28 29.19 30.54 29.84 29.50 32.06 29.71 29.32 28.32
+  27.11 29.27 28.65 29.04 30.02 30.13 29.55 29.33 30.88 29.46 27.90 28.96 28.04
+  27.59 28.55 28.55 30.24 29.00 29.16 29.93 28.51 29.65 28.59 29.31 27.32 27.90
+  """
+
+test "a fine map is smoothed more, unless the passes are given" with scenarios {
+  five_passes = """
+    Map of 13 by 11 cells of 0.1 m: 1 tree (0 tall), 0 gaps
+
+    tree     x     y  height m  crown m²  notes
+       1  0.65  0.55     29.82      1.43  edge
+
+    """
+  one_pass = """
+    Map of 13 by 11 cells of 0.1 m: 1 tree (1 tall), 0 gaps
+
+    tree     x     y  height m  crown m²  notes
+       1  0.95  0.25     30.10      0.68  tall, edge
+
+    """
+  two_passes = """
+    Map of 13 by 11 cells of 0.2 m: 1 tree (0 tall), 0 gaps
+
+    tree     x     y  height m  crown m²  notes
+       1  1.30  1.30     29.93      5.64  edge
+
+    """
+  with_nests(rough_map, "", "", () => {
+    expect run_command("map.asc") == CommandResult { stdout: five_passes }
+    expect run_command("map.asc --smooth 1") == CommandResult { stdout: one_pass }
+    expect run_command("-", input: rough_map.replace("cellsize 0.1", "cellsize 0.2"))
+      == CommandResult { stdout: two_passes }
+  })
+}
