@@ -1,5 +1,7 @@
 // These tests run the real main on a simulated machine.
 import csv
+import math { pi }
+import random
 import sim
 import tasks
 import server/scenarios { CommandResult, run_command }
@@ -774,4 +776,63 @@ test "a fine map is smoothed more, unless the passes are given" with scenarios {
     expect run_command("-", input: rough_map.replace("cellsize 0.1", "cellsize 0.2"))
       == CommandResult { stdout: two_passes }
   })
+}
+
+type CellCentimeters = Int where 4 <= it <= 100
+
+test "a rough tree keeps its crown in cells of any size" (size: CellCentimeters, seed: u32)
+    with scenarios {
+  // It's a dome like the demo forest's, 8 m wide, on open ground.
+  (cell, side, radius) = (F64(size) / 100.0, 800.ceil_div(size), 4.0)
+  var rng = random.new(seed)
+  var map = "ncols {side} nrows {side} xllcorner 0 yllcorner 0 cellsize {cell}\n"
+  for n in 0..side * side {
+    (x, y) = ((F64(n % side) + 0.5) * cell, (F64(n / side) + 0.5) * cell)
+    out = (x - radius).hypot(y - radius) / radius
+    height = if out <= 1.0 { 40.0 - 12.0 * out * out } else { 1.0 }
+    map.add("{(height + 0.5 * rng.normal()).to_fixed(2)} ")
+  }
+
+  with_nests(map, "", "", () => {
+    trees =
+      csv.rows(run_command("map.asc --format csv").stdout, ',').filter(row => row[5] == "tree")
+    area = trees.sum(row => row[10].to_float() else panic("an area is a number"))
+    expect area >= 0.8 * pi * radius * radius
+  })
+}
+
+test "the default passes are the whole cells in half a meter, from 1 to 50" with scenarios {
+  (cell_size, passes) = each(
+    ("30", 1),
+    ("1", 1),
+    ("0.5", 1),
+    ("0.3", 1),
+    ("0.2500006", 1),
+    ("0.2500004", 2),
+    ("0.25", 2),
+    ("0.166667", 2),  // Three of these are a whole micrometer too long.
+    ("0.1666667", 3),
+    ("0.1000003", 4),
+    ("0.10000000149011612", 5),
+    ("0.1", 5),
+    ("0.09999999", 5),
+    ("0.03", 16),
+    ("0.0101", 49),
+    ("0.01", 50),
+    ("0.001", 50),
+  )
+
+  // Each pass lowers this map's peak.
+  heights = "5 ".repeat(220) + "320" + " 5".repeat(220)
+  with_nests(
+    "ncols 21 nrows 21 xllcorner 0 yllcorner 0 cellsize {cell_size}\n{heights}",
+    "",
+    "",
+    () => {
+      report = run_command("map.asc")
+      for given in passes - 1..=passes + 1 {
+        expect (run_command("map.asc --smooth {given}") == report) == (given == passes)
+      }
+    },
+  )
 }
