@@ -27,6 +27,8 @@
 - A map needn't end with a newline, so one that's cut short inside its very last height is accepted.
 - A cell has no data if it's `nan` or the header's `NODATA_value`, which is -9999 if it's left out.
 - A cell size below 1 mm is refused, since such a map is surely in degrees.
+- For the default `--smooth`, cells fit in half a meter if together they're less than a micrometer
+  too long. So cells of 0.1666667 m get 3 passes, and cells of 0.166667 m get 2.
 - In smoothing, a neighbor that has no data or is off the map counts as level with the middle cell.
 - Gaps are found in the measured heights. Tops, crowns and the trees' reported heights use the
   smoothed ones, so a sharp top reads a little low unless `--smooth` is 0.

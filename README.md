@@ -73,12 +73,16 @@ that's overwritten while it's read, or output that can't be written.
 |-|-|
 | A gap is cells lower than the canopy that are joined by their sides. | `--canopy-height 5` (m), `--min-gap 10` (m²) |
 | If asked, a speck is given the mean of its measured neighbors. A speck is a cell with no data that has at least six of them. | `--fill-specks` (off) |
-| Heights outside the gaps are smoothed by a weighted 3 by 3 mean. | `--smooth 1` (passes) |
+| Heights outside the gaps are smoothed by a weighted 3 by 3 mean. | `--smooth` (passes, by the cell size) |
 | A treetop is a canopy cell with no higher cell in a circle around it, whose radius grows with its height. A flat top is one tree. | `--window-base 1` (m), plus `--window-slope 10` (% of the height) |
 | Crowns grow downhill, highest cells first, until they meet or reach their floor. | `--crown-floor 50` (% of the height) |
 | Trees and gaps near each line are listed, and tall trees are marked. | `--distance 25` (m), `--tall 30` (m) |
 | A nest's tree is the one whose crown it's in, or else the nearest crown within reach. | `--nest-reach 3` (m, up to 100) |
 | A nest counts for the nearest line that it's near. | `--distance 25` (m) |
+
+Unless `--smooth` is given, the number of passes is the number of whole cells that fit in half a meter,
+but at least 1 and at most 50. So cells of 1 m or 0.3 m get 1 pass, 0.25 m gets 2, and 0.1 m gets 5.
+With too few passes, the bumps on a fine map fence its crowns in, and they come out far too small.
 
 The defaults haven't been calibrated on field data, so try them on a plot that you know.
 

@@ -8,10 +8,11 @@ import ./ascii_grid
 import ./census { Census, take_census }
 import ./csv_report
 import ./forest { Forest, Pace, Scan, Settings }
-import ./grid { Frame, Point, TooFewRows }
+import ./grid { CellSize, Frame, Point, TooFewRows }
 import ./lines { Line, parse_lines }
 import ./map_reader { MapReader }
 import ./nests { Nest, parse_nests }
+import ./smooth { default_passes }
 import ./strips { Strips }
 import ./survey { Survey, survey_lines }
 import ./text_report
@@ -34,7 +35,9 @@ data Options {
   canopy_height: HeightOption = 5,  // anything lower is open ground
   min_gap: Size = 10,  // the smallest gap, in square meters
   fill_specks: Bool,  // give a cell with no data the mean of its neighbors, if six are measured
-  smooth: Size = 1,  // how many times to smooth the heights
+  // how many times to smooth the heights. The default is the number of
+  // whole cells that fit in half a meter, from 1 to 50, but any count can be given
+  smooth: Size?,
   window_base: HeightOption = 1,  // a search window's radius, before the part for height
   window_slope: Percent = 10,  // how much of a tree's height is added to that radius
   crown_floor: Percent = 50,  // a crown ends below this much of its tree's height
@@ -59,9 +62,9 @@ Options is cli.Cli {
   nest_reach as "--nest-reach METERS"
 }
 
-fn Options.settings(self) -> Settings {
+fn Options.settings(self, cell_size: CellSize) -> Settings {
   Settings {
-    smoothing_passes: @smooth,
+    smoothing_passes: @smooth else default_passes(cell_size),
     window_base: @window_base.units,
     window_slope: @window_slope,
     canopy_height: @canopy_height.units,
@@ -124,7 +127,7 @@ fn survey_map(
   var reader = MapReader.open(options.heights.path())
   var strips = Strips(reader.frame(), lines, F64(options.distance.units) / 100.0)
   points = if nests is some(all) { all.map(nest => nest.point) } else { [] }
-  forest = read_forest(edit reader, edit strips, options.settings(), points)
+  forest = read_forest(edit reader, edit strips, options.settings(strips.frame.cell_size), points)
   surveys = survey_lines(forest, strips)
   census = nests.map(all => take_census(all, forest.nest_places, strips))
   (forest, surveys, census)

@@ -1,7 +1,14 @@
 // Smooths a map, so that a branch or a pit between the leaves doesn't look like a tree or a valley.
 import masks
 import cpu/simd512
-import ./grid { Grid, Height, no_data }
+import ./grid { CellSize, Grid, Height, no_data }
+
+// Finer cells show more bumps, which would fence a crown in. So there's a pass for each whole cell
+// that fits in half a meter, or overshoots it by less than a micrometer.
+pub fn default_passes(cell_size: CellSize) -> Size {
+  picometers = (cell_size * 1e12).round().to_int() else panic("a cell's size is finite")
+  (500_000_999_999 / picometers).clamp(1, 50)
+}
 
 // Each pass replaces every height with a weighted mean of the 3 by 3 cells around it:
 //
