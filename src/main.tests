@@ -836,3 +836,47 @@ test "the default passes are the whole cells in half a meter, from 1 to 50" with
     },
   )
 }
+
+// ## Repeated lines
+
+const low_map = """
+  ncols 6
+  nrows 4
+  xllcorner 0
+  yllcorner 0
+  cellsize 1
+  20 22 24 22 20 18
+  22 28 32 28 22 18
+  20 22 24 22 20 18
+  18 18 18 18 18 18
+  """
+
+test "a line that's in the file twice exits with 1" with scenarios {
+  lines = "line,x,y\nRiver,1,1\nRidge,1,2\nRidge,5,2\nRiver,5,1\nRidge,1.0,2.00\nRidge,5,2\n"
+  stderr =
+    "treetops: lines.csv: line Ridge is repeated: its rows give the same walk more than once\n"
+  with_nests(low_map, "", lines, () => {
+    expect run_command("map.asc lines.csv") == CommandResult { exit_code: 1, stderr }
+  })
+}
+
+test "a line may be walked out and back, or repeat in part" with scenarios {
+  lines = "line,x,y\nBack,1,2\nBack,5,2\nBack,1,2\nPart,1,2\nPart,5,2\nPart,1,2\nPart,5,2\nPart,5,3"
+  stdout = """
+    Map of 6 by 4 cells of 1 m: 1 tree (1 tall), 0 gaps
+
+    Line Back, 8.0 m long: 1 tree (1 tall), 0 gaps
+
+    along m  offset m  tree     x     y  height m  crown m²  notes
+        1.5     0.5 L     1  2.50  2.50     32.00     24.00  tall, edge
+
+    Line Part, 13.0 m long: 1 tree (1 tall), 0 gaps
+
+    along m  offset m  tree     x     y  height m  crown m²  notes
+        1.5     0.5 L     1  2.50  2.50     32.00     24.00  tall, edge
+
+    """
+  with_nests(low_map, "", lines, () => {
+    expect run_command("map.asc lines.csv --smooth 0 --distance 1") == CommandResult { stdout }
+  })
+}
