@@ -49,3 +49,51 @@ test "a file reads the same in parts" (size: u8, changes: List<(u8, u8)>) {
 test "beside a leg, the offset needs no root" (across: F64) {
   expect across.is_nan() or across.hypot(0.0) == across.abs()
 }
+
+type Place = a | b | c
+
+// Each place has two spellings, and shares a coordinate with another place.
+fn Place.row(self, line: Str, number: Int) -> Text {
+  spellings = [["0,0", "-0,0.0"], ["0,4", "0e0,4.00"], ["3,4", "+3,0.4e1"]]
+  "{line},{spellings[Int(self)][number % 2]}\n"
+}
+
+test "no line is made longer by giving its rows again" (
+  rows: List<(Bool, Place)>,
+  copies: (u8, u8),
+  part_size: u8,
+) {
+  // Each of two lines has its own number of copies.
+  var once = "line,x,y\n", again = "line,x,y\n"
+  for copy_number in 0..7 {
+    for number, (is_ridge, place) in rows {
+      row = place.row(if is_ridge { "Ridge" } else { "River" }, number + copy_number)
+      if copy_number == 0 { once.add(row) }
+      if copy_number <= (if is_ridge { copies.0 } else { copies.1 }) % 7 { again.add(row) }
+    }
+  }
+
+  lines = parse_lines(again, part_size) catch Problem(_) { return }
+  expect lines.map(line => line.length) == parse_lines(once).map(line => line.length)
+}
+
+test "a short line is refused only if it has no length or is all copies of one run" {
+  for size in 1..=8 {
+    for code in 0..3.pow(size) {
+      places = List.filled_by(size, n => Place.all[code / 3.pow(n) % 3])
+      var text = "line,x,y\n"
+      for number, place in places { text.add(place.row("Ridge", number)) }
+      found = outcome(text, 1000)
+
+      // Only such copies are the same when some rows are moved from the start to the end.
+      word = places.map(place => place.name).join("")
+      if places.all(place => place == places[0]) {
+        expect found == "line Ridge needs at least two different points"
+      } else if word.repeat(2)[1..2 * size - 1].contains(word) {
+        expect found.starts_with("line Ridge is repeated")
+      } else {
+        expect found.starts_with("Ridge [")
+      }
+    }
+  }
+}
