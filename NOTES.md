@@ -57,6 +57,8 @@
 - Trees and gaps are numbered from 1, north to south, so one that's near two lines has one number.
 - Rows with the same line name make one line, even if other rows come between them. A point that
   repeats the one before it is ignored, and a line with no length is refused.
+- Whether a line is repeated is judged from all its own rows, before any point is ignored, so A A B A B
+  is accepted. The points have to be exactly equal as numbers. A A is refused for having no length.
 
 ### Nests
 - Names are trimmed, and a blank or repeated one is refused. A heading alone means no nests, but it

@@ -41,7 +41,10 @@ In the last report, that line's section goes on:
 - **The map** is an Esri ASCII grid (AAIGrid in GDAL and QGIS) of heights above the ground. Heights
   and coordinates are in meters, and cells are square. `-` reads it from standard input.
 - **The lines** are CSV with the columns `line`, `x` and `y`, in the map's coordinates. Each row is a
-  point, in walking order. Without this file, every tree and gap on the map is listed.
+  point, in walking order. Without this file, every tree and gap on the map is listed. A line is refused
+  if all its rows are one run of points given two or more times, such as A B A B. One that's walked out
+  and back, A B A, or that only repeats in part, is accepted. Two visits with different points can't be
+  told from one walk, so they need different names.
 - **The nests,** given by `--nests FILE`, are CSV with the columns `nest`, `x` and `y`. Each needs a
   name of its own.
 

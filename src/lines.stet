@@ -91,7 +91,7 @@ fn Leg.is_retraced_by(self, walk: Direction, length: F64) -> Bool {
 
 pub type Line { pub readonly name: Text, pub readonly legs: List<Leg>, pub readonly length: F64 }
 
-pub type Problem = not_utf8 | no_lines | no_length(Text)
+pub type Problem = not_utf8 | no_lines | no_length(Text) | repeated(Text)
 
 pub Problem is Shown {
   fn text(self) -> Text {
@@ -99,6 +99,7 @@ pub Problem is Shown {
       :not_utf8 => "the file isn't UTF-8 text"
       :no_lines => "there are no survey lines"
       :no_length(name) => "line {name} needs at least two different points"
+      :repeated(name) => "line {name} is repeated: its rows give the same walk more than once"
     }
   }
 }
@@ -155,7 +156,21 @@ pub fn parse_lines(bytes: [u8], part_size: Size = 1 << 15) -> List<Line> {
   text = bytes.utf8() else fail Problem.not_utf8
   points = points_in_parts(text, part_size) else points_in(text)
   if points.is_empty() { fail Problem.no_lines }
-  parallel.map(points.entry_list(), line => Line(line.key, line.value))
+  parallel.map(points.entry_list(), rows => {
+    line = Line(rows.key, rows.value)
+    if is_repeated(rows.value) { fail Problem.repeated(rows.key) }
+    line
+  })
+}
+
+// Whether the points are one run that's given two or more times. Joining the copies would add a leg
+// that nobody walked.
+fn is_repeated(points: [Point]) -> Bool {
+  for run in 1..=points.size / 2 {
+    if points.size % run == 0 and points[run..] == points[..points.size - run] { return true }
+  }
+
+  false
 }
 
 // A heading's capitals and the spaces around it don't matter.
