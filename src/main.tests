@@ -880,3 +880,41 @@ test "a line may be walked out and back, or repeat in part" with scenarios {
     expect run_command("map.asc lines.csv --smooth 0 --distance 1") == CommandResult { stdout }
   })
 }
+
+// ## Repeated options
+
+test "a second file of nests exits with 2" with scenarios {
+  with_nests(low_map, "nest,x,y\nA1,2.5,2.5\n", "", () => {
+    scenarios.write_file("b.csv", "nest,x,y\nB1,3.5,2.5\n")
+    report = run_command("map.asc --nests nests.csv --nests b.csv")
+    expect report.exit_code == 2 and report.stdout == ""
+    expect report.stderr.contains("--nests was given twice")
+  })
+}
+
+test "of the options in the help, only a flag may be given twice" with scenarios {
+  with_nests(low_map, "nest,x,y\n", "", () => {
+    help = run_command("--help").stdout
+    usages = help.lines().filter(line => line.starts_with("  --"))
+    expect usages.size >= 12
+    for usage in usages {
+      (name, kind) = usage.trim().cut_text("  ").0.cut(' ')
+      value = match kind else "" {
+        "" => ""
+        "NAME" => "csv"
+        "FILE" => "nests.csv"
+        else => "2"
+      }
+
+      once = run_command("map.asc {name} {value}")
+      expect once.exit_code == 0
+      if kind is none {
+        expect run_command("{name} map.asc {name}") == once
+        continue
+      }
+
+      twice = run_command("{name}={value} map.asc {name} {value}")
+      expect twice.exit_code == 2 and twice.stderr.contains("{name} was given twice")
+    }
+  })
+}
