@@ -68,7 +68,8 @@ With `--fill-specks`, the text report's first line ends with a count for the who
 a speck is never part of one, and still marks one that it touches as `edge`.
 
 The exit code is 1 if a file's contents are wrong, and 2 for a wrong option, an unreadable file, a map
-that's overwritten while it's read, or output that can't be written.
+that's overwritten while it's read, or output that can't be written. An option that takes a value is
+wrong if it's given twice, so put several teams' nests in one file.
 
 ## What it does
 

@@ -165,7 +165,7 @@ fn report_error(exit_code: u8, message: Str) -> u8 {
 }
 
 fn main() -> u8 {
-  options = cli.read<Options>("treetops") catch e { return cli.report(e) }
+  options = cli.read<Options>("treetops", reject_repeats: true) catch e { return cli.report(e) }
   run(options) catch e {
     return match e {
       BadInput(bad) => report_error(1, "{bad.file}: {bad.reason}")
