@@ -918,3 +918,49 @@ test "of the options in the help, only a flag may be given twice" with scenarios
     }
   })
 }
+
+// ## Missing data that the header doesn't name
+
+test "cells of -50 or lower have no data, and are no gap" with scenarios {
+  map = """
+    ncols 9
+    nrows 5
+    xllcorner 0
+    yllcorner 0
+    cellsize 1
+    NODATA_value -3.4028234663852886e+38
+    20 22 24 22 20 20 1 -49.99 1
+    22 28 32 28 22 20 1 -3 1
+    20 22 24 22 20 20 20 20 20
+    -99 -99 -99 -50 -3.402823e+38 18 18 18 18
+    -99 -99 -99 -32768 -99 18 18 18 18
+    """
+  stdout = """
+    Map of 9 by 5 cells of 1 m: 2 trees (1 tall), 1 gap
+
+    Line A, 5.0 m long: 2 trees (1 tall), 1 gap
+    Warning: the map has no data for 9.00 m² near this line
+
+    along m  offset m  tree     x     y  height m  crown m²  notes
+        0.5     1.1 L     1  2.50  3.50     32.00     19.00  tall, edge
+        5.0     0.5 L     2  7.50  2.50     20.00     10.00  edge
+
+    along m  offset m  gap     x     y  area m²  notes
+    4.5-5.0     1.1 L    1  7.50  4.50     6.00  edge
+
+    """
+  with_nests(map, "", "line,x,y\nA,2,2.4\nA,7,2.4\n", () => {
+    expect run_command("map.asc lines.csv --smooth 0 --distance 2 --min-gap 4")
+      == CommandResult { stdout }
+  })
+}
+
+test "a block of -99 is no gap, and a lone one is a speck" with scenarios {
+  header = "ncols 4 nrows 5 xllcorner 0 yllcorner 0 cellsize 1\n"
+  with_nests(speck_map, "", "", () => {
+    expect run_command("-", input: header + "-99 -99 -99 -99\n".repeat(5)).stdout
+      == "Map of 4 by 5 cells of 1 m: 0 trees (0 tall), 0 gaps\n"
+    expect run_command("- --fill-specks", input: speck_map.replace("27 -9999", "27 -99"))
+      == run_command("map.asc --fill-specks")
+  })
+}
