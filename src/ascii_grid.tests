@@ -1,6 +1,6 @@
 import tasks
 import ./backlog { Backlog }
-import ./grid { Grid, Height }
+import ./grid { Grid, Height, no_data }
 import ./heights { HeightParser }
 
 fn parse(text: [u8]) -> Grid {
@@ -45,6 +45,39 @@ test "missing data" {
   expect heights_in("NODATA_value 255\n255 255.0 25.5 2.55") == [-1, -1, 2550, 255]
   expect heights_in("NODATA_value nan\n-nan NaN 0 1") == [-1, -1, 0, 100]
   expect heights_in("NODATA_value -3.4028234663852886e+38\n-3.4028235e38 1 2 3")[0] == -1
+}
+
+type Mark = unnamed | minus_one | byte | nan | lowest_f32 | lowest_f64
+
+// What's read for the word, as one of enough heights for the vector code.
+fn height_among_others(word: Str, mark: Mark, position: u8) -> Height {
+  value = ["", "-1", "255", "nan", "-3.4028234663852886e+38", "-1.7976931348623157e308"][Int(mark)]
+  naming = if mark is :unnamed { "" } else { "NODATA_value {value}\n" }
+  body = "23.45 ".repeat(position) + word + " 7.5".repeat(255 - position)
+  map = parse(header.replace(" 2\n", " 16\n") + naming + body)
+  map.at(position % 16, position / 16)
+}
+
+type Millimeters = Int where 1 <= it <= 400_000
+
+test "a negative height is open ground until it rounds to -50" (
+  drawn: Millimeters,
+  mark: Mark,
+  position: u8,
+) {
+  for depth in [drawn, 49_994, 49_995, 50_000] {
+    is_named = mark is :minus_one and depth == 1000
+    for word in ["-{depth / 1000}.{(depth % 1000).zero_pad(3)}", "-{depth}e-3"] {
+      expect height_among_others(word, mark, position)
+        == if depth >= 49_995 or is_named { no_data } else { 0 }
+    }
+  }
+}
+
+test "no number is too low to be missing data" (digits: u32, mark: Mark, position: u8) {
+  for exponent in ["", "e3", "e+29", "E+038", "e298", "e307", "e+308", "e999"] {
+    expect height_among_others("-{Int(digits) + 50}{exponent}", mark, position) == no_data
+  }
 }
 
 test "a damaged body is refused" {
