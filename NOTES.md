@@ -22,10 +22,10 @@
 12. Filling never changes a measured height, and gives a height to nothing but a speck.
 
 ## Other rules
-- Heights are rounded to centimeters. One below 0 is read as 0, and one beyond 327.67 m either way is
-  refused. So a mark for missing data such as -99, if the header doesn't name it, is open ground.
+- Heights are rounded to centimeters, and half a centimeter goes away from 0. So -49.995 has no data.
 - A map needn't end with a newline, so one that's cut short inside its very last height is accepted.
-- A cell has no data if it's `nan` or the header's `NODATA_value`, which is -9999 if it's left out.
+- The header's `NODATA_value` is compared as a 32-bit float. If that's `-inf`, such a cell has no data,
+  and isn't refused.
 - A cell size below 1 mm is refused, since such a map is surely in degrees.
 - For the default `--smooth`, cells fit in half a meter if together they're less than a micrometer
   too long. So cells of 0.1666667 m get 3 passes, and cells of 0.166667 m get 2.

@@ -40,6 +40,10 @@ In the last report, that line's section goes on:
 ## Input
 - **The map** is an Esri ASCII grid (AAIGrid in GDAL and QGIS) of heights above the ground. Heights
   and coordinates are in meters, and cells are square. `-` reads it from standard input.
+  - A cell has no data if it's `nan`, the header's `NODATA_value`, or -50 or lower once it's rounded to
+    centimeters, whatever the header says. Any other mark, such as 255, is taken as a height unless the
+    header names it.
+  - Other negative heights are read as 0. `-inf` and heights above 327.67 are refused.
 - **The lines** are CSV with the columns `line`, `x` and `y`, in the map's coordinates. Each row is a
   point, in walking order. Without this file, every tree and gap on the map is listed. A line is refused
   if all its rows are one run of points given two or more times, such as A B A B. One that's walked out

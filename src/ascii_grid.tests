@@ -36,7 +36,7 @@ test "a header may come from Windows, in capitals, and give a cell's center" {
 
 test "heights are rounded to centimeters, and none is below the ground" {
   expect heights_in("23.450000762939453125 1.996 3.1e1 .5") == [2345, 200, 3100, 50]
-  expect heights_in("-0.3 -0 327.67 -327.67") == [0, 0, 32_767, 0]
+  expect heights_in("-0.3 -0 327.67 -49.99") == [0, 0, 32_767, 0]
 }
 
 test "missing data" {
@@ -45,6 +45,8 @@ test "missing data" {
   expect heights_in("NODATA_value 255\n255 255.0 25.5 2.55") == [-1, -1, 2550, 255]
   expect heights_in("NODATA_value nan\n-nan NaN 0 1") == [-1, -1, 0, 100]
   expect heights_in("NODATA_value -3.4028234663852886e+38\n-3.4028235e38 1 2 3")[0] == -1
+  expect heights_in("NODATA_value -1\n-9999 -32768 -327.67 -1.79769313486232e+308") == [-1; 4]
+  expect heights_in("NODATA_value -inf\n-inf 255 -2 1") == [-1, 25_500, 0, 100]
 }
 
 type Mark = unnamed | minus_one | byte | nan | lowest_f32 | lowest_f64
@@ -84,9 +86,9 @@ test "a damaged body is refused" {
   expect heights_in("1 2 3") fails :too_few_heights
   expect heights_in("1 2 3 4 5") fails :too_many_heights
   expect heights_in("1 2 3 4 x") fails :too_many_heights
-  bad_word = each("x", "1,5", "1.2.3", "1-2", ".", "-", "327.68", "-32768", "inf", "1e99")
+  bad_word =
+    each("x", "1,5", "1.2.3", "1-2", ".", "-", "327.68", "inf", "-inf", "1e99", "1e999", "-1e999x")
   expect heights_in("1 2 {bad_word} 4") fails :bad_height(2, 1)
-  expect heights_in("NODATA_value -1\n1 -9999 3 4") fails :bad_height(1, 2)
 }
 
 test "a damaged header is refused" {

@@ -9,15 +9,26 @@ pub const spaces = ascii_set(" \t\r\n")
 
 pub fn parse_number(word: [u8]) -> F64? { word.to_float() else word.to_inf_or_nan() }
 
+// No ground is 50 m below zero, so this many centimeters or fewer is a mark for missing data.
+const highest_unnamed_mark = -5000.0
+
 // Returns none if the word is neither a height nor a mark for missing data. Laser scans put some
 // ground a little below zero, so a negative height is read as zero.
 fn parse_height(word: [u8], missing: F64) -> Height? {
-  meters = try parse_number(word)
+  meters = parse_number(word) else return if is_below_all_floats(word) { no_data } else { none }
 
   // Most maps hold 32-bit floats, which the header and the cells may print to different lengths.
   if meters.is_nan() or F32(meters) == F32(missing) { return no_data }
-  centimeters = try (meters * 100.0).round().to_int(-max_height, max_height)
-  i16(max(centimeters, 0))
+  centimeters = (meters * 100.0).round()
+  if centimeters <= highest_unnamed_mark and meters.is_finite() { return no_data }
+  i16(max(try centimeters.to_int(-max_height, max_height), 0))
+}
+
+// The lowest float is a common mark, and it's out of range once it's rounded to 15 digits.
+fn is_below_all_floats(word: [u8]) -> Bool {
+  text = word.utf8() else return false
+  _ = text.parse_float() catch e { return e is :too_large and text.starts_with("-") }
+  false
 }
 
 // The heights in a piece of the text, up to the first word that isn't one.
