@@ -964,3 +964,30 @@ test "a block of -99 is no gap, and a lone one is a speck" with scenarios {
       == run_command("map.asc --fill-specks")
   })
 }
+
+// ## Swapped sides
+
+test "a header with ncols and nrows swapped exits with 1" with scenarios {
+  map = low_map.replace("ncols 6\nnrows 4", "ncols 4\nnrows 6")
+  problem = "ncols and nrows seem to be swapped, since the first line has nrows heights"
+  with_nests(map, "", "", () => {
+    for name in ["map.asc", "-"] {
+      expect run_command(name, input: map)
+        == CommandResult { exit_code: 1, stderr: "treetops: {name}: {problem}\n" }
+    }
+  })
+}
+
+test "line breaks may otherwise fall anywhere" with scenarios {
+  map = """
+    ncols 6 nrows 4 xllcorner 0 yllcorner 0 cellsize 1
+    20 22 24 22 20
+    18 22 28 32
+    28 22 18 20
+    22 24 22 20 18 18 18 18 18 18 18
+    """
+  with_nests(low_map, "", "", () => {
+    report = run_command("map.asc")
+    expect report.exit_code == 0 and run_command("-", input: map) == report
+  })
+}
