@@ -57,3 +57,77 @@ test "a map that's overwritten while it's read is refused" {
   Fs.write_file("map.asc", header(50) + "2 ".repeat(100))
   expect read_all(reader) fails io.Error { reason: :changed, .. }
 }
+
+// Says what becomes of the text as a file and as a stream, which have to agree.
+fn verdict(text: Str, sizes: Sizes) -> Text {
+  Fs.files["map.asc"] = copy text.bytes
+  verdicts = [true, false].map(is_file => {
+    _ = read_all(
+      if is_file {
+        MapReader.open("map.asc", sizes)
+      } else {
+        from_stream(io.reader("map.asc"), sizes)
+      }
+    ) catch ascii_grid.Problem(problem) {
+      return problem.message()
+    }
+
+    "accepted"
+  })
+
+  expect verdicts[0] == verdicts[1]
+  verdicts[0]
+}
+
+type Side = Int where 1 <= it <= 6
+
+// `padding` goes wherever a space may, and `lead` comes between the header and the first height.
+data Layout { ending: u8, padding: u8, lead: u8, has_last_ending: Bool }
+
+fn Layout.text(self, columns: Side, rows: Side, per_line: Size) -> Text {
+  ending = ["\n", "\r\n", "\r"][@ending % 3]
+  padding = ["", " ", "\t", " ".repeat(100)][@padding % 4]
+  lead = [ending, " ", "{ending} {ending}", "{ending}NODATA_value -1{ending}"][@lead % 4]
+  words = List.filled_by(columns * rows, n => ["nan", "7", "-9999", "23.45"][n % 4])
+  lines = words.chunks(per_line).map(line => "{padding}{line.join(" {padding}")}{padding}")
+  "ncols {columns}{ending}nrows {rows} xllcorner 0 yllcorner 0 cellsize 1{lead}{lines.join(ending)}"
+    + if @has_last_ending { ending } else { "" }
+}
+
+test "a map is refused if its lines are rows of the other shape, and only then" (
+  columns: Side,
+  rows: Side,
+  layout: Layout,
+  piece: u8,
+) {
+  size = Int(piece % 16) + 1
+  for per_line in [columns, rows, rows + 1, max(rows - 1, 1), columns * rows] {
+    found = verdict(layout.text(columns, rows, per_line), Sizes {
+      piece: size,
+      job: size,
+      round: 2 * size,
+    })
+
+    if columns != rows and min(per_line, columns * rows) == rows {
+      expect found.contains("swapped")
+    } else {
+      expect found == "accepted"
+    }
+  }
+}
+
+test "a first line may be longer than any read" {
+  (start, line) =
+    ("ncols 2 nrows 40000 xllcorner 0 yllcorner 0 cellsize 1\n", "1.5 ".repeat(39_999))
+  sizes = Sizes { piece: 1000, job: 1000, round: 4000 }
+  expect verdict("{start}{line}1\n{line}1", sizes).contains("swapped")
+  expect verdict("{start}{line}\n1 {line}1", sizes) == "accepted"
+  expect verdict("{start}{line}1 1\n{line}", sizes) == "accepted"
+}
+
+test "a wrong word is named first only if it's on the first line" {
+  sizes = each(small, Sizes { piece: 1, job: 1, round: 1 }, Sizes {})
+  expect verdict(header(3) + "1 x" + " ".repeat(99) + "\n1 1\n1 1", sizes)
+    .contains("row 1, column 2")
+  expect verdict(header(3) + "1 1\nx 1\n1 1", sizes).contains("swapped")
+}
