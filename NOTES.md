@@ -26,6 +26,9 @@
 - A map needn't end with a newline, so one that's cut short inside its very last height is accepted.
 - The header's `NODATA_value` is compared as a 32-bit float. If that's `-inf`, such a cell has no data,
   and isn't refused.
+- The first line of heights is the one that has the first height, even if the header is on it too. It
+  ends at an LF, a CR or the file's end. So a map of one column can't be all on one line, and a map of
+  one row can't start with a line of one height, unless it's a single cell.
 - A cell size below 1 mm is refused, since such a map is surely in degrees.
 - For the default `--smooth`, cells fit in half a meter if together they're less than a micrometer
   too long. So cells of 0.1666667 m get 3 passes, and cells of 0.166667 m get 2.

@@ -44,6 +44,8 @@ In the last report, that line's section goes on:
     centimeters, whatever the header says. Any other mark, such as 255, is taken as a height unless the
     header names it.
   - Other negative heights are read as 0. `-inf` and heights above 327.67 are refused.
+  - A map is refused if `ncols` and `nrows` differ, and its first line of heights holds exactly `nrows`
+    of them, since the two then seem to be swapped. Line breaks may otherwise fall anywhere.
 - **The lines** are CSV with the columns `line`, `x` and `y`, in the map's coordinates. Each row is a
   point, in walking order. Without this file, every tree and gap on the map is listed. A line is refused
   if all its rows are one run of points given two or more times, such as A B A B. One that's walked out

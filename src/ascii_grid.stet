@@ -13,6 +13,7 @@ pub type Problem =
   | bad_height(row: Int, column: Int)  // These count from 1.
   | too_few_heights
   | too_many_heights
+  | swapped_sides
 
 pub fn Problem.message(self) -> Text {
   match self {
@@ -26,6 +27,7 @@ pub fn Problem.message(self) -> Text {
       "row {row}, column {column} isn't a height in meters from -327.67 to 327.67"
     :too_few_heights => "there are fewer heights than ncols times nrows"
     :too_many_heights => "there are more heights than ncols times nrows"
+    :swapped_sides => "ncols and nrows seem to be swapped, since the first line has nrows heights"
   }
 }
 
@@ -105,8 +107,16 @@ pub fn split_pieces(text: [u8], size: Size) -> List<[u8]> {
   pieces
 }
 
+// What's been seen of the line that has the first height.
+data FirstLine { words: Int = 0, is_in_word: Bool = false, has_ended: Bool = false }
+
 // What the header says of the heights, and how many of them have arrived.
-pub type Body { pub readonly frame: Frame, pub readonly missing: F64, arrived: Int = 0 }
+pub type Body {
+  pub readonly frame: Frame,
+  pub readonly missing: F64,
+  arrived: Int = 0,
+  first_line: FirstLine = FirstLine {},
+}
 
 // Returns the header's size too. The text has to be the whole file, or pass `has_whole_header`.
 pub fn Body.after_header(text: [u8]) -> (Body, Size) {
@@ -123,10 +133,36 @@ pub fn has_whole_header(text: [u8]) -> Bool {
   not rest.is_empty()
 }
 
+// The first line may be the whole map, so its words are only counted until they pass nrows.
+pub fn Body.wants_first_line(self) -> Bool {
+  not @first_line.has_ended and @first_line.words <= @frame.rows
+}
+
+// Takes the next text after the header, cut anywhere. It has to come here before it's counted.
+pub fn Body.scan_first_line(edit self, text: [u8]) {
+  for byte in text {
+    if not @wants_first_line() { return }
+    edit line = @first_line
+    is_in_word = not spaces.has(byte)
+    line.words += Int(is_in_word and not line.is_in_word)
+    line.is_in_word = is_in_word
+    line.has_ended = line.words > 0 and byte is '\n' | '\r'
+  }
+}
+
+// This has to wait for the word after the first nrows, or the file's end, or the line could go on.
+fn Body.check_sides(self) {
+  if @frame.columns != @frame.rows and @first_line.words == @frame.rows {
+    fail Problem.swapped_sides
+  }
+}
+
 // Counts the next piece's heights, and fails at the first that's wrong or one too many.
 pub fn Body.count(edit self, piece: Piece) {
   @arrived += piece.heights.size
-  if @arrived + Int(piece.has_bad_word) > @expected() { fail Problem.too_many_heights }
+  words = @arrived + Int(piece.has_bad_word)
+  if words > @frame.rows { @check_sides() }
+  if words > @expected() { fail Problem.too_many_heights }
   if piece.has_bad_word {
     fail Problem.bad_height(@arrived / @frame.columns + 1, @arrived % @frame.columns + 1)
   }
@@ -135,6 +171,7 @@ pub fn Body.count(edit self, piece: Piece) {
 pub fn Body.restart(edit self) { @arrived = 0 }
 
 pub fn Body.finish(self) {
+  @check_sides()
   if @arrived < @expected() { fail Problem.too_few_heights }
 }
 

@@ -6,6 +6,7 @@ import ./heights { HeightParser }
 fn parse(text: [u8]) -> Grid {
   var (body, size) = Body.after_header(text)
   var parser = HeightParser(body.missing), backlog = Backlog(body.frame)
+  body.scan_first_line(text[size..])
   piece = parser.parse(text[size..])
   body.count(piece)
   body.finish()

@@ -26,14 +26,22 @@ pub fn MapReader.open(path: Path?, sizes: Sizes = Sizes {}) -> MapReader {
   stat = file.stat()
   if stat.kind is not :file or stat.size == 0 { return from_stream(file.into_reader(), sizes) }
 
-  var reader = file.reader()
-  (body, start) = read_header(edit reader) catch e {
+  (body, start) = read_start(file) catch e {
     check_unchanged(file, stat)
     fail e
   }
 
   region = Region { file, opened: stat, start, end: stat.size, at: start }
   MapReader { input: :file(region), body, sizes }
+}
+
+// A file's heights are read out of order, so its first line is scanned along with its header.
+fn read_start(file: io.File) -> (Body, Size) {
+  var reader = file.reader()
+  var (body, size) = read_header(edit reader)
+  reader.skip(size)
+  while body.wants_first_line() and reader.next() is some(text) { body.scan_first_line(text) }
+  (body, size)
 }
 
 // What's read from a file that's overwritten could be partly one map and partly another.
@@ -75,7 +83,7 @@ pub fn MapReader.rewind(edit self) {
 pub fn MapReader.next(edit self) -> List<List<Height>>? {
   pieces = match edit @input {
     :file(region) => region.read_round(@body.missing, @sizes)
-    :stream(reader) => read_block(edit reader, @body.missing, @sizes)
+    :stream(reader) => read_block(edit reader, edit @body, @sizes)
   }
 
   if pieces.is_empty() {
@@ -92,7 +100,7 @@ pub fn MapReader.next(edit self) -> List<List<Height>>? {
   heights
 }
 
-fn read_block(edit reader: io.Reader, missing: F64, sizes: Sizes) -> List<Piece> {
+fn read_block(edit reader: io.Reader, edit body: Body, sizes: Sizes) -> List<Piece> {
   // A block ends between words.
   var wanted = 8 * sizes.job, size = 0
   while size == 0 {
@@ -102,8 +110,10 @@ fn read_block(edit reader: io.Reader, missing: F64, sizes: Sizes) -> List<Piece>
     wanted *= 2
   }
 
-  pieces = parallel.map(split_pieces(reader.buffered()[..size], sizes.piece), text => {
-    var parser = HeightParser(missing)
+  block = reader.buffered()[..size]
+  body.scan_first_line(block)
+  pieces = parallel.map(split_pieces(block, sizes.piece), text => {
+    var parser = HeightParser(body.missing)
     parser.parse(text)
   })
 

@@ -39,7 +39,7 @@ const small = Sizes { piece: 8, job: 16, round: 64 }
 
 test "a word or a space may be longer than a round" {
   (zeros, blanks) = ("0".repeat(3000), " ".repeat(3000))
-  map = read_text("{blanks}{header(1)}1.5{zeros}{blanks}{zeros}7", small)
+  map = read_text("{blanks}{header(1)}1.5{zeros}{blanks}\n{zeros}7", small)
   expect [map.at(0, 0), map.at(0, 1)] == [150, 700]
 }
 
