@@ -166,8 +166,14 @@ pub fn parse_lines(bytes: [u8], part_size: Size = 1 << 15) -> List<Line> {
 // Whether the points are one run that's given two or more times. Joining the copies would add a leg
 // that nobody walked.
 fn is_repeated(points: [Point]) -> Bool {
-  for run in 1..=points.size / 2 {
-    if points.size % run == 0 and points[run..] == points[..points.size - run] { return true }
+  // Six copies are also two of a longer run, so only the size's prime factors have to be tried.
+  var rest: Int = points.size
+  for copies in 2..=points.size {
+    if rest < copies { break }
+    if rest % copies != 0 { continue }
+    run = points.size / copies
+    if points[run..] == points[..points.size - run] { return true }
+    while rest % copies == 0 { rest /= copies }
   }
 
   false

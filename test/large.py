@@ -46,3 +46,22 @@ for reach, trees in (("3", 2666), ("100", 2 * 2666)):
     nests = {("nest", *TREE[1:]): trees, ("nest", "", ""): 7998 - trees}
     found = count_rows("lines.csv", "--nests", "nests.csv", "--nest-reach", reach)
     assert found == {TREE: 3 * PLOTS, GAP: 2 * PLOTS} | nests, found
+
+
+def refusal(*arguments, **more):
+    command = [os.environ["PROGRAM"], *arguments]
+    result = subprocess.run(command, capture_output=True, text=True, timeout=120, **more)
+    assert (result.returncode, result.stdout) == (1, ""), result
+    return result.stderr
+
+
+# A GPS stands still for most of a line whose size has many factors, and the line is given again.
+with open("lines.csv", "w") as file:
+    file.write("line,x,y\n" + ("A,0,0\n" * 55439 + "A,9,9\n") * 13)
+assert "line A is repeated" in refusal("map.asc", "lines.csv")
+
+# This map's first line is longer than a block of a pipe.
+swapped = "ncols 2 nrows 1000000 xllcorner 0 yllcorner 0 cellsize 1\n" + ("23.45 " * 10**6 + "\n") * 2
+with open("map.asc", "w") as file:
+    file.write(swapped)
+assert "swapped" in refusal("map.asc") and "swapped" in refusal("-", input=swapped)
