@@ -1,21 +1,21 @@
 # Notes
 
 ## Open questions
-- Should a filled speck count for gaps? The ticket on specks doesn't name them, and rule 5 says that
-  ground with no data is never a gap, so `--fill-specks` changes no gap. A speck in a clearing is still
-  a hole in its outline, and still marks the gap as `edge`. To change that, rule 5 has to change.
+None.
 
 ## Rules that must always hold
 1. A treetop has no higher cell within its own window, and a taller tree never has a narrower one.
 2. A flat top counts as one tree.
 3. The list of tops matches a plain search exactly.
 4. Each canopy cell belongs to at most one crown, and a crown only runs downhill from its top.
-5. A gap's outline encloses exactly its cells, and ground with no data is never called a gap.
+5. A gap's outline encloses exactly its cells, and ground with no data is never called a gap, even if
+   it's a filled speck.
 6. Every tree and gap near a line is listed for it once, and nothing farther away is.
 7. A map with too few heights, too many or an unreadable one is refused. So is one whose file changes
    size or modification time while it's read.
 8. No answer depends on how the work is divided into pieces, bands, strips or tiles.
-9. Every nest is reported exactly once, so the lines' counts and the rest add up to the file's.
+9. Every nest that's given is reported exactly once, or the run is refused. So the lines' counts and
+   the rest add up to the file's.
 10. A nest's tree has the same number, height and crown as in the whole map's report, whatever lines
     and distance are given.
 11. Nests never change a treetop, a crown, a gap, or which of them a line lists.
@@ -25,7 +25,8 @@
 - Heights are rounded to centimeters, and half a centimeter goes away from 0. So -49.995 has no data.
 - A map needn't end with a newline, so one that's cut short inside its very last height is accepted.
 - The header's `NODATA_value` is compared as a 32-bit float. If that's `-inf`, such a cell has no data,
-  and isn't refused.
+  and isn't refused. A number that's too low for a 64-bit float is refused in the header, and has no
+  data in a cell.
 - The first line of heights is the one that has the first height, even if the header is on it too. It
   ends at an LF, a CR or the file's end. So a map of one column can't be all on one line, and a map of
   one row can't start with a line of one height, unless it's a single cell.

@@ -71,7 +71,8 @@ and `nest_count` is for trees. NOTES.md has the rules for borders and ties.
 With `--fill-specks`, the text report's first line ends with a count for the whole map, such as
 `, 1,250 specks filled`. A filled speck can add to a crown or be its top. It doesn't mark a crown as
 `edge`, count toward a line's warning, or place a nest as `no data`. Gaps stay as they were measured, so
-a speck is never part of one, and still marks one that it touches as `edge`.
+a speck is never part of one, and still marks one that it touches as `edge`. **So specks can keep a small
+clearing under `--min-gap`,** by taking from its area or cutting it in two, and then it isn't listed.
 
 The exit code is 1 if a file's contents are wrong, and 2 for a wrong option, an unreadable file, a map
 that's overwritten while it's read, or output that can't be written. An option that takes a value is
@@ -110,6 +111,9 @@ cache. `python3 bench/time.py FOLDER PROGRAM` makes the maps and times them.
 `--fill-specks` adds about 0.1 s if 1% of the cells are blank, and about 0.5 s if a fifth or all are.
 It can double the time for a map that's riddled with gaps.
 
+Finer cells take longer, with more passes and more cells in each crown. Listing a whole map of that size
+takes about 6 s and 270 MB in 10 cm cells (2.3 GB from a pipe), and 11 s and 2.5 GB in 1 cm cells.
+
 A file is scanned in strips, and only the crowns that are listed are grown, with the ground around
 each nest. So nests that are dense all over a map take about as long as listing all of it. If a crown,
 a flat top or the slope above a nest reaches too far beyond its strip, the file is read again, with
@@ -146,7 +150,7 @@ larger one. The proofs about specks, tops and crowns are each about one strip or
 - **Each nest that was read is put in exactly one list:** a line's, or that of the nests near no line.
 
 The proofs stop there. These are only tested:
-- Reading the map, the lines, the nests and the options, and smoothing.
+- Reading the map, the lines, the nests and the options, and smoothing with its default passes.
 - That the parts add up to the whole map: each strip has the rows that it needs around it, only finished
   rows are marked as ready, and crowns of different plots never share a cell.
 - That a crown runs downhill and gets all the cells that it should, and its `edge` mark.
@@ -168,6 +172,8 @@ The proofs stop there. These are only tested:
   against the model in whole numbers. Many of the nests are on a border, at the reach or in a tie.
 - Filling specks in strips, against a map that's filled by hand, and the gaps against those without it.
 - Reading heights with vector code, smoothing, the gaps, their outlines, and how numbers are written.
+- That a rough tree keeps its crown with the defaults, in cells from 4 cm to 1 m.
+- Which negative heights have no data, which lines are repeated, and which headers are swapped.
 - A search and a flood in Python check the built program's tops, crowns and nests, with its real
   vector code. So does a map whose specks were filled in Python.
 

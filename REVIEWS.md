@@ -1,5 +1,8 @@
 # Reviews
 
+Each review is of the program as it was then. The owner has since settled case 1, and cases 5, 9, 11, 12
+and 14 have been fixed.
+
 ## 2027-01-07, of the program with `--fill-specks`
 
 **No bug found.**
