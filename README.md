@@ -146,11 +146,12 @@ larger one. The proofs about specks, tops and crowns are each about one strip or
 - **No two crowns in one plot count the same cell.**
 - **Filling changes no measured height,** and gives a height to nothing but a speck. Each speck gets
   the mean of its measured neighbors, and half a centimeter rounds up.
-- **A map is read only once from a pipe, and at most 15 times from a file.**
+- **A map is read only once from a pipe, and at most 15 times from a file.** That doesn't count the
+  first look at a file's header and first line.
 - **Each nest that was read is put in exactly one list:** a line's, or that of the nests near no line.
 
 The proofs stop there. These are only tested:
-- Reading the map, the lines, the nests and the options, and smoothing with its default passes.
+- Reading the map, the lines, the nests and the options, smoothing, and its default number of passes.
 - That the parts add up to the whole map: each strip has the rows that it needs around it, only finished
   rows are marked as ready, and crowns of different plots never share a cell.
 - That a crown runs downhill and gets all the cells that it should, and its `edge` mark.
