@@ -1,8 +1,5 @@
 # Notes
 
-## Open questions
-None.
-
 ## Rules that must always hold
 1. A treetop has no higher cell within its own window, and a taller tree never has a narrower one.
 2. A flat top counts as one tree.
@@ -22,6 +19,19 @@ None.
 12. Filling never changes a measured height, and gives a height to nothing but a speck.
 
 ## Other rules
+These are the ones that neither SPEC.md nor README.md gives.
+
+### Lengths and ties
+- `--distance` and `--nest-reach` are inclusive.
+- Lengths that differ by less than a micrometer are equal, since a float can't hold most coordinates
+  exactly. That holds at a cell's border, at the distance and the reach, in a tie, and for the total
+  length of the cells that fit in half a meter. So by default, cells of 0.1666667 m get 3 passes of
+  smoothing, and cells of 0.166667 m get 2. A cell or a line ties if it's that close to the very
+  nearest, and a nest in walking order if it's that close to the one before it.
+- A tie goes to the first: the first leg of a line, as on one that's walked out and back, the first
+  line or nest in its file, or the tree with the lower number.
+
+### Reading the map
 - Heights are rounded to centimeters, and half a centimeter goes away from 0. So -49.995 has no data.
 - A map needn't end with a newline, so one that's cut short inside its very last height is accepted.
 - The header's `NODATA_value` is compared as a 32-bit float. If that's `-inf`, such a cell has no data,
@@ -31,67 +41,57 @@ None.
   ends at an LF, a CR or the file's end. So a map of one column can't be all on one line, and a map of
   one row can't start with a line of one height, unless it's a single cell.
 - A cell size below 1 mm is refused, since such a map is surely in degrees.
-- For the default `--smooth`, cells fit in half a meter if together they're less than a micrometer
-  too long. So cells of 0.1666667 m get 3 passes, and cells of 0.166667 m get 2.
+
+### Specks and smoothing
+- A speck's mean is of its neighbors as they were read. One that's off the map isn't measured, and
+  neither is another speck. So a lone row or column of missing cells is filled however long it is,
+  except on the map's rim.
+- A filled speck is smoothed like a measured cell. So one that's lower than the canopy, and shares a
+  side with a gap, keeps its height, and smoothing can't raise it into a tree in a clearing.
 - In smoothing, a neighbor that has no data or is off the map counts as level with the middle cell.
-- Gaps are found in the measured heights. Tops, crowns and the trees' reported heights use the
-  smoothed ones, so a sharp top reads a little low unless `--smooth` is 0.
-- A window includes its rim, and always has the eight neighboring cells.
+- Tops, crowns and the trees' reported heights use the smoothed heights, so a sharp top reads a little
+  low unless `--smooth` is 0.
+
+### Trees and gaps
 - Two peaks of exactly the same height are one tree only if cells of that height join them, at a side
   or a corner. With a dip between them they're two, even inside each other's window. This is judged
   after smoothing, which can put a dip in the narrow waist of a measured flat top.
 - A level shelf beside a taller tree is a tree if any of its cells has no higher cell in its window.
-- A flat top is placed on the cell nearest its middle that has no higher cell in its window. A tie
-  goes to the northernmost, and then the westernmost.
+  Where such cells are equally near a flat top's middle, the top is the northernmost, and then the
+  westernmost.
 - A cell that two crowns could take goes to the one that comes from the higher neighbor. Level ground
   goes to the crown that gets there first.
 - A crown goes around a bump that isn't a treetop, and never climbs it, so its cap is in no crown.
-- A tree is near a line if its top's center is, and a gap if any of its cells' centers is. The
-  distance is inclusive, and also reaches past a line's ends. Each is listed with its whole area. So
-  if `--distance` is less than about 0.7 of a cell, a line can cross a gap that isn't listed, or
-  missing data with no warning.
-- Distances from a line that differ by less than a micrometer count as equal, since a float can't hold
-  most coordinates exactly. If two legs are equally near, as on a line that's walked out and back, the
-  first one counts.
+- A gap's x and y are the middle of its widest west-to-east run of cells.
+- Trees and gaps are numbered from 1, north to south, so one that's near two lines has one number.
+
+### Lines
+- Rows with the same line name make one line, even if other rows come between them. A point that
+  repeats the one before it is ignored, and a line with no length, such as A A, is refused for that.
+- Whether a line is repeated is judged from all its own rows, before any point is ignored, so A A B A B
+  is accepted. The points have to be exactly equal as numbers.
+- A tree is near a line if its top's cell is, and a gap if any of its cells is. The distance also
+  reaches past a line's ends. Each is listed with its whole area.
 - What's nearest to a bend is on its outer side, so it's on the right of a turn to the left. Beyond a
   point where a line turns straight back, the side is that of the way out. What's dead ahead of a
   line's end may be given either side.
 - A gap's `along` runs from the first to the last of its near cells, and its offset is the nearest
-  one's. Its x and y are the middle of its widest west-to-east run of cells.
-- Trees and gaps are numbered from 1, north to south, so one that's near two lines has one number.
-- Rows with the same line name make one line, even if other rows come between them. A point that
-  repeats the one before it is ignored, and a line with no length is refused.
-- Whether a line is repeated is judged from all its own rows, before any point is ignored, so A A B A B
-  is accepted. The points have to be exactly equal as numbers. A A is refused for having no length.
+  one's.
 
 ### Nests
-- Names are trimmed, and a blank or repeated one is refused. A heading alone means no nests, but it
-  has to have the three columns, so an empty file is refused.
+- Names are trimmed, and a blank one is refused. A heading alone means no nests, but it has to have the
+  three columns, so an empty file is refused.
 - A nest's cell is the one that holds its point. A point on a border belongs to the cell east or south
   of it, so the map's east and south edges are off it.
 - A nest's place is the first that fits of `off map`, `no data`, `in crown`, `near crown`, `in gap`
   and `no crown`. Only `in crown` and `near crown` give it a tree.
 - A nest is near a crown if the center of one of its cells is within `--nest-reach` of the nest's
-  point, inclusive. The nearest such cell gives the tree, and a tie goes to the lower tree number.
-- A nest counts for the nearest line within `--distance` of its point, even off the map, and in a tie
-  for the first listed. Its along, offset and side are its own point's, by the rules for treetops. Its
-  tree may stand beyond the distance, and isn't then added to the line's trees.
-- A line's nests are in walking order, with ties in the file's order. The rest are in the file's order.
-- Less than a micrometer is no difference at a border, at the reach or the distance, or in a tie. A
-  cell or a line ties if it's that close to the very nearest, and a nest in walking order if it's that
-  close to the one before it.
-- Counts in the text have commas, as in `Nests: 1,200`.
+  point. The nearest such cell gives the tree.
+- A nest's line, along, offset and side come from its own point, by the rules for treetops, even off
+  the map. Its tree may stand beyond the distance, and isn't then added to the line's trees.
+- A line's nests are in walking order, and the rest are in the file's order.
 - A tree's `nest_count` is of all its nests, whichever line they count for, and is 0 if it has none.
-- A nest's point is written like any other, to two decimals in text and at most four in CSV.
 
-### Specks, with `--fill-specks`
-- A speck is a cell with no data that has measured heights in at least six of its eight neighbors. One
-  that's off the map isn't measured, and neither is another speck. So a lone row or column of missing
-  cells is filled however long it is, except on the map's rim.
-- A speck gets the mean of its measured neighbors as they were read, in whole centimeters, and half a
-  centimeter rounds up.
-- A filled speck has data for smoothing, treetops, crowns and their `edge` marks, a line's warning and
-  a nest's place. For gaps it has none (rule 5), so a nest on it is never `in gap`.
-- A speck that's filled lower than the canopy, and shares a side with a gap, keeps that height through
-  smoothing, as a measured cell there would. So smoothing can't raise it into a tree in a clearing.
-- The count of specks is of the whole map, whatever lines are given, and only the text report has it.
+### Numbers in the reports
+- Counts in the text have commas, as in `Nests: 1,200`.
+- Coordinates have two decimals in the text, and at most four in CSV.

@@ -58,7 +58,8 @@ In the last report, that line's section goes on:
 `along` is the distance from the line's start, and `offset` is the distance from the line, to the
 walker's left or right. `edge` marks a crown or a gap that touches the map's edge or missing data, and
 so may be larger. A line gets a warning if the ground near it runs off the map, or a cell near it has no
-data. A cell is near if its center is, so keep `--distance` at least as large as a cell.
+data. A cell is near if its center is, so keep `--distance` at least as large as a cell. If it's less than
+about 0.7 of a cell, a line can cross a gap that isn't listed, or missing data with no warning.
 
 With `--format csv`, the column `wkt` has each treetop's point and each gap's outline, for a GIS to
 draw, and warnings go to standard error.
