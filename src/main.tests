@@ -22,8 +22,9 @@ const small_map = """
 
 const small_lines = "line,x,y\nA,1004,2006\nA,1016,2006\nB,1019,2000\nB,1019,2010\n"
 
-fn with_tool(scene: fn()) {
-  files = [("map.asc", small_map), ("lines.csv", small_lines)]
+// Runs the scene on a machine that has these texts as map.asc, lines.csv and nests.csv.
+fn with_tool(map: Str = small_map, lines: Str = small_lines, nests: Str = "", scene: fn()) {
+  files = [("map.asc", map), ("lines.csv", lines), ("nests.csv", nests)]
   scenarios.run(main, autostart: false, files: files.map(x => (x.0, x.1.bytes)), scene)
 }
 
@@ -223,11 +224,6 @@ const nest_map = """
   8 8 8 8 8 1 1 1 1 1
   """
 
-fn with_nests(map: Str, nests: Str, lines: Str, scene: fn()) {
-  files = [("map.asc", map), ("nests.csv", nests), ("lines.csv", lines)]
-  scenarios.run(main, autostart: false, files: files.map(x => (x.0, x.1.bytes)), scene)
-}
-
 test "a line ends with its nests, and the report with those near no line" with scenarios {
   lines = "line,x,y\nEast,1014,2004\nEast,1014,2010\n"
   nests = """
@@ -268,7 +264,7 @@ test "a line ends with its nests, and the report with those near no line" with s
     1003.00  2001.00  no crown                            N7
 
     """
-  with_nests(nest_map, nests, lines, () => {
+  with_tool(nest_map, lines: lines, nests: nests, () => {
     expect run_command("map.asc lines.csv --nests nests.csv --distance 4 --smooth 0")
       == CommandResult { stdout }
   })
@@ -302,7 +298,7 @@ test "a nest off the map counts for its line, and a line may have none" with sce
     Nests: 0 (0.0 per km). Nest trees: 0 (0 tall)
 
     """
-  with_nests(nest_map, nests, lines, () => {
+  with_tool(nest_map, lines: lines, nests: nests, () => {
     expect run_command("map.asc lines.csv --nests nests.csv --distance 2 --smooth 0")
       == CommandResult { stdout }
   })
@@ -346,7 +342,7 @@ test "without lines, all the nests are listed, and a border's are east or south 
     1005.00  2009.00    in crown     1     40.00    120.00  Sarang Ü
 
     """
-  with_nests(nest_map, nests, small_lines, () => {
+  with_tool(nest_map, nests: nests, () => {
     expect run_command("map.asc --nests nests.csv --smooth 0") == CommandResult { stdout }
   })
 }
@@ -378,7 +374,7 @@ test "a nest on a border that no float holds is still east or south of it" with 
     588000.70  9900000.05   off map                            e
 
     """
-  with_nests(map, nests, small_lines, () => {
+  with_tool(map, nests: nests, () => {
     expect run_command(
       "map.asc --nests nests.csv --nest-reach 0 --window-base 0 --window-slope 0 --smooth 0"
     ) == CommandResult { stdout }
@@ -400,43 +396,34 @@ test "a heading alone means no nests" with scenarios {
     Nests: 0. Nest trees: 0 (0 tall)
 
     """
-  with_nests(nest_map, nests, small_lines, () => {
+  with_tool(nest_map, nests: nests, () => {
     expect run_command("map.asc --nests nests.csv --smooth 0") == CommandResult { stdout }
   })
 }
 
 test "a repeated or blank name exits with 1, and a wrong reach or a missing file with 2"
     with scenarios {
-  with_nests(
-    nest_map,
-    "nest,x,y\nK17,1005,2009\nK18,1005,2009\n K17 ,1015,2009\n",
-    small_lines,
-    () => {
-      expect run_command("map.asc --nests nests.csv") == CommandResult {
-        exit_code: 1,
-        stderr: "treetops: nests.csv: nest K17 is listed more than once\n",
-      }
+  nests = "nest,x,y\nK17,1005,2009\nK18,1005,2009\n K17 ,1015,2009\n"
+  with_tool(nest_map, nests: nests, () => {
+    expect run_command("map.asc --nests nests.csv") == CommandResult {
+      exit_code: 1,
+      stderr: "treetops: nests.csv: nest K17 is listed more than once\n",
+    }
 
-      scenarios.write_file("nests.csv", "nest,x,y\n ,1005,2009\n")
-      expect run_command("map.asc --nests nests.csv") == CommandResult {
-        exit_code: 1,
-        stderr: "treetops: nests.csv: nest: can't be blank, on line 2\n",
-      }
+    scenarios.write_file("nests.csv", "nest,x,y\n ,1005,2009\n")
+    expect run_command("map.asc --nests nests.csv") == CommandResult {
+      exit_code: 1,
+      stderr: "treetops: nests.csv: nest: can't be blank, on line 2\n",
+    }
 
-      for option in [
-        "--nests x",
-        "--nest-reach -0.01",
-        "--nest-reach 100.01",
-        "--nest-reach 1.005",
-      ] {
-        expect run_command("map.asc {option}").exit_code == 2
-      }
-    },
-  )
+    for option in ["--nests x", "--nest-reach -0.01", "--nest-reach 100.01", "--nest-reach 1.005"] {
+      expect run_command("map.asc {option}").exit_code == 2
+    }
+  })
 }
 
 test "a nest reaches 3 m unless it's told otherwise" with scenarios {
-  with_nests(nest_map, "nest,x,y\na,1005,2002\nb,1005,2001.99\n", small_lines, () => {
+  with_tool(nest_map, nests: "nest,x,y\na,1005,2002\nb,1005,2001.99\n", () => {
     for (option, count) in [("", 1), ("--nest-reach 2.99", 0), ("--nest-reach 100", 2)] {
       report = run_command("map.asc --nests nests.csv --smooth 0 {option}").stdout
       expect report.count("near crown") == count
@@ -447,7 +434,7 @@ test "a nest reaches 3 m unless it's told otherwise" with scenarios {
 test "each of many lines gets its own nest" with scenarios {
   lines = "line,x,y\n" + List.filled_by(70, n => "L{n},{n},0\nL{n},{n},1\n").join("")
   nests = "nest,x,y\n" + List.filled_by(70, n => "N{n},{n},0\n").reversed().join("")
-  with_nests(nest_map, nests, lines, () => {
+  with_tool(nest_map, lines: lines, nests: nests, () => {
     sections =
       run_command("map.asc lines.csv --nests nests.csv").stdout.split_text("\nLine ").list()
     expect sections.size == 71
@@ -462,7 +449,7 @@ test "each of many lines gets its own nest" with scenarios {
 }
 
 test "a nest's name can't control the terminal" with scenarios {
-  with_nests(nest_map, "nest,x,y\n\"a\u{1b}\nb\",0,0\n", small_lines, () => {
+  with_tool(nest_map, nests: "nest,x,y\n\"a\u{1b}\nb\",0,0\n", () => {
     expect run_command("map.asc --nests nests.csv").stdout.ends_with("  a\u{fffd}\u{fffd}b\n")
   })
 }
@@ -492,7 +479,7 @@ test "CSV has each nest after its line's gaps, and counts a tree's nests on any 
     ,,,,,nest,Low,1001,2001,,,,,,no crown,,POINT (1001 2001)
 
     """
-  with_nests(nest_map, nests, lines, () => {
+  with_tool(nest_map, lines: lines, nests: nests, () => {
     expect run_command(
       "map.asc lines.csv --nests nests.csv --distance 4 --format csv --smooth 0"
     ).stdout == stdout
@@ -518,7 +505,7 @@ test "CSV without lines has the nests last, with ties and the reach as in the te
     ,,,,,nest,past the reach,11.01,0.5,,,,,,no crown,,POINT (11.01 0.5)
 
     """
-  with_nests(map, nests, small_lines, () => {
+  with_tool(map, nests: nests, () => {
     expect run_command("map.asc --nests nests.csv --nest-reach 2.5 --format csv --smooth 0").stdout
       == stdout
   })
@@ -528,7 +515,7 @@ test "an odd name or a negative point keeps its cell, and can't run as a formula
   name = each("=A1", "-x", "a,b", "a\"b", "a\nb", "a;@b", "é")
   cell = "\"{name.replace("\"", "\"\"")}\""
   lines = "line,x,y\n{cell},1014,2004\n{cell},1014,2010\n"
-  with_nests(nest_map, "nest,x,y\n{cell},1005,2009\nfar,-5,-0.5\n", lines, () => {
+  with_tool(nest_map, lines: lines, nests: "nest,x,y\n{cell},1005,2009\nfar,-5,-0.5\n", () => {
     report = run_command("map.asc lines.csv --nests nests.csv --smooth 0 --format csv").stdout
     rows = csv.rows(report, ',')
     expect rows.all(row => row.size == 17)
@@ -579,7 +566,7 @@ test "a filled speck adds to its crown, and no longer marks it as edge" with sce
       1  3.50  6.50    24.00  edge
 
     """
-  with_nests(speck_map, "", "", () => {
+  with_tool(speck_map, () => {
     expect run_command("map.asc --fill-specks --smooth 0") == CommandResult { stdout: filled }
     expect run_command("map.asc --smooth 0") == CommandResult { stdout: unfilled }
   })
@@ -606,7 +593,7 @@ test "half a centimeter rounds up, and a speck can be a top" with scenarios {
        1  2.50  2.50     20.01     25.00  edge
 
     """
-  with_nests(map, "", "", () => {
+  with_tool(map, () => {
     expect run_command("map.asc --smooth 0 --fill-specks") == CommandResult { stdout }
   })
 }
@@ -636,7 +623,7 @@ test "a line is only warned of the cells that weren't filled" with scenarios {
         4.5     1.9 R     1  6.50  0.50     25.00     76.00  edge
 
     """
-  with_nests(map, "", "line,x,y\nA,2,2.4\nA,12,2.4\n", () => {
+  with_tool(map, lines: "line,x,y\nA,2,2.4\nA,12,2.4\n", () => {
     expect run_command("map.asc lines.csv --fill-specks --smooth 0 --distance 2 --window-base 20")
       == CommandResult { stdout }
   })
@@ -667,13 +654,18 @@ test "a nest on a filled speck has its tree, and CSV has the same columns" with 
     A,2.40,,0.90,left,nest,K1,3.4,4.4,28.94,21.00,false,false,1,in crown,,POINT (3.4 4.4)
 
     """
-  with_nests(speck_map, "nest,x,y\nK1,3.4,4.4\n", "line,x,y\nA,1,3.5\nA,6,3.5\n", () => {
-    expect run_command("map.asc lines.csv --fill-specks --distance 1 --nests nests.csv")
-      == CommandResult { stdout: text }
-    expect run_command(
-      "--fill-specks map.asc lines.csv --distance 1 --nests nests.csv --format csv"
-    ) == CommandResult { stdout: rows }
-  })
+  with_tool(
+    speck_map,
+    lines: "line,x,y\nA,1,3.5\nA,6,3.5\n",
+    nests: "nest,x,y\nK1,3.4,4.4\n",
+    () => {
+      expect run_command("map.asc lines.csv --fill-specks --distance 1 --nests nests.csv")
+        == CommandResult { stdout: text }
+      expect run_command(
+        "--fill-specks map.asc lines.csv --distance 1 --nests nests.csv --format csv"
+      ) == CommandResult { stdout: rows }
+    },
+  )
 }
 
 test "a cell on the rim isn't filled, and the count is still given" with scenarios {
@@ -695,14 +687,14 @@ test "a cell on the rim isn't filled, and the count is still given" with scenari
        1  1.50  1.50     12.00      8.00  edge
 
     """
-  with_nests(map, "", "", () => {
+  with_tool(map, () => {
     expect run_command("map.asc --fill-specks --smooth 0") == CommandResult { stdout }
   })
 }
 
 test "a large count of specks has commas" with scenarios {
   rows = ["9 ", "nan ", "9 "].map(word => word.repeat(1252)).join("")
-  with_nests("ncols 1252 nrows 3 xllcorner 0 yllcorner 0 cellsize 1\n{rows}", "", "", () => {
+  with_tool("ncols 1252 nrows 3 xllcorner 0 yllcorner 0 cellsize 1\n{rows}", () => {
     expect run_command("map.asc --fill-specks").stdout
       .lines()[0]
       .ends_with(" 0 gaps, 1,250 specks filled")
@@ -718,7 +710,7 @@ test "a filled speck in a clearing is still no part of the gap" with scenarios {
     20  1   1  1 20
     20 20  20 20 20
     """
-  with_nests(map, "nest,x,y\na,2.5,2.5\n", "", () => {
+  with_tool(map, nests: "nest,x,y\na,2.5,2.5\n", () => {
     command = "map.asc --fill-specks --min-gap 8 --nests nests.csv --nest-reach 0 --format csv"
     expect run_command(command).stdout.lines().last_items(2) == [
       `,,,,,gap,1,2.5,3.5,,8.00,,true,,,,"POLYGON ((1 1, 4 1, 4 4, 1 4, 1 1), (3 2, 2 2, 2 3, 3 3, 3 2))"`,
@@ -770,7 +762,7 @@ test "a fine map is smoothed more, unless the passes are given" with scenarios {
        1  1.30  1.30     29.93      5.64  edge
 
     """
-  with_nests(rough_map, "", "", () => {
+  with_tool(rough_map, () => {
     expect run_command("map.asc") == CommandResult { stdout: five_passes }
     expect run_command("map.asc --smooth 1") == CommandResult { stdout: one_pass }
     expect run_command("-", input: rough_map.replace("cellsize 0.1", "cellsize 0.2"))
@@ -793,7 +785,7 @@ test "a rough tree keeps its crown in cells of any size" (size: CellCentimeters,
     map.add("{(height + 0.5 * rng.normal()).to_fixed(2)} ")
   }
 
-  with_nests(map, "", "", () => {
+  with_tool(map, () => {
     trees =
       csv.rows(run_command("map.asc --format csv").stdout, ',').filter(row => row[5] == "tree")
     area = trees.sum(row => row[10].to_float() else panic("an area is a number"))
@@ -824,22 +816,18 @@ test "the default passes are the whole cells in half a meter, from 1 to 50" with
 
   // Each pass lowers this map's peak.
   heights = "5 ".repeat(220) + "320" + " 5".repeat(220)
-  with_nests(
-    "ncols 21 nrows 21 xllcorner 0 yllcorner 0 cellsize {cell_size}\n{heights}",
-    "",
-    "",
-    () => {
-      report = run_command("map.asc")
-      for given in passes - 1..=passes + 1 {
-        expect (run_command("map.asc --smooth {given}") == report) == (given == passes)
-      }
-    },
-  )
+  map = "ncols 21 nrows 21 xllcorner 0 yllcorner 0 cellsize {cell_size}\n{heights}"
+  with_tool(map, () => {
+    report = run_command("map.asc")
+    for given in passes - 1..=passes + 1 {
+      expect (run_command("map.asc --smooth {given}") == report) == (given == passes)
+    }
+  })
 }
 
 // ## Repeated lines
 
-const low_map = """
+const one_tree_map = """
   ncols 6
   nrows 4
   xllcorner 0
@@ -855,7 +843,7 @@ test "a line that's in the file twice exits with 1" with scenarios {
   lines = "line,x,y\nRiver,1,1\nRidge,1,2\nRidge,5,2\nRiver,5,1\nRidge,1.0,2.00\nRidge,5,2\n"
   stderr =
     "treetops: lines.csv: line Ridge is repeated: its rows give the same walk more than once\n"
-  with_nests(low_map, "", lines, () => {
+  with_tool(one_tree_map, lines: lines, () => {
     expect run_command("map.asc lines.csv") == CommandResult { exit_code: 1, stderr }
   })
 }
@@ -876,7 +864,7 @@ test "a line may be walked out and back, or repeat in part" with scenarios {
         1.5     0.5 L     1  2.50  2.50     32.00     24.00  tall, edge
 
     """
-  with_nests(low_map, "", lines, () => {
+  with_tool(one_tree_map, lines: lines, () => {
     expect run_command("map.asc lines.csv --smooth 0 --distance 1") == CommandResult { stdout }
   })
 }
@@ -884,7 +872,7 @@ test "a line may be walked out and back, or repeat in part" with scenarios {
 // ## Repeated options
 
 test "a second file of nests exits with 2" with scenarios {
-  with_nests(low_map, "nest,x,y\nA1,2.5,2.5\n", "", () => {
+  with_tool(one_tree_map, nests: "nest,x,y\nA1,2.5,2.5\n", () => {
     scenarios.write_file("b.csv", "nest,x,y\nB1,3.5,2.5\n")
     report = run_command("map.asc --nests nests.csv --nests b.csv")
     expect report.exit_code == 2 and report.stdout == ""
@@ -893,7 +881,7 @@ test "a second file of nests exits with 2" with scenarios {
 }
 
 test "of the options in the help, only a flag may be given twice" with scenarios {
-  with_nests(low_map, "nest,x,y\n", "", () => {
+  with_tool(one_tree_map, nests: "nest,x,y\n", () => {
     help = run_command("--help").stdout
     usages = help.lines().filter(line => line.starts_with("  --"))
     expect usages.size >= 12
@@ -949,7 +937,7 @@ test "cells of -50 or lower have no data, and are no gap" with scenarios {
     4.5-5.0     1.1 L    1  7.50  4.50     6.00  edge
 
     """
-  with_nests(map, "", "line,x,y\nA,2,2.4\nA,7,2.4\n", () => {
+  with_tool(map, lines: "line,x,y\nA,2,2.4\nA,7,2.4\n", () => {
     expect run_command("map.asc lines.csv --smooth 0 --distance 2 --min-gap 4")
       == CommandResult { stdout }
   })
@@ -957,7 +945,7 @@ test "cells of -50 or lower have no data, and are no gap" with scenarios {
 
 test "a block of -99 is no gap, and a lone one is a speck" with scenarios {
   header = "ncols 4 nrows 5 xllcorner 0 yllcorner 0 cellsize 1\n"
-  with_nests(speck_map, "", "", () => {
+  with_tool(speck_map, () => {
     expect run_command("-", input: header + "-99 -99 -99 -99\n".repeat(5)).stdout
       == "Map of 4 by 5 cells of 1 m: 0 trees (0 tall), 0 gaps\n"
     expect run_command("- --fill-specks", input: speck_map.replace("27 -9999", "27 -99"))
@@ -968,9 +956,9 @@ test "a block of -99 is no gap, and a lone one is a speck" with scenarios {
 // ## Swapped sides
 
 test "a header with ncols and nrows swapped exits with 1" with scenarios {
-  map = low_map.replace("ncols 6\nnrows 4", "ncols 4\nnrows 6")
+  map = one_tree_map.replace("ncols 6\nnrows 4", "ncols 4\nnrows 6")
   problem = "ncols and nrows seem to be swapped, since the first line has nrows heights"
-  with_nests(map, "", "", () => {
+  with_tool(map, () => {
     for name in ["map.asc", "-"] {
       expect run_command(name, input: map)
         == CommandResult { exit_code: 1, stderr: "treetops: {name}: {problem}\n" }
@@ -986,7 +974,7 @@ test "line breaks may otherwise fall anywhere" with scenarios {
     28 22 18 20
     22 24 22 20 18 18 18 18 18 18 18
     """
-  with_nests(low_map, "", "", () => {
+  with_tool(one_tree_map, () => {
     report = run_command("map.asc")
     expect report.exit_code == 0 and run_command("-", input: map) == report
   })
