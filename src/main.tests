@@ -30,6 +30,18 @@ pub const one_tree_map = """
   18 18 18 18 18 18
   """
 
+pub const two_tree_map = """
+  ncols 8
+  nrows 4
+  xllcorner 0
+  yllcorner 0
+  cellsize 1
+  20 24 20 1 1 12 14 12
+  24 32 24 1 1 14 18 14
+  20 24 20 1 1 12 14 12
+  18 18 18 1 1 10 10 10
+  """
+
 // Runs the scene on a machine that has these texts as map.asc, lines.csv and nests.csv.
 pub fn with_tool(map: Str = small_map, lines: Str = small_lines, nests: Str = "", scene: fn()) {
   files = [("map.asc", map), ("lines.csv", lines), ("nests.csv", nests)]
@@ -100,6 +112,28 @@ test "a line may be walked out and back, or repeat in part" with scenarios {
     """
   with_tool(one_tree_map, lines: lines, () => {
     expect run_command("map.asc lines.csv --smooth 0 --distance 1") == CommandResult { stdout }
+  })
+}
+
+test "a line with a bend may come from a spreadsheet" with scenarios {
+  lines = "\u{feff}Y, X ,Line,note\r\n0,2,Bend,start\r\n0,2,Bend,rest\r\n,,,\r\n2,5,Bend,\r\n4,3,Bend ,end\r\n"
+  stdout = """
+    Map of 8 by 4 cells of 1 m: 2 trees (1 tall), 1 gap
+
+    Line Bend, 6.4 m long: 2 trees (1 tall), 1 gap
+    Warning: the strip along this line isn't all on the map
+
+    along m  offset m  tree     x     y  height m  crown m²  notes
+        3.6     1.6 R     2  6.50  2.50     18.00     12.00  edge
+        6.4     2.1 L     1  1.50  2.50     32.00     12.00  tall, edge
+
+    along m  offset m  gap     x     y  area m²  notes
+    1.5-5.7     0.0      1  3.50  3.50     8.00  edge
+
+    """
+  with_tool(two_tree_map, lines: lines, () => {
+    expect run_command("map.asc lines.csv --smooth 0 --distance 3 --min-gap 4")
+      == CommandResult { stdout }
   })
 }
 

@@ -21,6 +21,37 @@ test "line breaks may otherwise fall anywhere" with scenarios {
   })
 }
 
+test "a map from Windows may give a cell's center, and its own mark for missing data"
+    with scenarios {
+  map = """
+    NCOLS 8
+    NROWS 4
+    XLLCENTER 101
+    YLLCENTER 201
+    CELLSIZE 2
+    NODATA_VALUE 255
+    20 24 20 1 1 12 14 12
+    24 32 24 1 1 14 18 14
+    20 24 20 1 1 12 14 12
+    255 18 18 1 1 10 10 10
+    """
+  stdout = """
+    Map of 8 by 4 cells of 2 m: 2 trees (1 tall), 1 gap
+
+    tree       x       y  height m  crown m²  notes
+       1  103.00  205.00     32.00     44.00  tall, edge
+       2  113.00  205.00     18.00     48.00  edge
+
+    gap       x       y  area m²  notes
+      1  107.00  207.00    32.00  edge
+
+    """
+  with_tool(() => {
+    expect run_command("- --smooth 0 --min-gap 4", input: "{map}\n".replace("\n", "\r\n"))
+      == CommandResult { stdout }
+  })
+}
+
 test "cells of -50 or lower have no data, and are no gap" with scenarios {
   map = """
     ncols 9
@@ -247,6 +278,37 @@ test "a filled speck in a clearing is still no part of the gap" with scenarios {
   })
 }
 
+test "a speck in a clearing isn't smoothed into a tree" with scenarios {
+  map = """
+    ncols 7
+    nrows 7
+    xllcorner 0
+    yllcorner 0
+    cellsize 1
+    38 39 40 41 40 39 38
+    37 38 39 40 39 38 37
+    36 37 0 0 0 37 36
+    35 36 0 -9999 0 36 35
+    34 35 0 0 0 35 34
+    33 34 35 36 35 34 33
+    32 33 34 35 34 33 32
+    """
+  stdout = """
+    Map of 7 by 7 cells of 1 m: 2 trees (2 tall), 1 gap, 1 speck filled
+
+    tree     x     y  height m  crown m²  notes
+       1  0.50  6.50     37.48     17.00  tall, edge
+       2  6.50  6.50     37.48     14.00  tall, edge
+
+    gap     x     y  area m²  notes
+      1  3.50  4.50     8.00  edge
+
+    """
+  with_tool(map, () => {
+    expect run_command("map.asc --fill-specks --min-gap 8 --smooth 3") == CommandResult { stdout }
+  })
+}
+
 test "a block of -99 is no gap, and a lone one is a speck" with scenarios {
   header = "ncols 4 nrows 5 xllcorner 0 yllcorner 0 cellsize 1\n"
   with_tool(speck_map, () => {
@@ -361,4 +423,27 @@ test "the default passes are the whole cells in half a meter, from 1 to 50" with
       expect (run_command("map.asc --smooth {given}") == report) == (given == passes)
     }
   })
+}
+
+test "three cells that are a whole micrometer too long don't fit in half a meter" with scenarios {
+  map = """
+    ncols 5
+    nrows 5
+    xllcorner 0
+    yllcorner 0
+    cellsize 0.166667
+    20 20 20 20 20
+    20 20 20 20 20
+    20 20 36 20 20
+    20 20 20 20 20
+    20 20 20 20 20
+    """
+  stdout = """
+    Map of 5 by 5 cells of 0.166667 m: 1 tree (0 tall), 0 gaps
+
+    tree     x     y  height m  crown m²  notes
+       1  0.42  0.42     22.25      0.69  edge
+
+    """
+  with_tool(map, () => { expect run_command("map.asc") == CommandResult { stdout } })
 }

@@ -1,7 +1,7 @@
 // How the real main reports nests.
 import csv
 import server/scenarios { CommandResult, run_command }
-import ./main { with_tool }
+import ./main { two_tree_map, with_tool }
 
 pub const nest_map = """
   ncols 10
@@ -301,5 +301,53 @@ test "an odd name or a negative point keeps its cell, and can't run as a formula
     expect rows[4][6] == rows[1][0] and csv.unescape_formula(rows[4][6]) == name
     expect not rows[4][6].starts_with("=")
     expect rows[5].join("|") == "|||||nest|far|-5|-0.5||||||off map||POINT (-5 -0.5)"
+  })
+}
+
+test "CSV quotes a row from its first odd name on" with scenarios {
+  lines = "line,x,y\n=A1,2,2\n=A1,6,2\n"
+  nests = "nest,x,y\n+K1,1.25,3\n\"K2, \"\"old\"\"\",4.25,1\n@K3,20,20\n"
+  stdout = """
+    line,along_m,along_end_m,offset_m,side,kind,id,x,y,height_m,area_m2,is_tall,is_at_edge,tree_id,place,nest_count,wkt
+    "'=A1","0.00","","0.71","left","tree","1","1.5","2.5","32.00","12.00","true","true","","","1","POINT (1.5 2.5)"
+    "'=A1","4.00","","0.71","left","tree","2","6.5","2.5","18.00","12.00","false","true","","","1","POINT (6.5 2.5)"
+    "'=A1","1.50","2.50","0.50","left","gap","1","3.5","3.5","","8.00","","true","","","","POLYGON ((3 0, 5 0, 5 4, 3 4, 3 0))"
+    "'=A1","0.00","","1.25","left","nest","'+K1","1.25","3","32.00","12.00","true","true","1","in crown","","POINT (1.25 3)"
+    "'=A1","2.25","","1.00","right","nest","K2, ""old""\","4.25","1","18.00","12.00","false","true","2","near crown","","POINT (4.25 1)"
+    ,,,,,nest,"'@K3","20","20","","","","","","off map","","POINT (20 20)"
+
+    """
+  with_tool(two_tree_map, lines: lines, nests: nests, () => {
+    expect run_command(
+      "map.asc lines.csv --nests nests.csv --format csv --smooth 0 --distance 2 --min-gap 4"
+    ) == CommandResult { stdout }
+  })
+}
+
+test "CSV quotes a row from its first negative coordinate on" with scenarios {
+  map = two_tree_map.replace("xllcorner 0\nyllcorner 0", "xllcorner -4\nyllcorner -2")
+  stderr = "treetops: warning: line A: the strip along this line isn't all on the map\n"
+  lines = "line,x,y\nA,-4,0\nA,4,0\n"
+  nests = "nest,x,y\nK1,-2.75,1\nK2,2.5,-1.5\n"
+  stdout = """
+    line,along_m,along_end_m,offset_m,side,kind,id,x,y,height_m,area_m2,is_tall,is_at_edge,tree_id,place,nest_count,wkt
+    A,1.50,,0.50,left,tree,1,"-2.5","0.5","32.00","12.00","true","true","","","1","POINT (-2.5 0.5)"
+    A,6.50,,0.50,left,tree,2,2.5,0.5,18.00,12.00,false,true,,,1,POINT (2.5 0.5)
+    A,3.50,4.50,0.50,left,gap,1,"-0.5","1.5","","8.00","","true","","","","POLYGON ((-1 -2, 1 -2, 1 2, -1 2, -1 -2))"
+    A,1.25,,1.00,left,nest,K1,"-2.75","1","32.00","12.00","true","true","1","in crown","","POINT (-2.75 1)"
+    A,6.50,,1.50,right,nest,K2,2.5,"-1.5","18.00","12.00","false","true","2","in crown","","POINT (2.5 -1.5)"
+
+    """
+  with_tool(map, lines: lines, nests: nests, () => {
+    expect run_command(
+      "map.asc lines.csv --nests nests.csv --format csv --smooth 0 --distance 2 --min-gap 4"
+    ) == CommandResult { stdout, stderr }
+  })
+}
+
+test "CSV writes a nest's -0 as 0, whatever came before it" with scenarios {
+  with_tool(nests: "nest,x,y\na,1,1\nb,-0,-0\n", () => {
+    expect run_command("map.asc --nests nests.csv --format csv").stdout
+      .ends_with("\n,,,,,nest,b,0,0,,,,,,off map,,POINT (0 0)\n")
   })
 }

@@ -2,7 +2,7 @@
 import sim
 import tasks
 import server/scenarios { CommandResult, run_command }
-import ./main { one_tree_map, small_lines, small_map, with_tool }
+import ./main { one_tree_map, small_lines, small_map, two_tree_map, with_tool }
 import ./main_nests { nest_map }
 
 // ## Wrong contents
@@ -44,12 +44,38 @@ test "a header with ncols and nrows swapped exits with 1" with scenarios {
   })
 }
 
+test "a swapped header from Windows exits with 1 too" with scenarios {
+  map = two_tree_map.replace("ncols 8\nnrows 4", "ncols 4\nnrows 8")
+  stderr =
+    "treetops: -: ncols and nrows seem to be swapped, since the first line has nrows heights\n"
+  with_tool(() => {
+    expect run_command("-", input: "{map}\n".replace("\n", "\r\n"))
+      == CommandResult { exit_code: 1, stderr }
+  })
+}
+
 test "a line that's in the file twice exits with 1" with scenarios {
   lines = "line,x,y\nRiver,1,1\nRidge,1,2\nRidge,5,2\nRiver,5,1\nRidge,1.0,2.00\nRidge,5,2\n"
   stderr =
     "treetops: lines.csv: line Ridge is repeated: its rows give the same walk more than once\n"
   with_tool(one_tree_map, lines: lines, () => {
     expect run_command("map.asc lines.csv") == CommandResult { exit_code: 1, stderr }
+  })
+}
+
+test "a file of lines isn't taken for one of no nests" with scenarios {
+  stderr = "treetops: nests.csv: nest: there's no column with this name\n"
+  with_tool(two_tree_map, nests: "line,x,y\n", () => {
+    expect run_command("map.asc --nests nests.csv") == CommandResult { exit_code: 1, stderr }
+  })
+}
+
+test "lines or nests that aren't UTF-8 exit with 1" with scenarios {
+  stderr = "treetops: odd.csv: the file isn't UTF-8 text\n"
+  with_tool(() => {
+    scenarios.write_file("odd.csv", [0xff])
+    expect run_command(each("map.asc odd.csv", "map.asc --nests odd.csv"))
+      == CommandResult { exit_code: 1, stderr }
   })
 }
 
