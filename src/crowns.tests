@@ -1,5 +1,5 @@
 import ./grid { no_data }
-import ./maps { Recipe, drawn, find_tops, place_of, places }
+import ./maps { Recipe, drawn, find_tops, places }
 import ./plain { Place }
 import ./window { Window }
 
@@ -49,7 +49,7 @@ test "the crowns match a plain flood" (recipe: Recipe, floor_percent: Percent, b
   map = recipe.map()
   canopy = grow(map, floor_percent, base)
   expected =
-    plain.owners(map, canopy.crowns.map(crown => place_of(map.frame, crown.top)), floor_percent)
+    plain.owners(map, canopy.crowns.map(crown => map.frame.place_of(crown.top)), floor_percent)
   for place in places(map.frame) { expect canopy.owner(place) == expected.get(place) }
 }
 
@@ -61,7 +61,7 @@ test "no ground is counted twice, and each crown runs downhill from its top" (
   canopy = grow(map, floor_percent)
   var counted = Set<Place>()
   for index, crown in canopy.crowns {
-    cells = plain.reachable(map, place_of(map.frame, crown.top), (from, to) => {
+    cells = plain.reachable(map, map.frame.place_of(crown.top), (from, to) => {
       canopy.owner(to) == index and map.at(to.0, to.1) <= map.at(from.0, from.1)
     })
 

@@ -1,9 +1,7 @@
 import random
 import ./grid { Grid, TooFewRows, max_height, no_data }
 import ./lines { Line }
-import ./maps {
-  Recipe, drawn, forest_of, gap_places, map_by, place_of, places, scan, usual_settings,
-}
+import ./maps { Recipe, drawn, forest_of, gap_places, map_by, places, scan, usual_settings }
 import ./plain { Place, Quarters }
 
 test "smoothing doesn't shrink a gap, but closes a pit" {
@@ -24,7 +22,7 @@ test "no tree stands in a gap, and together they cover no more than the map" (re
   map = recipe.map()
   forest = forest_of(map, Settings { ..usual_settings, crown_floor: 0 })
   open = Set.of(forest.gaps.flat_map(gap => gap_places(map.frame, gap)))
-  expect forest.trees.all(tree => not open.has(place_of(map.frame, tree.top)))
+  expect forest.trees.all(tree => not open.has(map.frame.place_of(tree.top)))
   expect forest.trees.sum(tree => tree.cell_count) + open.size
     <= places(map.frame).count(((x, y)) => map.at(x, y) >= 0)
 }
@@ -112,7 +110,7 @@ fn scan_to_the_end(
   }
 }
 
-fn Forest.top_places(self) -> List<Place> { @trees.map(tree => place_of(@frame, tree.top)) }
+fn Forest.top_places(self) -> List<Place> { @trees.map(tree => @frame.place_of(tree.top)) }
 
 // A window's radius is its cell's height, which is up to 32 cells of 10 m.
 const wide_windows = Settings {

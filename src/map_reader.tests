@@ -15,12 +15,21 @@ fn read_all(take reader: MapReader) -> Grid {
   backlog.grid(0, backlog.rows())
 }
 
-// Reads the text as a file and as a stream, which have to agree.
+type Outcome = accepted(Grid) | refused(ascii_grid.Problem)
+
+fn outcome_of(open: fn() -> MapReader fails ascii_grid.Problem | io.Error) -> Outcome {
+  Outcome.accepted(read_all(open())) catch ascii_grid.Problem(problem) { :refused(problem) }
+}
+
+// Reads the text as a file and as a stream, which have to give the same map or the same problem.
 fn read_text(text: Str, sizes: Sizes) -> Grid {
   Fs.files["map.asc"] = copy text.bytes
-  map = read_all(MapReader.open("map.asc", sizes))
-  expect read_all(from_stream(io.reader("map.asc"), sizes)) == map
-  map
+  outcome = outcome_of(() => MapReader.open("map.asc", sizes))
+  expect outcome_of(() => from_stream(io.reader("map.asc"), sizes)) == outcome
+  match outcome {
+    :accepted(map) => map
+    :refused(problem) => fail problem
+  }
 }
 
 test "what's written is read back, however it's cut" (row: List<Level>, cut: u8, piece: u8) {
@@ -58,27 +67,6 @@ test "a map that's overwritten while it's read is refused" {
   expect read_all(reader) fails io.Error { reason: :changed, .. }
 }
 
-// Says what becomes of the text as a file and as a stream, which have to agree.
-fn verdict(text: Str, sizes: Sizes) -> Text {
-  Fs.files["map.asc"] = copy text.bytes
-  verdicts = [true, false].map(is_file => {
-    _ = read_all(
-      if is_file {
-        MapReader.open("map.asc", sizes)
-      } else {
-        from_stream(io.reader("map.asc"), sizes)
-      }
-    ) catch ascii_grid.Problem(problem) {
-      return problem.message()
-    }
-
-    "accepted"
-  })
-
-  expect verdicts[0] == verdicts[1]
-  verdicts[0]
-}
-
 type Side = Int where 1 <= it <= 6
 
 // `padding` goes wherever a space may, and `lead` comes between the header and the first height.
@@ -101,17 +89,13 @@ test "a map is refused if its lines are rows of the other shape, and only then" 
   piece: u8,
 ) {
   size = Int(piece % 16) + 1
+  sizes = Sizes { piece: size, job: size, round: 2 * size }
   for per_line in [columns, rows, rows + 1, max(rows - 1, 1), columns * rows] {
-    found = verdict(layout.text(columns, rows, per_line), Sizes {
-      piece: size,
-      job: size,
-      round: 2 * size,
-    })
-
+    text = layout.text(columns, rows, per_line)
     if columns != rows and min(per_line, columns * rows) == rows {
-      expect found.contains("swapped")
+      expect read_text(text, sizes) fails :swapped_sides
     } else {
-      expect found == "accepted"
+      expect read_text(text, sizes) succeeds
     }
   }
 }
@@ -120,14 +104,13 @@ test "a first line may be longer than any read" {
   (start, line) =
     ("ncols 2 nrows 40000 xllcorner 0 yllcorner 0 cellsize 1\n", "1.5 ".repeat(39_999))
   sizes = Sizes { piece: 1000, job: 1000, round: 4000 }
-  expect verdict("{start}{line}1\n{line}1", sizes).contains("swapped")
-  expect verdict("{start}{line}\n1 {line}1", sizes) == "accepted"
-  expect verdict("{start}{line}1 1\n{line}", sizes) == "accepted"
+  expect read_text("{start}{line}1\n{line}1", sizes) fails :swapped_sides
+  expect read_text("{start}{line}\n1 {line}1", sizes) succeeds
+  expect read_text("{start}{line}1 1\n{line}", sizes) succeeds
 }
 
 test "a wrong word is named first only if it's on the first line" {
   sizes = each(small, Sizes { piece: 1, job: 1, round: 1 }, Sizes {})
-  expect verdict(header(3) + "1 x" + " ".repeat(99) + "\n1 1\n1 1", sizes)
-    .contains("row 1, column 2")
-  expect verdict(header(3) + "1 1\nx 1\n1 1", sizes).contains("swapped")
+  expect read_text(header(3) + "1 x" + " ".repeat(99) + "\n1 1\n1 1", sizes) fails :bad_height(1, 2)
+  expect read_text(header(3) + "1 1\nx 1\n1 1", sizes) fails :swapped_sides
 }

@@ -3,7 +3,7 @@ import random
 import ./backlog { Backlog }
 import ./forest { Forest, Pace, Scan, Settings }
 import ./gaps { Gap }
-import ./grid { Cell, CellSize, Frame, Grid, Height, Level, Point, max_height, no_data }
+import ./grid { CellSize, Frame, Grid, Height, Level, Point, max_height, no_data }
 import ./lines { Line }
 import ./strips { Strips }
 import ./surface
@@ -62,12 +62,8 @@ pub fn Recipe.map(self) -> Grid {
   })
 }
 
-pub fn place_of(frame: Frame, cell: Cell) -> (Int, Int) {
-  (frame.column_of(cell), frame.row_of(cell))
-}
-
 pub fn gap_places(frame: Frame, gap: Gap) -> List<(Int, Int)> {
-  gap.runs.flat_map(run => List.filled_by(run.end - run.start, n => place_of(frame, run.start + n)))
+  gap.runs.flat_map(run => List.filled_by(run.end - run.start, n => frame.place_of(run.start + n)))
 }
 
 pub const usual_settings = Settings {

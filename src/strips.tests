@@ -4,7 +4,7 @@ import ./census { take_census }
 import ./forest { Forest, Settings }
 import ./grid { Grid, no_data }
 import ./lines { Side }
-import ./maps { forest_of, gap_places, map_by, place_of, places, usual_settings }
+import ./maps { forest_of, gap_places, map_by, places, usual_settings }
 import ./nest_places { NestPlace }
 import ./nests { Nest }
 import ./survey { Survey, survey_lines }
@@ -167,7 +167,7 @@ test "a survey lists exactly the near trees and gaps, and counts the near holes"
   survey = survey_lines(forest, strips)[0]
 
   for index, tree in forest.trees {
-    views = near_views(nodes, center_of(place_of(map.frame, tree.top)), distance)
+    views = near_views(nodes, center_of(map.frame.place_of(tree.top)), distance)
     listed = survey.trees.filter(near => near.tree == index)
     expect listed.size == Int(not views.is_empty())
     if first_nearest(views) is some(view) { expect ground.is_at(listed[0].position, view) }

@@ -2,7 +2,7 @@ import random
 import ./forest { Settings }
 import ./grid { Grid, no_data }
 import ./lines { Line }
-import ./maps { Recipe, drawn, forest_of, gap_places, place_of, places, usual_settings }
+import ./maps { Recipe, drawn, forest_of, gap_places, places, usual_settings }
 
 // The forest has every tree on the map, and so shows that the survey leaves out the far ones.
 fn survey_all(
@@ -134,7 +134,7 @@ test "a survey matches a plain look at every tree and cell" (recipe: Recipe, see
   survey = surveys[0]
 
   for index, tree in forest.trees {
-    offset = plain_offset(frame, line, place_of(frame, tree.top))
+    offset = plain_offset(frame, line, frame.place_of(tree.top))
     listed = survey.trees.filter(near => near.tree == index)
     expect listed.size == Int(offset <= distance)
     expect listed.all(near => near.position.offset.is_near(offset, 1e-9))
