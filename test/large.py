@@ -1,9 +1,8 @@
 #!/usr/bin/env python3
 """Runs a map of 25 square kilometers, which crosses many blocks of input and many tiles."""
 import collections
-import csv
-import os
-import subprocess
+
+from tool import csv_rows, refusal, write_map
 
 PLOT, PLOTS = 25, 200  # The map is 200 by 200 plots, each with one tree and one gap.
 SIDE = PLOT * PLOTS
@@ -15,19 +14,15 @@ def height(x, y):
     return 40.25 - max(abs(x - 12), abs(y - 12)) if 6 <= min(x, y) and max(x, y) <= 18 else -9999
 
 
-with open("map.asc", "w") as file:
-    file.write(f"ncols {SIDE}\nnrows {SIDE}\nxllcorner 0\nyllcorner 0\ncellsize 1\n")
-    rows = ("".join(f"{height(x, y)} " for x in range(PLOT)) * PLOTS + "\n" for y in range(PLOT))
-    file.writelines(["".join(rows)] * PLOTS)
+pattern = [[str(height(x, y)) for x in range(PLOT)] * PLOTS for y in range(PLOT)]
+write_map(SIDE, SIDE, pattern * PLOTS)
 
 with open("lines.csv", "w") as file:
     file.write("line,x,y\n" + "".join(f"A,{x},{12.5 + 50 * PLOT}\n" for x in range(SIDE + 1)))
 
 
 def count_rows(*arguments):
-    command = [os.environ["PROGRAM"], "map.asc", *arguments, "--format", "csv", "--smooth", "0"]
-    output = subprocess.run(command, capture_output=True, text=True, check=True, timeout=120).stdout
-    rows = csv.DictReader(output.splitlines())
+    rows = csv_rows("map.asc", *arguments, "--smooth", "0")
     return collections.Counter((row["kind"], row["height_m"], row["area_m2"]) for row in rows)
 
 
@@ -47,21 +42,11 @@ for reach, trees in (("3", 2666), ("100", 2 * 2666)):
     found = count_rows("lines.csv", "--nests", "nests.csv", "--nest-reach", reach)
     assert found == {TREE: 3 * PLOTS, GAP: 2 * PLOTS} | nests, found
 
-
-def refusal(*arguments, **more):
-    command = [os.environ["PROGRAM"], *arguments]
-    result = subprocess.run(command, capture_output=True, text=True, timeout=120, **more)
-    assert (result.returncode, result.stdout) == (1, ""), result
-    return result.stderr
-
-
 # A GPS stands still for most of a line whose size has many factors, and the line is given again.
 with open("lines.csv", "w") as file:
     file.write("line,x,y\n" + ("A,0,0\n" * 55439 + "A,9,9\n") * 13)
 assert "line A is repeated" in refusal("map.asc", "lines.csv")
 
 # This map's first line is longer than a block of a pipe.
-swapped = "ncols 2 nrows 1000000 xllcorner 0 yllcorner 0 cellsize 1\n" + ("23.45 " * 10**6 + "\n") * 2
-with open("map.asc", "w") as file:
-    file.write(swapped)
-assert "swapped" in refusal("map.asc") and "swapped" in refusal("-", input=swapped)
+swapped = write_map(2, 10**6, [["23.45"] * 10**6] * 2)
+assert "swapped" in refusal("map.asc") and "swapped" in refusal("-", piped=swapped)

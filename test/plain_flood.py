@@ -1,10 +1,9 @@
 #!/usr/bin/env python3
 """Compares the built program's crowns and nests with a plain flood of the map, across real tiles."""
-import csv
 import heapq
-import os
 import random
-import subprocess
+
+from tool import csv_rows, words_in_meters, write_map
 
 COLUMNS, ROWS = 640, 560  # This is four tiles.
 REACH = 4
@@ -72,10 +71,7 @@ def plain_nest(heights, owners, x, y):
 
 
 def program_rows(floor_percent, *arguments):
-    options = ["--format", "csv", "--smooth", "0", "--crown-floor", str(floor_percent)]
-    command = [os.environ["PROGRAM"], "map.asc", *arguments, *options]
-    output = subprocess.run(command, capture_output=True, text=True, check=True).stdout
-    return list(csv.DictReader(output.splitlines()))
+    return csv_rows("map.asc", *arguments, "--smooth", "0", "--crown-floor", str(floor_percent))
 
 
 def program_crowns(floor_percent, *arguments):
@@ -99,11 +95,7 @@ with open("nests.csv", "w") as file:
 rng = random.Random(1)
 for step, floor_percent in ((1, 50), (20, 10), (300, 50)):
     heights = make_map(rng, step)
-    with open("map.asc", "w") as file:
-        file.write(f"ncols {COLUMNS} nrows {ROWS} xllcorner 0 yllcorner 0 cellsize 1\n")
-        for y in range(ROWS):
-            words = (str(heights.get((x, y), -999900) / 100) for x in range(COLUMNS))
-            file.write(" ".join(words) + "\n")
+    write_map(COLUMNS, ROWS, words_in_meters(COLUMNS, ROWS, heights))
 
     found = program_crowns(floor_percent)
     expected, owners = plain_crowns(heights, list(found), floor_percent)

@@ -1,10 +1,9 @@
 #!/usr/bin/env python3
 """Compares the built program's tops with a plain search, which checks the real vector code."""
-import csv
-import os
 import random
-import subprocess
 from fractions import Fraction
+
+from tool import csv_rows, map_text, words_in_meters
 
 NEIGHBORS = [(dx, dy) for dy in (-1, 0, 1) for dx in (-1, 0, 1) if dx or dy]
 
@@ -59,20 +58,17 @@ def plain_tops(heights, cell_size):
 
 
 def program_tops(heights, columns, rows, cell_size, passes):
-    text = f"ncols {columns} nrows {rows} xllcorner 0 yllcorner 0 cellsize {cell_size}\n"
-    for y in range(rows):
-        text += " ".join(str(heights.get((x, y), -999900) / 100) for x in range(columns)) + "\n"
+    text = map_text(columns, rows, words_in_meters(columns, rows, heights), cell_size)
 
     # With no gap large enough to count, the whole map is smoothed.
-    options = ["--format", "csv", "--smooth", str(passes), "--min-gap", "1000000"]
-    output = subprocess.check_output([os.environ["PROGRAM"], "-", *options], input=text, text=True)
+    options = ["--smooth", str(passes), "--min-gap", "1000000"]
     return [
         (
             rows - 1 - int(float(row["y"]) / cell_size),
             int(float(row["x"]) / cell_size),
             round(float(row["height_m"]) * 100),
         )
-        for row in csv.DictReader(output.splitlines())
+        for row in csv_rows("-", *options, piped=text)
     ]
 
 

@@ -1,8 +1,6 @@
 #!/usr/bin/env python3
 """Draws shapes whose trees are known across the seams between the built program's strips."""
-import csv
-import os
-import subprocess
+from tool import csv_rows, write_map
 
 COLUMNS, ROWS = 16_000, 1200  # This is three strips, of up to 544 rows.
 STARTS = range(400, 1000, 5)  # Each shape is drawn from each of these rows, to meet the seams.
@@ -13,22 +11,14 @@ def features(shape, spacing, *options, starts=STARTS):
 
     The shape has heights by (column, row), and the rest of the map has no data.
     """
-    by_row = [{} for _ in range(ROWS)]
+    by_row = [["nan"] * COLUMNS for _ in range(ROWS)]
     for copy, start in enumerate(starts):
         for (x, y), height in shape.items():
             by_row[start + y][copy * spacing + x] = str(height)
 
-    with open("map.asc", "w") as file:
-        file.write(f"ncols {COLUMNS} nrows {ROWS} xllcorner 0 yllcorner 0 cellsize 1\n")
-        for heights in by_row:
-            row = ["nan"] * COLUMNS
-            for x, height in heights.items():
-                row[x] = height
-            file.write(" ".join(row) + "\n")
-
-    command = [os.environ["PROGRAM"], "map.asc", "--format", "csv", *options]
+    write_map(COLUMNS, ROWS, by_row)
     found = {start: [] for start in starts}
-    for row in csv.DictReader(subprocess.check_output(command, text=True).splitlines()):
+    for row in csv_rows("map.asc", *options):
         copy, y = int(float(row["x"])) // spacing, ROWS - 1 - int(float(row["y"]))
         found[starts[copy]].append((row["kind"], y - starts[copy], float(row["area_m2"])))
     return found

@@ -1,8 +1,8 @@
 #!/usr/bin/env python3
 """Compares --fill-specks with filling a map by hand, across the built program's strips."""
-import os
 import random
-import subprocess
+
+from tool import csv_rows, report, write_map
 
 COLUMNS, ROWS = 4000, 2400  # This is two strips, and many bands.
 NEIGHBORS = [(dx, dy) for dy in (-1, 0, 1) for dx in (-1, 0, 1) if dx or dy]
@@ -28,19 +28,13 @@ def filled(rows, holes):
     return result, count
 
 
-def write_map(name, rows):
+def write_heights(name, rows):
     words = {height: f"{height / 100:.2f}" for height in range(10_000)} | {None: "-9999"}
-    with open(name, "w") as file:
-        file.write(f"ncols {COLUMNS} nrows {ROWS} xllcorner 0 yllcorner 0 cellsize 1\n")
-        file.writelines(" ".join(map(words.get, row)) + "\n" for row in rows)
+    return write_map(COLUMNS, ROWS, (map(words.get, row) for row in rows), name)
 
 
-def report(*arguments, **more):
-    return subprocess.check_output([os.environ["PROGRAM"], *arguments], text=True, **more)
-
-
-def csv_rows(kind, *arguments):
-    return [row for row in report(*arguments, "--format", "csv").splitlines() if f",{kind}," in row]
+def gap_rows(*arguments):
+    return [row for row in csv_rows(*arguments) if row["kind"] == "gap"]
 
 
 pattern = [[rough_height(x, y) for x in range(200)] for y in range(317)]
@@ -52,8 +46,8 @@ for x, y in holes:
     rows[y][x] = None
 
 by_hand, count = filled(rows, holes)
-write_map("map.asc", rows)
-write_map("by_hand.asc", by_hand)
+write_heights("map.asc", rows)
+write_heights("by_hand.asc", by_hand)
 
 with open("lines.csv", "w") as file:
     file.write(f"line,x,y\nA,50,50\nA,{COLUMNS - 50},{ROWS - 50}\n")
@@ -70,14 +64,13 @@ for passes in "012":
     assert report("map.asc", "--fill-specks", *options) == expected, passes
 
 # The gaps are those of the map as it was measured.
-gaps = csv_rows("gap", "map.asc", "--fill-specks")
-assert len(gaps) > 900 and gaps == csv_rows("gap", "map.asc") != csv_rows("gap", "by_hand.asc")
+gaps = gap_rows("map.asc", "--fill-specks")
+assert len(gaps) > 900 and gaps == gap_rows("map.asc") != gap_rows("by_hand.asc")
 
 # A pipe's map is kept whole. A ridge that's longer than a strip makes a file be read again, and its
 # specks are still counted once.
 ridged = [row[:1000] + [0, 0, 9000 - y, 9000 - y, 9000 - y, 0, 0] + row[1007:] for y, row in enumerate(rows)]
 for each in (rows, ridged):
-    write_map("map.asc", each)
+    text = write_heights("map.asc", each)
     options = ["--fill-specks", "--smooth", "3"]
-    with open("map.asc") as file:
-        assert report("map.asc", *options) == report("-", *options, input=file.read())
+    assert report("map.asc", *options) == report("-", *options, piped=text)

@@ -1,11 +1,10 @@
 #!/usr/bin/env python3
 """Checks that a file, which is scanned in strips, gives what the same map does whole from a pipe."""
-import os
 import random
-import subprocess
 
-COLUMNS, ROWS = 4000, 2400  # This is three strips.
-HEADER = f"ncols {COLUMNS}\nnrows {ROWS}\nxllcorner 0\nyllcorner 0\ncellsize 1\n"
+from tool import report, write_map
+
+COLUMNS, ROWS = 4000, 2400  # This is two strips, of up to 2,112 rows.
 
 
 def rough_rows(word):
@@ -21,14 +20,12 @@ def rough_rows(word):
     return [pattern[y % 317] * (COLUMNS // 200) for y in range(ROWS)]
 
 
-def report(rows, *options):
-    text = (HEADER + "".join(" ".join(row) + "\n" for row in rows)).encode()
-    with open("map.asc", "wb") as file:
-        file.write(text)
-    run = lambda name, **more: subprocess.check_output([os.environ["PROGRAM"], name, *options], **more)
-    from_file = run("map.asc")
-    assert from_file == run("-", input=text), options
-    return from_file.decode()
+def same_report(rows, *options):
+    """Returns the report, which has to be the same from a file and from a pipe."""
+    text = write_map(COLUMNS, ROWS, rows)
+    from_file = report("map.asc", *options)
+    assert from_file == report("-", *options, piped=text), options
+    return from_file
 
 
 with open("lines.csv", "w") as file:
@@ -39,21 +36,21 @@ with open("nests.csv", "w") as file:
     file.writelines(f"{n},{n * 37 % COLUMNS}.25,{n / 2}\n" for n in range(2 * ROWS))
 
 rows = rough_rows(lambda height: f"{height:.2f}")
-assert report(rows, "--format", "csv").count("POLYGON") > 900
-assert "Line A" in report(rows, "lines.csv")
-assert "near crown" in report(rows, "lines.csv", "--nests", "nests.csv", "--nest-reach", "100")
+assert same_report(rows, "--format", "csv").count("POLYGON") > 900
+assert "Line A" in same_report(rows, "lines.csv")
+assert "near crown" in same_report(rows, "lines.csv", "--nests", "nests.csv", "--nest-reach", "100")
 
 # A ridge that falls from north to south is one crown. It's longer than the rows that are kept, so
 # the file has to be read again.
 for y, row in enumerate(rows):
     row[100:103] = ["0", f"{90 - y / 100:.2f}", "0"]
-assert f",90.00,{ROWS}.00,true,true," in report(rows, "--format", "csv", "--smooth", "0")
+assert f",90.00,{ROWS}.00,true,true," in same_report(rows, "--format", "csv", "--smooth", "0")
 
 # So it does for a nest at the ridge's foot, though no line is near its top.
-found = report(rows, "lines.csv", "--nests", "nests.csv", "--format", "csv", "--smooth", "0")
+found = same_report(rows, "lines.csv", "--nests", "nests.csv", "--format", "csv", "--smooth", "0")
 assert f",foot,101.5,0.5,90.00,{ROWS}.00,true,true," in found
 
 # The second reading uses the blocks near the lines that the first one listed.
 with open("lines.csv", "a") as file:
     file.write(f"B,101,{ROWS}\nB,{COLUMNS},0\n")
-assert f",90.00,{ROWS}.00,true,true," in report(rows, "lines.csv", "--format", "csv", "--smooth", "0")
+assert f",90.00,{ROWS}.00,true,true," in same_report(rows, "lines.csv", "--format", "csv", "--smooth", "0")
