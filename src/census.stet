@@ -2,7 +2,8 @@
 import parallel
 import ./crowns { Crown }
 import ./grid { Frame }
-import ./lines { Position, first_nearest, slack }
+import ./lengths { first_nearest, slack }
+import ./lines { Position }
 import ./nest_places { NestPlace }
 import ./nests { Nest }
 import ./strips { Strips }

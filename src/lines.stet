@@ -2,34 +2,13 @@
 import csv
 import parallel
 import ./grid { Point }
+import ./lengths { slack }
 
 pub type Side = left | right
 
 // `along` is how far one walks from the line's start to be nearest a point, and `offset` is how far
 // away the point is then. Both are in meters.
 pub data Position { along: F64, offset: F64, side: Side }
-
-// Two distances that are within this many meters are equal. That's more than a float's error in any
-// coordinates on Earth, so rounding can't move a cell off a strip's rim, or break a tie.
-pub const slack = 1e-6
-
-// The position of the first distance that ties with the least.
-pub fn first_nearest(distances: [F64]) -> Int? {
-  claim if result is some(first) {
-    0 <= first < distances.size
-      and every distance in distances { distances[first] <= distance + slack }
-  }
-
-  // Each one before it loses to another by more than the slack.
-  claim if result is some(first) {
-    every earlier in distances[..first] {
-      any distance in distances { earlier > distance + slack }
-    }
-  }
-
-  least = try distances.min()
-  distances.find_where(distance => distance <= least + slack)
-}
 
 pub data Direction { east: F64, north: F64 }
 

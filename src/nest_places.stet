@@ -8,7 +8,7 @@ import ./crowns { Canopy, Crown, Tiling }
 import ./flood { Flood }
 import ./gaps { Gap }
 import ./grid { Frame, Height, Level, Point, TooFewRows, no_data }
-import ./lines { first_nearest, slack }
+import ./lengths { first_nearest, slack }
 import ./plot { Plot, Tile }
 import ./sliding
 

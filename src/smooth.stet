@@ -2,13 +2,11 @@
 import masks
 import cpu/simd512
 import ./grid { CellSize, Grid, Height, no_data }
+import ./lengths { cells_that_fit }
 
 // Finer cells show more bumps, which would fence a crown in. So there's a pass for each whole cell
-// that fits in half a meter, or overshoots it by less than a micrometer.
-pub fn default_passes(cell_size: CellSize) -> Size {
-  picometers = (cell_size * 1e12).round().to_int() else panic("a cell's size is finite")
-  (500_000_999_999 / picometers).clamp(1, 50)
-}
+// that fits in half a meter.
+pub fn default_passes(cell_size: CellSize) -> Size { cells_that_fit(0.5, cell_size).clamp(1, 50) }
 
 // Each pass replaces every height with a weighted mean of the 3 by 3 cells around it:
 //

@@ -6,7 +6,8 @@
 import masks
 import cpu/simd512
 import ./grid { Frame, Point }
-import ./lines { Leg, Line, Position, slack }
+import ./lengths { slack }
+import ./lines { Leg, Line, Position }
 
 const block_side = 32
 

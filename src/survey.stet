@@ -3,7 +3,8 @@ import parallel
 import ./forest { Forest }
 import ./gaps { Run }
 import ./grid { Frame, Point }
-import ./lines { Position, slack }
+import ./lengths { slack }
+import ./lines { Position }
 import ./strips { Stretch, Strips }
 
 // `tree` and `gap` are positions in the forest's lists.
