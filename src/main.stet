@@ -9,7 +9,8 @@ import ./census { Census, take_census }
 import ./csv_report
 import ./forest { Forest, Pace, Scan, Settings }
 import ./grid { CellSize, Frame, Point, TooFewRows }
-import ./lines { Line, parse_lines }
+import ./line_reader { parse_lines }
+import ./lines { Line }
 import ./map_reader { MapReader }
 import ./nests { Nest, parse_nests }
 import ./smooth { default_passes }

@@ -1,7 +1,7 @@
 // The nests that the teams found.
 import csv
+import ./csv_input { Coordinate, Name, next_row, reader_of, text_of }
 import ./grid { Point }
-import ./lines { Coordinate, Name, next_row, reader_of }
 
 pub data Nest { name: Text, point: Point }
 
@@ -21,8 +21,7 @@ Row is csv.Csv
 
 // Reads CSV with the columns nest, x and y.
 pub fn parse_nests(bytes: [u8]) -> List<Nest> {
-  text = bytes.utf8() else fail lines.Problem.not_utf8
-  var reader = reader_of(text), nests = List<Nest>(), names = Set<Text>()
+  var reader = reader_of(text_of(bytes)), nests = List<Nest>(), names = Set<Text>()
   while next_row(edit reader) {
     row = reader.decode<Row>()
     name = row.nest.trim()

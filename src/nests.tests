@@ -13,7 +13,7 @@ test "a heading alone means no nests" {
 }
 
 test "a damaged file of nests is refused" {
-  expect parse_nests([0xff]) fails lines.Problem.not_utf8
+  expect parse_nests([0xff]) fails csv_input.NotUtf8 {}
   expect parse_nests(each("", "\n", "line,x,y\n", "K1,5,6\n")) fails Problem.no_column("nest")
   expect parse_nests("nest,x\n") fails Problem.no_column("y")
   expect parse_nests("nest,x,y\nK1,1,1\nk1,1,1\n K1 ,2,2\n") fails Problem.repeated("K1")
