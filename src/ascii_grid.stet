@@ -107,16 +107,8 @@ pub fn split_pieces(text: [u8], size: Size) -> List<[u8]> {
   pieces
 }
 
-// What's been seen of the line that has the first height.
-data FirstLine { words: Int = 0, is_in_word: Bool = false, has_ended: Bool = false }
-
 // What the header says of the heights, and how many of them have arrived.
-pub type Body {
-  pub readonly frame: Frame,
-  pub readonly missing: F64,
-  arrived: Int = 0,
-  first_line: FirstLine = FirstLine {},
-}
+pub type Body { pub readonly frame: Frame, pub readonly missing: F64, arrived: Int = 0 }
 
 // Returns the header's size too. The text has to be the whole file, or pass `has_whole_header`.
 pub fn Body.after_header(text: [u8]) -> (Body, Size) {
@@ -133,37 +125,20 @@ pub fn has_whole_header(text: [u8]) -> Bool {
   not rest.is_empty()
 }
 
-// The first line may be the whole map, so its words are only counted until they pass nrows.
-pub fn Body.wants_first_line(self) -> Bool {
-  not @first_line.has_ended and @first_line.words <= @frame.rows
-}
-
-// Takes the next text after the header, cut anywhere. It has to come here before it's counted.
-pub fn Body.scan_first_line(edit self, text: [u8]) {
-  for byte in text {
-    if not @wants_first_line() { return }
-    edit line = @first_line
-    is_in_word = not spaces.has(byte)
-    line.words += Int(is_in_word and not line.is_in_word)
-    line.is_in_word = is_in_word
-    line.has_ended = line.words > 0 and byte is '\n' | '\r'
+// Counts the next pieces' heights, and fails with the problem that comes first in the file. If the
+// first line makes the sides seem swapped, that problem is where the line ends, after nrows
+// heights.
+pub fn Body.count(edit self, pieces: [Piece], seems_swapped: Bool) {
+  var has_bad_word = false
+  for piece in pieces {
+    @arrived += piece.heights.size
+    has_bad_word = piece.has_bad_word
+    if has_bad_word { break }
   }
-}
 
-// This has to wait for the word after the first nrows, or the file's end, or the line could go on.
-fn Body.check_sides(self) {
-  if @frame.columns != @frame.rows and @first_line.words == @frame.rows {
-    fail Problem.swapped_sides
-  }
-}
-
-// Counts the next piece's heights, and fails at the first that's wrong or one too many.
-pub fn Body.count(edit self, piece: Piece) {
-  @arrived += piece.heights.size
-  words = @arrived + Int(piece.has_bad_word)
-  if words > @frame.rows { @check_sides() }
-  if words > @expected() { fail Problem.too_many_heights }
-  if piece.has_bad_word {
+  if seems_swapped and @arrived >= @frame.rows { fail Problem.swapped_sides }
+  if @arrived + Int(has_bad_word) > @expected() { fail Problem.too_many_heights }
+  if has_bad_word {
     fail Problem.bad_height(@arrived / @frame.columns + 1, @arrived % @frame.columns + 1)
   }
 }
@@ -171,7 +146,6 @@ pub fn Body.count(edit self, piece: Piece) {
 pub fn Body.restart(edit self) { @arrived = 0 }
 
 pub fn Body.finish(self) {
-  @check_sides()
   if @arrived < @expected() { fail Problem.too_few_heights }
 }
 

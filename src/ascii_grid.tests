@@ -6,9 +6,8 @@ import ./heights { HeightParser }
 fn parse(text: [u8]) -> Grid {
   var (body, size) = Body.after_header(text)
   var parser = HeightParser(body.missing), backlog = Backlog(body.frame)
-  body.scan_first_line(text[size..])
   piece = parser.parse(text[size..])
-  body.count(piece)
+  body.count([piece], seems_swapped: false)
   body.finish()
   backlog.add([piece.heights])
   backlog.grid(0, body.frame.rows)

@@ -4,6 +4,7 @@ import cores
 import io
 import parallel
 import ./ascii_grid { Body, has_whole_header, split_pieces, whole_words_size }
+import ./first_line { FirstLine }
 import ./grid { Frame, Height }
 import ./heights { HeightParser, Piece, spaces }
 
@@ -13,9 +14,12 @@ pub data Sizes { piece: Size = 1 << 17, job: Size = 1 << 19, round: Size = 1 << 
 
 // The heights are in the bytes `start..end`, and those before `at` have been read. `opened` is how
 // the file was before its header was read.
-type Region { file: io.File, opened: io.Stat, start: Int, end: Int, at: Int }
+type Region { file: io.File, opened: io.Stat, start: Int, end: Int, at: Int, first_line: FirstLine }
 
-type Input = file(Region) | stream(io.Reader)
+// The text after the header, read in order. `first_line` has seen all that's been read.
+type Stream { reader: io.Reader, first_line: FirstLine }
+
+type Input = file(Region) | stream(Stream)
 
 pub type MapReader { input: Input, body: Body, sizes: Sizes }
 
@@ -26,22 +30,24 @@ pub fn MapReader.open(path: Path?, sizes: Sizes = Sizes {}) -> MapReader {
   stat = file.stat()
   if stat.kind is not :file or stat.size == 0 { return from_stream(file.into_reader(), sizes) }
 
-  (body, start) = read_start(file) catch e {
+  (body, start, first_line) = read_start(file, sizes) catch e {
     check_unchanged(file, stat)
     fail e
   }
 
-  region = Region { file, opened: stat, start, end: stat.size, at: start }
+  region = Region { file, opened: stat, start, end: stat.size, at: start, first_line }
   MapReader { input: :file(region), body, sizes }
 }
 
-// A file's heights are read out of order, so its first line is scanned along with its header.
-fn read_start(file: io.File) -> (Body, Size) {
-  var reader = file.reader()
-  var (body, size) = read_header(edit reader)
-  reader.skip(size)
-  while body.wants_first_line() and reader.next() is some(text) { body.scan_first_line(text) }
-  (body, size)
+// A file's heights are read out of order, so it's first read as a stream, as far as its first line.
+fn read_start(file: io.File, sizes: Sizes) -> (Body, Int, FirstLine) {
+  var (body, stream) = read_header(file.reader())
+  start = stream.reader.position()
+  while not stream.first_line.is_settled() {
+    stream.read_block(sizes.piece, _ => {})
+  }
+
+  (body, start, stream.first_line)
 }
 
 // What's read from a file that's overwritten could be partly one map and partly another.
@@ -51,15 +57,16 @@ fn check_unchanged(file: io.File, opened: io.Stat) {
 }
 
 fn from_stream(take reader: io.Reader, sizes: Sizes) -> MapReader {
-  (body, size) = read_header(edit reader)
-  reader.skip(size)
-  MapReader { input: :stream(reader), body, sizes }
+  (body, stream) = read_header(reader)
+  MapReader { input: :stream(stream), body, sizes }
 }
 
-fn read_header(edit reader: io.Reader) -> (Body, Size) {
+fn read_header(take reader: io.Reader) -> (Body, Stream) {
   var wanted = 1024
   while reader.fill(wanted) >= wanted and not has_whole_header(reader.buffered()) { wanted *= 2 }
-  Body.after_header(reader.buffered())
+  (body, size) = Body.after_header(reader.buffered())
+  reader.skip(size)
+  (body, Stream { reader, first_line: FirstLine(body.frame) })
 }
 
 pub fn MapReader.frame(self) -> Frame { @body.frame }
@@ -81,44 +88,48 @@ pub fn MapReader.rewind(edit self) {
 
 // Returns the next heights in reading order, or none once the whole map has been read.
 pub fn MapReader.next(edit self) -> List<List<Height>>? {
-  pieces = match edit @input {
-    :file(region) => region.read_round(@body.missing, @sizes)
-    :stream(reader) => read_block(edit reader, edit @body, @sizes)
+  (pieces, first_line) = match edit @input {
+    :file(region) => (region.read_round(@body.missing, @sizes), region.first_line)
+    :stream(stream) => (stream.read_round(@body.missing, @sizes), stream.first_line)
   }
 
+  @body.count(pieces, first_line.seems_swapped())
   if pieces.is_empty() {
     @body.finish()
     return none
   }
 
   var heights = List<List<Height>>()
-  for piece in take pieces {
-    @body.count(piece)
-    heights.push(take piece.heights)
-  }
-
+  for piece in take pieces { heights.push(take piece.heights) }
   heights
 }
 
-fn read_block(edit reader: io.Reader, edit body: Body, sizes: Sizes) -> List<Piece> {
-  // A block ends between words.
-  var wanted = 8 * sizes.job, size = 0
+fn Stream.read_round(edit self, missing: F64, sizes: Sizes) -> List<Piece> {
+  var pieces = List<Piece>()
+  @read_block(8 * sizes.job, block => {
+    pieces = parallel.map(split_pieces(block, sizes.piece), text => {
+      var parser = HeightParser(missing)
+      parser.parse(text)
+    })
+  })
+
+  pieces
+}
+
+// Gives `use` the next whole words, in about `block_size` bytes, unless the text has ended.
+fn Stream.read_block(edit self, block_size: Size, use: fn([u8])) {
+  var wanted = block_size, size = 0
   while size == 0 {
-    is_last = reader.fill(wanted) < wanted
-    size = if is_last { reader.buffered().size } else { whole_words_size(reader.buffered()) }
-    if is_last and size == 0 { return [] }
+    is_last = @reader.fill(wanted) < wanted
+    size = if is_last { @reader.buffered().size } else { whole_words_size(@reader.buffered()) }
+    if is_last and size == 0 { return @first_line.end() }
     wanted *= 2
   }
 
-  block = reader.buffered()[..size]
-  body.scan_first_line(block)
-  pieces = parallel.map(split_pieces(block, sizes.piece), text => {
-    var parser = HeightParser(body.missing)
-    parser.parse(text)
-  })
-
-  reader.skip(size)
-  pieces
+  block = @reader.buffered()[..size]
+  @first_line.add(block)
+  use(block)
+  @reader.skip(size)
 }
 
 fn Region.read_round(edit self, missing: F64, sizes: Sizes) -> List<Piece> {
