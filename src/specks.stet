@@ -1,5 +1,6 @@
 // Fills the specks of missing data. A speck is a cell with no data that has measured heights in at
 // least six of its eight neighbors, and it's given their mean.
+import ./gaps { Band, Run }
 import ./grid { Cell, Grid, Height, cell_at, no_data }
 import ./sliding
 
@@ -55,6 +56,42 @@ inline fn speck_height(map: Grid, cell: Cell) -> Height? {
   }
 
   if count < 6 { none } else { i16((2 * sum + count).floor_div(2 * count)) }
+}
+
+// ## The specks of a band
+
+// A cell of the whole map, and the height that it was filled with.
+pub data Speck { cell: Cell, height: Height }
+
+// Returns the band's grid with its specks filled, and those of the band's own rows in reading
+// order.
+pub fn fill_band(band: Band) -> (Grid, List<Speck>) {
+  filled = fill_specks(band.grid)
+  (start, end) = (band.grid.frame.cell(0, band.north), band.grid.frame.cell(0, band.south))
+  specks = filled.specks.filter(cell => start <= cell < end).map(cell => {
+    Speck { cell: cell + band.offset, height: filled.grid.heights[cell] }
+  })
+
+  (take filled.grid, specks)
+}
+
+// Cuts the specks out of the runs that have them. Both are in reading order.
+pub fn without_specks(take runs: List<Run>, specks: [Speck]) -> List<Run> {
+  if specks.is_empty() { return runs }
+
+  var rest = List<Run>(), next = 0
+  for run in runs {
+    var start = run.start
+    while specks.get(next) is some(speck) and speck.cell < run.end {
+      if start < speck.cell { rest.push(Run { start, end: speck.cell }) }
+      start = speck.cell + 1
+      next += 1
+    }
+
+    if start < run.end { rest.push(Run { start, end: run.end }) }
+  }
+
+  rest
 }
 
 // ## The claims' terms

@@ -3,16 +3,17 @@
 // That also keeps treetops and crowns out of it.
 //
 // If specks are filled, that comes before smoothing. Gaps are still found in the measured heights,
-// since ground with no data is never called a gap. But a low speck beside a gap keeps its height as
-// the gap does, or smoothing could leave it standing there as a tree.
+// since ground with no data is never called a gap. low_specks.stet has the rule for a speck that's
+// beside one.
 //
 // Rows are added in the south and dropped in the north, so the whole map needn't be in memory.
 import parallel
 import ./backlog { Backlog }
-import ./gaps { Band, Gap, Joiner, Run }
+import ./gaps { Band, Gap, Joiner, Patches, Run }
 import ./grid { Cell, Frame, Grid, Height, Level, no_data }
+import ./low_specks { LowSpecks, first_unsettled_row }
 import ./smooth { smooth_into }
-import ./specks { fill_specks }
+import ./specks { Speck, fill_band, without_specks }
 
 pub data Rules {
   passes: Size,
@@ -22,8 +23,9 @@ pub data Rules {
   fills_specks: Bool = false,
 }
 
-// A cell of the whole map, and the height that it was filled with.
-data Speck { cell: Cell, height: Height }
+fn Rules.low_specks(self, specks: [Speck]) -> LowSpecks? {
+  if @fills_specks { LowSpecks(specks, @canopy_height) } else { none }
+}
 
 // `grid` holds the map's rows from `first_row` up to `end_row`, and has spare heights after those.
 pub type Surface {
@@ -35,13 +37,13 @@ pub type Surface {
   pub readonly end_row: Int = 0,
   pub readonly speck_count: Int = 0,
   missing: List<Run> = [],
-  low_specks: List<Speck> = [],  // These are in the rows that aren't settled, in reading order.
-  gap_runs: List<Run> = [],      // These may have specks beside them that are still smoothed.
+  low_specks: LowSpecks?,  // This is none unless specks are filled.
 }
 
 pub fn Surface.new(frame: Frame, rules: Rules) -> Surface {
   joiner = Joiner(frame.stride(), rules.min_gap_cells)
-  Surface { frame, rules, joiner, grid: Grid { frame, heights: [] } }
+  low_specks = rules.low_specks([])
+  Surface { frame, rules, joiner, grid: Grid { frame, heights: [] }, low_specks }
 }
 
 // How many measured rows a row depends on, to its north and to its south.
@@ -49,62 +51,50 @@ pub fn Surface.halo(self) -> Int { max(@rules.passes + Int(@rules.fills_specks),
 
 // Adds the rows up to `end_row`. A core takes `band_rows` of them at once.
 pub fn Surface.extend(edit self, backlog: Backlog, end_row: Int, band_rows: Size) {
-  (frame, rules, halo, stride) = (@frame, @rules, @halo(), @frame.stride())
-  (old_end, offset) = (@end_row, @first_row * stride)
+  (frame, rules, halo, old_end) = (@frame, @rules, @halo(), @end_row)
   @make_room(end_row)
 
   bands = (end_row - old_end).ceil_div(band_rows)
-  bounds =
-    List.filled_by(bands + 1, n => frame.cell(-1, min(old_end + n * band_rows, end_row)) - offset)
-  found = parallel.map_parts(edit @grid.heights, bounds, (number, edit out) => {
-    north = old_end + number * band_rows
-    south = north + out.size / stride
-    first = max(north - halo, 0)
-    grid = backlog.grid(first, min(south + halo, frame.rows))
-    band = Band { grid, north: north - first, south: south - first, offset: first * stride }
-    specks = smooth_band(band, rules, edit out)
-    runs = band.low_runs(rules.canopy_height)
-    var gap_runs = List<Run>()
-    patches = band.patches(runs.open, rules.min_gap_cells, (run, heights) => {
-      out[run.start - frame.cell(-1, north)..][..heights.size].copy_from(heights)
-      if rules.fills_specks { gap_runs.push(run) }
-    })
-
-    missing = if rules.lists_missing { without(take runs.missing, specks) } else { [] }
-    (patches, missing, specks, gap_runs)
+  rows = List.filled_by(bands + 1, n => min(old_end + n * band_rows, end_row))
+  bounds = rows.map(row => frame.cell(-1, row) - @offset())
+  by_band = parallel.map_parts(edit @grid.heights, bounds, (n, edit out) => {
+    make_band(band_of(backlog, rows[n], rows[n + 1], halo), rules, edit out)
   })
 
-  for (patches, missing, specks, gap_runs) in take found {
-    @missing.extend(missing)
-    @speck_count += specks.size
-    @low_specks.extend(specks.filter(speck => speck.height < rules.canopy_height))
-    @gap_runs.extend(gap_runs)
-    @joiner.add(patches, (run, heights) => {
-      @grid.heights[run.start - offset..run.end - offset].copy_from(heights)
-      if rules.fills_specks { @gap_runs.push(run) }
-    })
-  }
+  for findings in take by_band { @join(findings) }
 
-  @restore_low_specks()
+  (offset, row_in_doubt) = (@offset(), @row_in_doubt())
+  if edit @low_specks is some(low_specks) {
+    low_specks.restore(frame, edit @grid.heights, offset)
+    low_specks.drop_settled(frame, row_in_doubt, end_row)
+  }
 }
 
-// Undoes the smoothing of each low speck that shares a side with one of `gap_runs`.
-fn Surface.restore_low_specks(edit self) {
-  stride = @frame.stride()
-  for run in @gap_runs {
-    for (step, beyond) in [(-stride, 0), (0, 1), (stride, 0)] {
-      (start, end) = (run.start + step - beyond, run.end + step + beyond)
-      for speck in @low_specks[@low_specks.partition_point(speck => speck.cell < start)..] {
-        if speck.cell >= end { break }
-        @grid.heights[speck.cell - @first_row * stride] = speck.height
-      }
-    }
-  }
+// Adding this to a cell of the grid gives that of the whole map.
+fn Surface.offset(self) -> Cell { @first_row * @frame.stride() }
 
-  // The specks to the south of the last row haven't been found yet.
-  (last_row, unsettled) = (@frame.cell(0, @end_row - 1), @frame.cell(0, @settled_rows()))
-  @gap_runs.retain(run => run.start >= last_row)
-  @low_specks.remove_range(0, @low_specks.partition_point(speck => speck.cell < unsettled))
+// The measured rows `north..south`, with up to `halo` more on each side.
+fn band_of(backlog: Backlog, north: Int, south: Int, halo: Int) -> Band {
+  first = max(north - halo, 0)
+  grid = backlog.grid(first, min(south + halo, backlog.frame.rows))
+  Band { grid, north: north - first, south: south - first, offset: first * grid.frame.stride() }
+}
+
+// What a core found in its band.
+data Findings { patches: Patches, missing: List<Run>, speck_count: Int, low_specks: LowSpecks? }
+
+// Fills `out` with the band's rows of the surface, as far as the band alone can tell.
+fn make_band(band: Band, rules: Rules, edit out: [Height]) -> Findings {
+  specks = smooth_band(band, rules, edit out)
+  runs = band.low_runs(rules.canopy_height)
+  offset = band.grid.frame.cell(-1, band.north) + band.offset
+  var low_specks = rules.low_specks(specks)
+  patches = band.patches(runs.open, rules.min_gap_cells, (run, measured) => {
+    restore_gap(run, measured, edit out, offset, edit low_specks)
+  })
+
+  missing = if rules.lists_missing { without_specks(take runs.missing, specks) } else { [] }
+  Findings { patches, missing, speck_count: specks.size, low_specks }
 }
 
 // Fills `out` with the band's smoothed rows, and returns the specks that were filled in them.
@@ -114,31 +104,34 @@ fn smooth_band(band: Band, rules: Rules, edit out: [Height]) -> List<Speck> {
     return []
   }
 
-  filled = fill_specks(band.grid)
-  smooth_into(filled.grid, rules.passes, band.north, edit out)
-  (start, end) = (band.grid.frame.cell(0, band.north), band.grid.frame.cell(0, band.south))
-  filled.specks.filter(cell => start <= cell < end).map(cell => {
-    Speck { cell: cell + band.offset, height: filled.grid.heights[cell] }
+  (filled, specks) = fill_band(band)
+  smooth_into(filled, rules.passes, band.north, edit out)
+  specks
+}
+
+// Takes the bands from north to south. A patch may only be a gap once it's joined to the next.
+fn Surface.join(edit self, take band: Findings) {
+  @missing.append(take band.missing)
+  @speck_count += band.speck_count
+  if edit @low_specks is some(all) and take band.low_specks is some(more) { all.append(more) }
+
+  offset = @offset()
+  @joiner.add(take band.patches, (run, measured) => {
+    restore_gap(run, measured, edit @grid.heights, offset, edit @low_specks)
   })
 }
 
-// Cuts the specks out of the runs that have them. Both are in reading order.
-fn without(take runs: List<Run>, specks: [Speck]) -> List<Run> {
-  if specks.is_empty() { return runs }
-
-  var rest = List<Run>(), next = 0
-  for run in runs {
-    var start = run.start
-    while specks.get(next) is some(speck) and speck.cell < run.end {
-      if start < speck.cell { rest.push(Run { start, end: speck.cell }) }
-      start = speck.cell + 1
-      next += 1
-    }
-
-    if start < run.end { rest.push(Run { start, end: run.end }) }
-  }
-
-  rest
+// Undoes the smoothing of a run that's now known to be in a gap. `smoothed` has the map's cells
+// from `offset` on.
+inline fn restore_gap(
+  run: Run,
+  measured: [Height],
+  edit smoothed: [Height],
+  offset: Cell,
+  edit low_specks: LowSpecks?,
+) {
+  smoothed[run.start - offset..run.end - offset].copy_from(measured)
+  if edit low_specks is some(waiting) { waiting.add_gap_run(run) }
 }
 
 fn Surface.make_room(edit self, end_row: Int) {
@@ -153,10 +146,12 @@ fn Surface.make_room(edit self, end_row: Int) {
 // The rows before this one won't change.
 pub fn Surface.settled_rows(self) -> Int {
   if @end_row == @frame.rows { return @end_row }
+  if @rules.fills_specks { first_unsettled_row(@row_in_doubt()) } else { @row_in_doubt() }
+}
 
-  // A gap that's found later may have a low speck just north of it.
-  row = if @joiner.first_in_doubt() is some(cell) { @frame.row_of(cell) } else { @end_row }
-  if @rules.fills_specks { max(row - 1, 0) } else { row }
+// The first row in which a gap may yet be found.
+fn Surface.row_in_doubt(self) -> Int {
+  if @joiner.first_in_doubt() is some(cell) { @frame.row_of(cell) } else { @end_row }
 }
 
 // Drops the rows before `first_row`, which have to be settled.
