@@ -10,7 +10,7 @@
 6. Every tree and gap near a line is listed for it once, and nothing farther away is.
 7. A map with too few heights, too many or an unreadable one is refused. So is one whose file changes
    size or modification time while it's read.
-8. No answer depends on how the work is divided into pieces, bands, strips or tiles.
+8. No answer depends on how the work is divided into pieces, bands, slabs or tiles.
 9. Every nest that's given is reported exactly once, or the run is refused. So the lines' counts and
    the rest add up to the file's.
 10. A nest's tree has the same number, height and crown as in the whole map's report, whatever lines

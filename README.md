@@ -115,9 +115,9 @@ It can double the time for a map that's riddled with gaps.
 Finer cells take longer, with more passes and more cells in each crown. Listing a whole map of that size
 takes about 6 s and 270 MB in 10 cm cells (2.3 GB from a pipe), and 11 s and 2.5 GB in 1 cm cells.
 
-A file is scanned in strips, and only the crowns that are listed are grown, with the ground around
+A file is scanned in slabs, and only the crowns that are listed are grown, with the ground around
 each nest. So nests that are dense all over a map take about as long as listing all of it. If a crown,
-a flat top or the slope above a nest reaches too far beyond its strip, the file is read again, with
+a flat top or the slope above a nest reaches too far beyond its slab, the file is read again, with
 more or all of the map in memory at two bytes a cell. A pipe can't be read again, so its whole map is
 always kept.
 
@@ -132,9 +132,9 @@ that size takes about 260 MB.
 | One gap in 0.5 m cells, with 200,000 GPS points and a `--distance` of 25 or 200 | 5 s, or over a minute |
 
 ## What's proved and what's tested
-A map is worked through in parts. Specks are filled and tops are found in strips of rows. Crowns are
+A map is worked through in parts. Specks are filled and tops are found in slabs of rows. Crowns are
 grown in plots of about 512 by 512 cells, and a crown that's too wide for its plot is grown again in a
-larger one. The proofs about specks, tops and crowns are each about one strip or one plot.
+larger one. The proofs about specks, tops and crowns are each about one slab or one plot.
 
 **Proved,** unless the program stops with an error:
 - **The tops match a plain search** of the smoothed heights. Each top is a canopy cell with no higher
@@ -153,7 +153,7 @@ larger one. The proofs about specks, tops and crowns are each about one strip or
 
 The proofs stop there. These are only tested:
 - Reading the map, the lines, the nests and the options, smoothing, and its default number of passes.
-- That the parts add up to the whole map: each strip has the rows that it needs around it, only finished
+- That the parts add up to the whole map: each slab has the rows that it needs around it, only finished
   rows are marked as ready, and crowns of different plots never share a cell.
 - That a crown runs downhill and gets all the cells that it should, and its `edge` mark.
 - That a cell on the map's rim is never filled, the count of specks, how their heights are used, and
@@ -164,7 +164,7 @@ The proofs stop there. These are only tested:
 - Everything about gaps and survey lines, and that a run comes to an end.
 
 **Tested** on drawn and generated maps, against slow and plain versions:
-- Scanning in strips gives a plain search's tops, and the whole map's crowns and gaps, with wide
+- Scanning in slabs gives a plain search's tops, and the whole map's crowns and gaps, with wide
   windows, long flats and thin gaps across the seams.
 - No cell is in two crowns, and each crown runs downhill from its top. Growing crowns with vector
   code, in tiles, or only near the lines gives the same areas as flooding the whole map.
@@ -172,7 +172,7 @@ The proofs stop there. These are only tested:
   that are exactly at the distance, equally near two legs, or beyond a bend or a turning point.
 - Each nest's place and tree, against a look at every cell of the whole map's flood, and its line,
   against the model in whole numbers. Many of the nests are on a border, at the reach or in a tie.
-- Filling specks in strips, against a map that's filled by hand, and the gaps against those without it.
+- Filling specks in slabs, against a map that's filled by hand, and the gaps against those without it.
 - Reading heights with vector code, smoothing, the gaps, their outlines, and how numbers are written.
 - That a rough tree keeps its crown with the defaults, in cells from 4 cm to 1 m.
 - Which negative heights have no data, which lines are repeated, and which headers are swapped.
@@ -181,5 +181,5 @@ The proofs stop there. These are only tested:
 
 Refusing damaged files and the reports' layout are tested by examples. A simulation overwrites each
 input file at each point in a run, and checks that no report mixes old and new. Indexes and arithmetic
-that the compiler can't prove safe are checked at run time, and so is that a strip has enough rows
+that the compiler can't prove safe are checked at run time, and so is that a slab has enough rows
 around it for the widest window and for a nest's reach.

@@ -1,4 +1,4 @@
-"""Times builds on the load in TICKET.md, and checks that they all print the same.
+"""Times builds on made-up forests of 20,000 by 10,000 cells, and checks that they all print the same.
 
 usage: python3 bench/time.py FOLDER PROGRAM...
 

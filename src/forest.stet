@@ -1,6 +1,6 @@
 // Runs the steps that turn a map of heights into trees and gaps, and place the nests among them.
 //
-// The steps follow each other southward, a strip of rows at a time, and the rows behind them are
+// The steps follow each other southward, a slab of rows at a time, and the rows behind them are
 // dropped. If a flat or a crown turns out to need rows that aren't there, the scan fails with
 // `TooFewRows`, and has to start again with more.
 import ./backlog { Backlog }
@@ -40,9 +40,9 @@ pub data Forest {
 }
 
 // How a scan divides its work, which changes no answer. `spare_rows` are kept for crowns on each
-// side of a strip.
-pub data Pace { band_rows: Size, strip_rows: Size, spare_rows: Size, tiling: Tiling }
-  where band_rows >= 1 and strip_rows >= 1 and spare_rows >= 1
+// side of a slab.
+pub data Pace { band_rows: Size, slab_rows: Size, spare_rows: Size, tiling: Tiling }
+  where band_rows >= 1 and slab_rows >= 1 and spare_rows >= 1
 
 pub fn Pace.new(frame: Frame, settings: Settings) -> Pace {
   // A band fits in a core's cache, unless the rows that smoothing needs around it would outweigh
@@ -54,7 +54,7 @@ pub fn Pace.new(frame: Frame, settings: Settings) -> Pace {
   margin = (24.0 / frame.cell_size).to_int_clamped(8, 128)
   Pace {
     band_rows,
-    strip_rows: min(32 * band_rows, frame.rows),
+    slab_rows: min(32 * band_rows, frame.rows),
     spare_rows: max(3 * margin, 64),
     tiling: Tiling { columns: 512, rows: 512, margin },
   }
@@ -83,7 +83,7 @@ pub type Scan {
   surface: Surface,
   locator: Locator,
   tops: List<List<Top>> = [],
-  strip_start: Int = 0,
+  slab_start: Int = 0,
   searched_rows: Int = 0,
   grown_rows: Int = 0,
   tree_count: Int = 0,
@@ -91,7 +91,7 @@ pub type Scan {
   trees: List<Crown> = [],
 }
   claim 0 <= @grown_rows
-  // A scan that keeps all the rows takes the whole map as one strip.
+  // A scan that keeps all the rows takes the whole map as one slab.
   claim if @pace.keeps_all_rows(@surface.frame) {
     @surface.first_row == 0
       and @grown_rows <= @searched_rows
@@ -124,7 +124,7 @@ fn cells_to_cover(frame: Frame, square_meters: Size) -> i128 {
 
 const bands_at_once = 16
 
-// Takes the map's next heights, and works through each strip that's now whole.
+// Takes the map's next heights, and works through each slab that's now whole.
 pub fn Scan.add(edit self, take pieces: List<List<Height>>, edit strips: Strips) {
   claim @keeps_all_rows() == (old self).keeps_all_rows()
   claim if @keeps_all_rows() { succeeds }
@@ -132,16 +132,16 @@ pub fn Scan.add(edit self, take pieces: List<List<Height>>, edit strips: Strips)
   @backlog.add(pieces)
   rows = @surface.frame.rows
   while @surface.end_row < rows {
-    // Smoothing a part of a strip at a time keeps fewer measured heights waiting.
-    strip_end = min(@strip_start + @pace.strip_rows, rows)
-    end_row = min(@surface.end_row + bands_at_once * @pace.band_rows, strip_end)
+    // Smoothing a part of a slab at a time keeps fewer measured heights waiting.
+    slab_end = min(@slab_start + @pace.slab_rows, rows)
+    end_row = min(@surface.end_row + bands_at_once * @pace.band_rows, slab_end)
     if @backlog.rows() < min(end_row + @surface.halo(), rows) { return }
 
     @surface.extend(@backlog, end_row, @pace.band_rows)
     @backlog.drop_before(end_row - @surface.halo())
-    if end_row < strip_end { continue }
+    if end_row < slab_end { continue }
 
-    @strip_start = end_row
+    @slab_start = end_row
     @find_tops()
     @grow_crowns(edit strips)
     @drop_rows()

@@ -43,7 +43,7 @@ fn tall_map(edit rng: random.Rng) -> Grid {
 fn small_pace(edit rng: random.Rng) -> Pace {
   Pace {
     band_rows: rng.between(1, 5),
-    strip_rows: rng.between(1, 20),
+    slab_rows: rng.between(1, 20),
     spare_rows: rng.between(1, 16),
     tiling: Tiling {
       columns: rng.between(2, 9),
@@ -53,7 +53,7 @@ fn small_pace(edit rng: random.Rng) -> Pace {
   }
 }
 
-test "a scan in strips finds what one of the whole map does, or says that it can't" (seed: u32) {
+test "a scan in slabs finds what one of the whole map does, or says that it can't" (seed: u32) {
   var rng = random.new(seed)
   map = tall_map(edit rng)
   settings = Settings {
@@ -71,7 +71,7 @@ test "a scan in strips finds what one of the whole map does, or says that it can
 
 const brisk_pace = Pace {
   band_rows: 2,
-  strip_rows: 8,
+  slab_rows: 8,
   spare_rows: 6,
   tiling: Tiling { columns: 8, rows: 8, margin: 2 },
 }
@@ -87,10 +87,10 @@ test "a long slope or a long flat needs more" {
   expect scan(map, usual_settings, brisk_pace) fails TooFewRows {}
 }
 
-// ## The seams between strips
+// ## The seams between slabs
 
-// A strip is one row, so whatever is drawn on the map meets a seam in every way that it can.
-const creeping_pace = Pace { ..brisk_pace, band_rows: 1, strip_rows: 1, spare_rows: 3 }
+// A slab is one row, so whatever is drawn on the map meets a seam in every way that it can.
+const creeping_pace = Pace { ..brisk_pace, band_rows: 1, slab_rows: 1, spare_rows: 3 }
 
 // Starts again with more rows whenever it has to, as the command does.
 fn scan_to_the_end(
@@ -192,7 +192,7 @@ fn stroked_map(edit rng: random.Rng) -> Grid {
   map
 }
 
-test "strips give a plain search's tops, and the whole map's crowns and gaps" (seed: u32) {
+test "slabs give a plain search's tops, and the whole map's crowns and gaps" (seed: u32) {
   var rng = random.new(seed)
   map = stroked_map(edit rng)
   gap_cells = rng.below(40)
@@ -205,7 +205,7 @@ test "strips give a plain search's tops, and the whole map's crowns and gaps" (s
 
   pace = Pace {
     ..small_pace(edit rng),
-    strip_rows: rng.between(1, 6),
+    slab_rows: rng.between(1, 6),
     spare_rows: rng.between(4, 24),
   }
 
@@ -309,7 +309,7 @@ test "where there are no gaps, a filled speck is just like a measured cell" (rec
     == Forest { ..scan_to_the_end(by_hand, unfilled, pace, lines, distance, nests), speck_count }
 }
 
-test "filling changes no gap, and gives the same in strips as on the whole map" (seed: u32) {
+test "filling changes no gap, and gives the same in slabs as on the whole map" (seed: u32) {
   var rng = random.new(seed)
   map = peppered(tall_map(edit rng), edit rng)
   settings = Settings {

@@ -98,7 +98,7 @@ pub fn cell_holding(map: Grid, at: Quarters) -> Place? {
   }
 }
 
-// Where a nest is, by the ticket's words. `crown_at` has each crown cell's tree.
+// Where a nest is, by a look at every crown cell. `crown_at` has each crown cell's tree.
 pub fn nest_place(
   map: Grid,
   crown_at: Map<Place, Crown>,
@@ -128,7 +128,7 @@ pub fn crown_cells(map: Grid, crowns: [Crown], floor_percent: Percent) -> Map<Pl
   Map.of_pairs(taken.map((place, index) => (place, crowns[index])))
 }
 
-// The map with its specks filled, by the ticket's words.
+// The map with its specks filled, by a look at each cell's neighbors.
 pub fn filled(map: Grid) -> Grid {
   (columns, rows) = (map.frame.columns, map.frame.rows)
   map_by(columns, rows, map.frame.cell_size, (column, row) => {

@@ -1,8 +1,8 @@
 #!/usr/bin/env python3
-"""Draws shapes whose trees are known across the seams between the built program's strips."""
+"""Draws shapes whose trees are known across the seams between the built program's slabs."""
 from tool import csv_rows, write_map
 
-COLUMNS, ROWS = 16_000, 1200  # This is three strips, of up to 544 rows.
+COLUMNS, ROWS = 16_000, 1200  # This is three slabs, of up to 544 rows.
 STARTS = range(400, 1000, 5)  # Each shape is drawn from each of these rows, to meet the seams.
 
 

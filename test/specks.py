@@ -1,10 +1,10 @@
 #!/usr/bin/env python3
-"""Compares --fill-specks with filling a map by hand, across the built program's strips."""
+"""Compares --fill-specks with filling a map by hand, across the built program's slabs."""
 import random
 
 from tool import csv_rows, report, write_map
 
-COLUMNS, ROWS = 4000, 2400  # This is two strips, and many bands.
+COLUMNS, ROWS = 4000, 2400  # This is two slabs, and many bands.
 NEIGHBORS = [(dx, dy) for dy in (-1, 0, 1) for dx in (-1, 0, 1) if dx or dy]
 rng = random.Random(1)
 
@@ -67,7 +67,7 @@ for passes in "012":
 gaps = gap_rows("map.asc", "--fill-specks")
 assert len(gaps) > 900 and gaps == gap_rows("map.asc") != gap_rows("by_hand.asc")
 
-# A pipe's map is kept whole. A ridge that's longer than a strip makes a file be read again, and its
+# A pipe's map is kept whole. A ridge that's longer than a slab makes a file be read again, and its
 # specks are still counted once.
 ridged = [row[:1000] + [0, 0, 9000 - y, 9000 - y, 9000 - y, 0, 0] + row[1007:] for y, row in enumerate(rows)]
 for each in (rows, ridged):

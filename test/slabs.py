@@ -1,14 +1,14 @@
 #!/usr/bin/env python3
-"""Checks that a file, which is scanned in strips, gives what the same map does whole from a pipe."""
+"""Checks that a file, which is scanned in slabs, gives what the same map does whole from a pipe."""
 import random
 
 from tool import report, write_map
 
-COLUMNS, ROWS = 4000, 2400  # This is two strips, of up to 2,112 rows.
+COLUMNS, ROWS = 4000, 2400  # This is two slabs, of up to 2,112 rows.
 
 
 def rough_rows(word):
-    """Returns rows of domes and gaps, in a pattern whose size doesn't divide a strip's."""
+    """Returns rows of domes and gaps, in a pattern whose size doesn't divide a slab's."""
     rng = random.Random(1)
 
     def height(x, y):
