@@ -195,8 +195,3 @@ pub proof fn listing_is_whole(map: Grid, start: Int, cells: [Int]) {
     spreads(map, start, cell, other => cells.has(other))
   }
 }
-
-pub proof fn counted_once(cells: [Int], cell: Int) {
-  require cells.all_distinct(each => each)
-  claim cells.count_of(cell) == Int(cells.has(cell))
-}

@@ -31,7 +31,7 @@ proof fn ranks_differ(seeds: [Seed], i: Int, j: Int) {
 
   if seeds[i].floor < seeds[j].floor {
     lower_floor_goes_first(seeds, i, j)
-  } else if seeds[j].floor < seeds[i].floor {} else {
+  } else if seeds[i].floor == seeds[j].floor {
     prove seeds[..j] == seeds[..i] + [seeds[i]] + seeds[i + 1..j]
   }
 }
