@@ -108,7 +108,6 @@ inline fn SlidingSquare.find_in_part(
   }
 
   heights = map.row(row)[west..east]
-  prove every i in 0..heights.size { heights[i] == height_at(map, west + i, row) }
   var count = 0
   for block in 0..heights.size.ceil_div(64) {
     invariant @found[..count] == plain.columns(west, min(west + 64 * block, east))

@@ -377,8 +377,6 @@ simd fn Field.count_cells(self) -> List<Int> {
   simd512.enable()
   var counts = List.filled(@nobody + 1, 0), start = 0
   for block in 0..(@owners.size - 1) / 64 {
-    invariant 0 <= start <= 64 * block and is_one_run(@owners, start + 1, 64 * block)
-
     // The runs up to `start` have been counted, and no cell after it has.
     invariant count_only(counts, @owners.first_items(start + 1))
 

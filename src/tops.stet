@@ -205,9 +205,7 @@ fn Search.add_large_flats(self, edit by_row: [List<Top>], peaks: [Cell], north: 
 
   proof all_are_visited(self, old by_row, peaks, north, visited)
   for line in 0..by_row.size {
-    spec unsorted = by_row[line]
     if is_changed[line] { by_row[line].sort_by(top => top.column) }
-    proof row_is_done(self, unsorted, by_row[line], north + line, visited)
   }
 }
 
@@ -272,7 +270,6 @@ inline fn Search.search_row(
     invariant beside_large_flat == -1
       or @is_large_peak(flat_peaks, cell_at(@map, beside_large_flat - 1, row))
 
-    spec (earlier_tops, earlier_peaks) = (tops, flat_peaks)
     peak = @map.frame.cell(column, row)
     prove peak == cell_at(@map, column, row) and @is_peak_cell(peak)
     found = Top { column, height: @map.heights[peak] }
@@ -291,8 +288,6 @@ inline fn Search.search_row(
       proof flats.joined_to_itself(@map, peak)
       beside_large_flat = column + 1
     }
-
-    proof peak_is_searched(self, earlier_tops, earlier_peaks, tops, flat_peaks, row, found)
   }
 
   (tops, flat_peaks)
@@ -364,7 +359,6 @@ fn Search.large_flat(self, peak: Cell, edit visited: Marks) -> List<Cell> {
 
   var flat = [peak].list(), done = 0
   visited.add(peak)
-  proof flats.joined_to_itself(@map, peak)
   while flat.get(done) is some(cell) {
     invariant is_listed_up_to(@map, peak, flat, done)
 
@@ -381,10 +375,6 @@ fn Search.large_flat(self, peak: Cell, edit visited: Marks) -> List<Cell> {
       invariant is_listed_up_to(@map, peak, flat, done) and earlier.is_prefix_of(flat)
       invariant every j in 0..k {
         if are_level(@map, cell, cell + steps[j]) { flat.has(cell + steps[j]) }
-      }
-
-      invariant every other in 0..@map.heights.size {
-        visited.is_marked(other) == ((old visited).is_marked(other) or flat.has(other))
       }
 
       if @map.heights[cell + step] != @map.heights[peak] { continue }

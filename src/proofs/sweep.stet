@@ -22,7 +22,6 @@ proof fn lower_floor_goes_first(seeds: [Seed], low: Int, high: Int) {
 
   floor = seeds[low].floor
   floors_add_up(seeds, floor)
-  prove count_at(seeds[..low], floor) < count_at(seeds, floor)
 }
 
 proof fn ranks_differ(seeds: [Seed], i: Int, j: Int) {

@@ -179,28 +179,6 @@ proof fn neighbors_are_level(search: Search, peak: Int) {
   claim are_level(search.map, peak - 1, peak)
 }
 
-proof fn peak_is_searched(
-  search: Search,
-  tops: [Top],
-  flat_peaks: [Int],
-  next_tops: [Top],
-  next_peaks: [Int],
-  row: Int,
-  found: Top,
-) {
-  spec (column, cell) = (found.column, cell_at(search.map, found.column, row))
-
-  require search.is_searched_up_to(tops, flat_peaks, row, column),
-    are_on_map(search.map, [found], row)
-  require next_tops
-    == if search.is_top(cell) and search.is_small(cell) { tops + [found] } else { tops }
-  require next_peaks == flat_peaks or next_peaks == flat_peaks + [cell]
-  require search.are_large_peaks(next_peaks)
-  require search.is_small(cell) or is_covered(search.map, next_peaks, cell)
-
-  claim search.is_searched_up_to(next_tops, next_peaks, row, column + 1)
-}
-
 proof fn bands_join(
   search: Search,
   first: [List<Top>],
@@ -282,10 +260,7 @@ proof fn flat_is_visited(map: Grid, before: Marks, after: Marks, peak: Int, flat
       if are_joined(map, a, b) { are_joined(map, peak, a) == are_joined(map, peak, b) }
     }
   } by {
-    if are_joined(map, a, b) {
-      flats.joined_back(map, a, b)
-      if are_joined(map, peak, a) { flats.joined_onward(map, peak, a, b) }
-    }
+    if are_joined(map, a, b) { flats.joined_back(map, a, b) }
   }
 }
 
@@ -313,10 +288,6 @@ proof fn top_is_added(
   claim search.has_tops_so_far(next, row, after)
 
   flats.one_flat(map, peak, top)
-  prove every column in 0..map.frame.columns {
-    cell = cell_at(map, column, row)
-    (cell == top) == (column == found.column and row == y_of(map, top))
-  }
 
   prove every cell in 0..map.heights.size {
     if search.is_top(cell) and are_joined(map, top, cell) { cell == top }
@@ -346,10 +317,4 @@ proof fn all_are_visited(
   prove every line in 0..by_row.size {
     search.is_searched_up_to(by_row[line], flat_peaks, north + line, search.map.frame.columns)
   }
-}
-
-proof fn row_is_done(search: Search, unsorted: [Top], tops: [Top], row: Int, visited: Marks) {
-  require search.has_tops_so_far(unsorted, row, visited), search.has_visited_row(row, visited)
-  require is_permutation(tops, unsorted), is_in_order(tops)
-  claim search.lists_tops(tops, row)
 }
