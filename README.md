@@ -1,16 +1,20 @@
 # treetops
 
-Picks individual trees out of a forest height map, and reports the tall crowns and canopy gaps along
-each survey line. It also ties each nest that a team found to its tree and its line.
+Teams that count orangutan nests in Borneo need to know which trees stand along the lines that they
+walk. `treetops` is a command that picks the individual trees out of a map of canopy heights, and lists
+the trees and canopy gaps near each survey line, with their heights and areas. It can also tie each nest
+that a team found to its tree and its line.
+
+## Running it
+The main job is to list what's near each line. Run these commands from the project's top. They build the
+program, make up a forest with Python, and list what's within 3 m of the two lines in demo/lines.csv.
 
     stet build -o tmp/treetops
     python3 demo/make_forest.py > tmp/forest.asc
     tmp/treetops tmp/forest.asc demo/lines.csv --distance 3
-    tmp/treetops tmp/forest.asc demo/lines.csv --format csv > tmp/near_lines.csv
-    tmp/treetops tmp/forest.asc > tmp/whole_map.txt
-    tmp/treetops tmp/forest.asc demo/lines.csv --distance 3 --nests demo/nests.csv
 
-The first report begins like this:
+The report begins with the counts for the whole map. Then each line has its trees and its gaps, in
+walking order:
 
     Map of 300 by 200 cells of 1 m: 385 trees (141 tall), 17 gaps
 
@@ -28,7 +32,11 @@ The first report begins like this:
     along m  offset m  gap          x          y  area m²  notes
     5.5-5.5     2.5 R    5  588039.50  547152.50   143.00
 
-In the last report, that line's section goes on:
+To see which tree each nest is in, add the file of nests:
+
+    tmp/treetops tmp/forest.asc demo/lines.csv --distance 3 --nests demo/nests.csv
+
+The section for Ridge then goes on like this:
 
     Nests: 3 (12.5 per km). Nest trees: 2 (2 tall)
 
@@ -36,6 +44,14 @@ In the last report, that line's section goes on:
        16.2     1.1 R  588046.20  547158.90  in crown    92     30.87    133.00  K1
        91.7     1.3 L  588121.70  547161.30  in crown    86     49.69    272.00  K2
       101.0     2.4 L  588131.00  547162.40  in crown    86     49.69    272.00  K3
+
+To open the results in a spreadsheet or a GIS, ask for CSV:
+
+    tmp/treetops tmp/forest.asc demo/lines.csv --format csv > tmp/near_lines.csv
+
+To list every tree and gap on the map, leave out the lines:
+
+    tmp/treetops tmp/forest.asc > tmp/whole_map.txt
 
 ## Input
 - **The map** is an Esri ASCII grid (AAIGrid in GDAL and QGIS) of heights above the ground. Heights
@@ -58,11 +74,13 @@ In the last report, that line's section goes on:
 `along` is the distance from the line's start, and `offset` is the distance from the line, to the
 walker's left or right. `edge` marks a crown or a gap that touches the map's edge or missing data, and
 so may be larger. A line gets a warning if the ground near it runs off the map, or a cell near it has no
-data. A cell is near if its center is, so keep `--distance` at least as large as a cell. If it's less than
-about 0.7 of a cell, a line can cross a gap that isn't listed, or missing data with no warning.
+data. A cell is near if its center is, so keep `--distance` at least as large as a cell. If it's less
+than about 0.7 of a cell, a line can cross a gap that isn't listed, or missing data with no warning.
 
 With `--format csv`, the column `wkt` has each treetop's point and each gap's outline, for a GIS to
-draw, and warnings go to standard error.
+draw, and warnings go to standard error. If the name of a line or a nest looks like a formula, CSV puts
+`'` before it so that a spreadsheet won't run it. So the nest `+50m` becomes `'+50m`, and no longer
+matches its name on a field sheet.
 
 With `--nests`, each line's section ends with its nests, and those near no line come last. Nest trees
 are the different trees of those nests. In CSV, each nest has a row of kind `nest`, with its own point
@@ -80,6 +98,7 @@ that's overwritten while it's read, or output that can't be written. An option t
 wrong if it's given twice, so put several teams' nests in one file.
 
 ## What it does
+The program takes these steps, in order. `--help` lists all the options.
 
 | Step | Options, with their defaults |
 |-|-|
@@ -115,11 +134,11 @@ It can double the time for a map that's riddled with gaps.
 Finer cells take longer, with more passes and more cells in each crown. Listing a whole map of that size
 takes about 6 s and 270 MB in 10 cm cells (2.3 GB from a pipe), and 11 s and 2.5 GB in 1 cm cells.
 
-A file is scanned in slabs, and only the crowns that are listed are grown, with the ground around
-each nest. So nests that are dense all over a map take about as long as listing all of it. If a crown,
-a flat top or the slope above a nest reaches too far beyond its slab, the file is read again, with
-more or all of the map in memory at two bytes a cell. A pipe can't be read again, so its whole map is
-always kept.
+A file is scanned in slabs of rows, and only the crowns that are listed are grown, with the ground
+around each nest. So nests that are dense all over a map take about as long as listing all of it. If a
+crown, a flat top or the slope above a nest reaches too far beyond its slab, the file is read again,
+with more or all of the map in memory at two bytes a cell. A pipe can't be read again, so its whole map
+is always kept.
 
 Some maps are much slower than a forest. These have 4,000 by 4,000 cells, and a slope or a flat of
 that size takes about 260 MB.
@@ -136,7 +155,7 @@ A map is worked through in parts. Specks are filled and tops are found in slabs 
 grown in plots of about 512 by 512 cells, and a crown that's too wide for its plot is grown again in a
 larger one. The proofs about specks, tops and crowns are each about one slab or one plot.
 
-**Proved,** unless the program stops with an error:
+**These rules are proved** for every input, unless the program stops with an error:
 - **The tops match a plain search** of the smoothed heights. Each top is a canopy cell with no higher
   cell in its window. Level cells that touch get exactly one top if any of them qualifies: the
   qualifying cell that's nearest their middle.
@@ -151,35 +170,34 @@ larger one. The proofs about specks, tops and crowns are each about one slab or 
   first look at a file's header and first line.
 - **Each nest that was read is put in exactly one list:** a line's, or that of the nests near no line.
 
-The proofs stop there. These are only tested:
-- Reading the map, the lines, the nests and the options, smoothing, and its default number of passes.
-- That the parts add up to the whole map: each slab has the rows that it needs around it, only finished
-  rows are marked as ready, and crowns of different plots never share a cell.
-- That a crown runs downhill and gets all the cells that it should, and its `edge` mark.
-- That a cell on the map's rim is never filled, the count of specks, how their heights are used, and
-  that filling changes no gap.
-- Each nest's place and tree, which line it counts for, its order there, and that nests change nothing
-  else.
-- That the reports print every tree and nest that they should, with the right numbers.
-- Everything about gaps and survey lines, and that a run comes to an end.
+**Everything else is only tested,** mostly on drawn and generated maps, against slow and plain versions:
+- **Reading the input.** The tests cover the options, the vector code that reads heights, which negative
+  heights have no data, which lines are repeated and which headers are swapped. Damaged files are tested
+  by examples. A simulation overwrites each input file at each point in a run, and checks that no report
+  mixes old and new.
+- **That the parts add up to the whole map.** Each slab has to have the rows that it needs around it,
+  only finished rows may be marked as ready, and crowns of different plots may never share a cell. The
+  tests put wide windows, long flats and thin gaps across the seams, and expect a plain search's tops
+  and the whole map's crowns and gaps.
+- **Smoothing, and its default number of passes.** One test checks that a rough tree keeps its crown
+  with the defaults, in cells from 4 cm to 1 m.
+- **That a crown runs downhill, gets all the cells that it should and has the right `edge` mark.** Growing
+  crowns with vector code, in plots or only near the lines is compared with flooding the whole map.
+- **The rest of filling specks.** The tests check that the map's rim is never filled, and that no gap
+  changes. The count of specks and the use of their heights are compared with a map that's filled by hand.
+- **Everything about gaps and survey lines,** including the outlines, and what's near each line, beside
+  which leg and on which side. A model in whole numbers checks the cells that are exactly at the distance,
+  equally near two legs, or beyond a bend or a turning point.
+- **Each nest's place, tree, line and order, and that nests change nothing else.** They're compared with
+  a look at every cell of the whole map's flood, and with the model in whole numbers. Many of the nests
+  are on a border, at the reach or in a tie.
+- **That a run ends, and its report has every tree and nest that it should, with the right numbers.** The
+  layout is tested by examples. How numbers and CSV rows are written is compared with Stet's libraries.
 
-**Tested** on drawn and generated maps, against slow and plain versions:
-- Scanning in slabs gives a plain search's tops, and the whole map's crowns and gaps, with wide
-  windows, long flats and thin gaps across the seams.
-- No cell is in two crowns, and each crown runs downhill from its top. Growing crowns with vector
-  code, in tiles, or only near the lines gives the same areas as flooding the whole map.
-- What's near each line, beside which leg and on which side. A model in whole numbers checks the cells
-  that are exactly at the distance, equally near two legs, or beyond a bend or a turning point.
-- Each nest's place and tree, against a look at every cell of the whole map's flood, and its line,
-  against the model in whole numbers. Many of the nests are on a border, at the reach or in a tie.
-- Filling specks in slabs, against a map that's filled by hand, and the gaps against those without it.
-- Reading heights with vector code, smoothing, the gaps, their outlines, and how numbers are written.
-- That a rough tree keeps its crown with the defaults, in cells from 4 cm to 1 m.
-- Which negative heights have no data, which lines are repeated, and which headers are swapped.
-- A search and a flood in Python check the built program's tops, crowns and nests, with its real
-  vector code. So does a map whose specks were filled in Python.
+Scripts in Python also check the built program, with its real vector code, against their own search,
+flood and filling of specks.
 
-Refusing damaged files and the reports' layout are tested by examples. A simulation overwrites each
-input file at each point in a run, and checks that no report mixes old and new. Indexes and arithmetic
-that the compiler can't prove safe are checked at run time, and so is that a slab has enough rows
-around it for the widest window and for a nest's reach.
+Indexes and arithmetic that the compiler can't prove safe are checked at run time, and so is that a slab
+has enough rows around it for the widest window and for a nest's reach.
+
+`stet prove` checks the proofs, and `stet test --scripts` runs the tests.
